@@ -2,7 +2,7 @@
 
 ## Open questions about the spec
 - **How is a missing page told from an omission?** The words alone can't show it, so the
-  transcription has to mark it, with `[missing]` or a remark such as `[missing: page 3]`. A copy
+  transcription has to mark it, with `[missing]` or a remark such as `[page 3 missing]`. A copy
   that just stops, with no mark, is taken to omit the rest.
 - **What makes two words the same?** Every character: spelling, capitals and attached punctuation
   all count, since a copy couldn't otherwise be rebuilt exactly. Spacing, line breaks and paragraphs

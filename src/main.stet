@@ -7,6 +7,7 @@ import screen_io { ScreenIo }
 import terminal
 import extra/term_ui as ui
 import ./prose { Prose }
+import ./transcription { Transcription }
 import ./view
 
 // Shows a transcription in numbered lines.
@@ -33,7 +34,11 @@ fn run_on_screen(edit text: Prose) -> ui.Ending {
 fn main() -> u8 {
   options = cli.read<Options>("edition") catch e { return cli.report(e) }
   source = io.read_text(options.file.path()) catch e { return io.report(1, "edition: {e}") }
-  var text = Prose.parse(source)
+  parsed = Transcription.parse(options.file.text(), source) catch e {
+    return io.report(1, "edition: {e}")
+  }
+
+  var text = parsed.prose
   ending = run_on_screen(edit text) catch e {
     return io.report(1, "edition: can't use the terminal: {e}")
   }
