@@ -1,0 +1,125 @@
+// Pairs the words of a stretch of the text with those of a copy, at the least cost in changes.
+import unicode
+
+// A word, as the search sees it. If two words had the same `hash`, that could only make an
+// alignment clumsy, since the notes compare the words themselves. `shape` has a bit for each pair
+// of neighboring letters, so that spellings of one word have many bits in common.
+pub data Token { hash: u64, shape: u64 }
+
+// What happens to the next words: the text's and the copy's are paired, or only one has a word.
+pub type Step = pair | text_only | copy_only
+
+// Replacing a word never costs more than dropping it and adding another, so a rewritten phrase is
+// paired word by word. The cost of starting a run keeps a long omission in one piece.
+const run_cost = 2
+const unpaired_cost = 3
+const respelled_cost = 2
+const transposed_cost = 3
+const replaced_cost = 6
+const unreachable = 1 << 60
+
+pub fn mix(hash: u64, value: u64) -> u64 {
+  product = (hash ^ value) *% 0x9e37_79b9_7f4a_7c15
+  product ^ (product >> 32)
+}
+
+pub fn Token.of(word: Str) -> Token {
+  var hash: u64 = 1, shape: u64 = 0, previous: u64 = 0
+  for char in word.chars {
+    hash = mix(hash, u64(Int(char)))
+    if unicode.is_letter(char) or unicode.is_digit(char) {
+      letter = u64(Int(unicode.lower_char(char)))
+      shape |= letter_pair_bit(previous, letter)
+      previous = letter
+    }
+  }
+
+  Token { hash, shape: shape | letter_pair_bit(previous, 0) }
+}
+
+fn letter_pair_bit(first: u64, second: u64) -> u64 { u64(1) << (mix(first << 32, second) >> 58) }
+
+// Whether these two words are each other's neighbors, in the opposite order.
+fn is_transposed(text: [Token], other: [Token], i: Size, j: Size) -> Bool {
+  [-1, 1].any(side => text.get(i + side) == other[j] and other.get(j + side) == text[i])
+}
+
+fn pair_cost(text: [Token], other: [Token], i: Size, j: Size) -> Int {
+  if text[i] == other[j] { return 0 }
+  if is_transposed(text, other, i, j) { return transposed_cost }
+
+  (a, b) = (text[i].shape, other[j].shape)
+  unshared = (a ^ b).count_ones()
+  respelled_cost + (replaced_cost - respelled_cost) * unshared / (a.count_ones() + b.count_ones())
+}
+
+// The least cost of reaching a point, for each kind of last step.
+type Costs { pair: Int = unreachable, text_only: Int = unreachable, copy_only: Int = unreachable }
+
+// Returns the least cost of going on from here, and the last step that has it. `text_extra` and
+// `copy_extra` are added unless the last step was of that kind.
+fn Costs.best(self, text_extra: Int = 0, copy_extra: Int = 0) -> (Int, Step) {
+  var best: (Int, Step) = (@pair + text_extra + copy_extra, :pair)
+  if @text_only + copy_extra < best.0 { best = (@text_only + copy_extra, :text_only) }
+  if @copy_only + text_extra < best.0 { best = (@copy_only + text_extra, :copy_only) }
+  best
+}
+
+// Returns the cheapest steps through both lists, by Gotoh's method, whose time and memory grow with
+// the product of their sizes. `gaps` is as in a Transcription.
+//
+// Any number of the text's words can be passed at a gap for nothing. So a word beside a gap isn't
+// paired with a chance match in the missing page, which would turn part of that into an omission.
+pub fn cheapest_steps(text: [Token], other: [Token], gaps: [Bool]) -> List<Step> {
+  require gaps.size == other.size + 1
+
+  // For each point and each kind of last step, the step before it.
+  columns = other.size + 1
+  var earlier = List<[Step; 3]>()
+  var above = List.filled(columns, Costs {}), row = List.filled(columns, Costs {})
+  for i in 0..=text.size {
+    for j in 0..=other.size {
+      var costs = Costs {}, before = [Step.pair; 3]
+      if i == 0 and j == 0 { costs.pair = 0 }
+      if i > 0 and j > 0 {
+        (cost, step) = above[j - 1].best()
+        costs.pair = cost + pair_cost(text, other, i - 1, j - 1)
+        before[Int(Step.pair)] = step
+      }
+
+      if i > 0 {
+        (cost, step) = above[j].best(text_extra: if gaps[j] { 0 } else { run_cost })
+        costs.text_only = cost + if gaps[j] { 0 } else { unpaired_cost }
+        before[Int(Step.text_only)] = step
+      }
+
+      if j > 0 {
+        // A word at the edge of a gap is likelier to be a variant of the text's than an addition.
+        (cost, step) = row[j - 1].best(copy_extra: run_cost)
+        costs.copy_only = cost + unpaired_cost + if gaps[j - 1] or gaps[j] { run_cost } else { 0 }
+        before[Int(Step.copy_only)] = step
+      }
+
+      row[j] = costs
+      earlier.push(before)
+    }
+
+    swap(edit above, edit row)
+  }
+
+  var steps = List<Step>(), point = earlier.size - 1, last = above[other.size].best().1
+  while point > 0 {
+    steps.push(last)
+    distance = match last {
+      :pair => columns + 1
+      :text_only => columns
+      :copy_only => 1
+    }
+
+    last = earlier[point][Int(last)]
+    point -= distance
+  }
+
+  steps.reverse()
+  steps
+}
