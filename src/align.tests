@@ -1,0 +1,71 @@
+import ./samples
+
+fn aligned(text: [Text], source: Str) -> Alignment {
+  align_all(text, samples.witnesses([source]))[0]
+}
+
+// Returns the positions of the text's words that the copy is said to omit, and to be missing.
+fn omitted_and_missing(alignment: Alignment) -> (List<Int>, List<Int>) {
+  var omitted = List<Int>(), missing = List<Int>()
+  for slot in 1..alignment.slot_count() by 2 {
+    if alignment.is_missing_at(slot) {
+      missing.push(slot / 2)
+    } else if alignment.words_in(slot, slot + 1).is_empty() {
+      omitted.push(slot / 2)
+    }
+  }
+
+  (omitted, missing)
+}
+
+fn positions(start: Size, end: Size) -> List<Int> { List.filled_by(end - start, i => start + i) }
+
+fn without_page(words: [Text], start: Size, end: Size) -> Text {
+  "{words[..start].join(" ")} [missing] {words[end..].join(" ")}"
+}
+
+test "each slot gets the copy's words" {
+  expect aligned(["we", "want", "bread"], "O we bread now").cuts == [0, 1, 2, 2, 2, 2, 3, 4]
+  expect aligned([], "a b").cuts == [0, 2] and aligned(["a"], "").cuts == [0, 0, 0, 0]
+}
+
+test "just the words of a lost page are missing, wherever it is" (seed: u64, a: u8, b: u8) {
+  text = samples.prose_words(255, seed)
+  (start, end) = (min(a, b), max(a, b))
+  alignment = aligned(text, without_page(text, start, end))
+  expect omitted_and_missing(alignment) == ([], positions(start, end))
+}
+
+test "the same words are omitted if there's no mark" {
+  text = positions(0, 100).map(n => "w{n}")
+  expect omitted_and_missing(aligned(text, (text[..30] + text[70..]).join(" ")))
+    == (positions(30, 70), [])
+}
+
+test "a refrain in the missing page doesn't draw the words before the gap" {
+  text = Transcription.parse("", "so we sing give us our loaf a b c d e give us our bread f g end")
+  alignment = aligned(text.prose.words, "so we sing give us our bread [missing] end")
+  expect omitted_and_missing(alignment) == ([], positions(7, 18))
+}
+
+test "a copy that's full of holes has no omissions" {
+  text = positions(0, 3000).map(n => "w{n}")
+  source = positions(0, 3000).map(n => if n % 10 == 5 { "[missing]" } else { "w{n}" }).join(" ")
+  expect omitted_and_missing(aligned(text, source))
+    == ([], positions(0, 3000).filter(n => n % 10 == 5))
+}
+
+test "a page is missing, not omitted, even where there's nothing to pin" {
+  set_time_limit(120s)
+  text = positions(0, 1500).map(n => "w{n % 7}")
+  start = each(0, 100, 600, 1200)
+  (omitted, missing) = omitted_and_missing(aligned(text, without_page(text, start, start + 300)))
+  expect omitted.is_empty() and missing.size == 300
+}
+
+test "a moved passage leaves the rest aligned" {
+  text = positions(0, 200).map(n => "w{n}")
+  alignment = aligned(text, (text[..20] + text[40..] + text[20..40]).join(" "))
+  expect omitted_and_missing(alignment) == (positions(20, 40), [])
+  expect alignment.words_in(400, 401) == text[20..40]
+}

@@ -1,0 +1,29 @@
+// Where each of a copy's words stands against the text.
+//
+// A text of n words has 2n + 1 *slots*. The odd ones are its words, and the even ones are the
+// spaces around them, where a copy may have words that the text lacks. So the slots from `start` up
+// to `end` hold the text's words from `start / 2` up to `end / 2`.
+import ./transcription { Transcription }
+
+pub fn is_space(slot: Size) -> Bool { slot % 2 == 0 }
+
+// A slot holds the copy's words from `cuts[slot]` up to `cuts[slot + 1]`. The `where` says that
+// this shares out all of them, in order, which is all that exact notes need of the search.
+pub data Alignment { witness: Frozen<Transcription>, cuts: List<Size> }
+  where cuts.size >= 2,
+    cuts.is_sorted(),
+    cuts[0] == 0,
+    cuts[cuts.size - 1] == witness.prose.words.size
+
+pub fn Alignment.slot_count(self) -> Size { @cuts.size - 1 }
+
+pub fn Alignment.words_in(self, start: Size, end: Size) -> [Text] {
+  @witness.prose.words[@cuts[start]..@cuts[end]]
+}
+
+// Whether the copy is missing at this slot. A word that survives at the edge of a gap isn't, but
+// the space beside it is.
+pub fn Alignment.is_missing_at(self, slot: Size) -> Bool {
+  (from, to) = (@cuts[slot], @cuts[slot + 1])
+  (from == to or is_space(slot)) and @witness.gaps[from..to + 1].has(true)
+}
