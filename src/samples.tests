@@ -21,3 +21,20 @@ pub fn prose_words(count: Size, seed: u64) -> List<Text> {
 
   words
 }
+
+// There are few of these, so that generated copies often agree.
+pub type Word = Int where 0 <= it <= 5
+pub type Piece = word(Word) | gap | paragraph
+pub type Copies = List<List<Piece>> where 1 <= it.size <= 5
+
+pub fn spelling(word: Word) -> Text { ["to", "day", "today", "the", "The", "bread,"][word] }
+
+pub fn source(pieces: [Piece]) -> Text {
+  pieces
+    .map(piece => match piece {
+      :word(word) => spelling(word)
+      :gap => "[missing]"
+      :paragraph => "\n\n"
+    })
+    .join(" ")
+}

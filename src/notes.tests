@@ -1,0 +1,81 @@
+import ./align
+import ./passages
+import ./samples
+import ./transcription { siglum }
+
+fn notes_for(text: [Text], sources: [Str]) -> List<Note> {
+  alignments = align.align_all(text, samples.witnesses(sources))
+  collate(text, alignments, passages.ends(text, alignments))
+}
+
+// Returns each note as "lemma: reading=copies …", with ? after what's incomplete, and ! after
+// what's the editor's.
+fn summary(source: Str, sources: [Str]) -> List<Text> {
+  text = source.words().map(word => "{word}")
+  notes_for(text, sources).map(note => {
+    groups = note.groups.map(group => {
+      doubt = if group.reading.is_incomplete { "?" } else { "" }
+      "{group.reading.words.join(" ")}{doubt}={group.copies.map(index => siglum(index)).join("")}"
+    })
+
+    "{note.lemma(text).join(" ")}{if note.is_editors { "!" } else { "" }}: {groups.join(", ")}"
+  })
+}
+
+expect summary("a b", ["a b", "a\n\nb"]).is_empty()
+
+test "copies with the same reading are grouped, even if one also differs in the next word" {
+  expect summary("the quick brown fox", [
+    "the quick brown fox",
+    "the fast brown fox",
+    "the fast red fox",
+  ]) == ["quick: quick=A, fast=BC", "brown: brown=AB, red=C"]
+}
+
+test "a phrase gets one note" {
+  expect summary("a b c d e", ["a b c d e", "a e", "a e"]) == ["b c d: b c d=A, =BC"]
+  expect summary("is truly said", ["is truly said", "truly is said"])
+    == ["is truly: is truly=A, truly is=B"]
+  expect summary("go to day", ["go to day", "go today", "go to daye"])
+    == ["to day: to day=A, today=B, to daye=C"]
+}
+
+test "a missing page and an omission are different groups" {
+  expect summary("a b c d", ["a b c d", "a d", "a [missing] d"]) == ["b c: b c=A, =B, ?=C"]
+}
+
+test "a missing page doesn't support leaving it out" {
+  expect summary("a d", ["a [missing] d", "a b c d"]) == ["!: ?=A, b c=B"]
+  expect summary("a d", ["a d", "a b c d", "a b [missing] d"]) == [": =A, b c=B, b?=C"]
+}
+
+test "a note stops at the edge of a gap" {
+  expect summary("go to day", ["go today", "go to [missing]"]).all(note => not note.contains("to?"))
+  expect summary("a b c d", ["a x y d", "a b [missing] d"]) == ["b: x=A, b=B", "c!: y=A, ?=B"]
+}
+
+test "only wording that no copy has is the editor's" {
+  copies: [Str; 2] = ["we want bred now", "we wont bread now"]
+  expect summary("we want bread now", copies) == ["want: want=A, wont=B", "bread: bred=A, bread=B"]
+  expect summary("we want cake now", copies)[1] == "cake!: bred=A, bread=B"
+  expect summary("a new b", ["a b", "a b"]) == ["new!: =AB"]
+  expect summary("a", ["a b", "a b"]) == ["!: b=AB"]
+  expect summary("a guess b", ["a [missing] b"]) == ["guess!: ?=A"]
+}
+
+test "a word between two copies' omissions is the editor's" {
+  expect summary("x a b c y", ["x c y", "x a y"]) == ["a: =A, a=B", "b!: =AB", "c: c=A, =B"]
+}
+
+test "no word that the copies lack goes unlabeled" (
+  wording: List<samples.Word>,
+  copies: samples.Copies,
+) {
+  text = wording.map(word => samples.spelling(word))
+  sources = copies.map(words => samples.source(words))
+  notes = notes_for(text, sources.map(source => source[..]))
+  for at, word in text {
+    if sources.any(source => source.words().has(word)) { continue }
+    expect notes.any(note => note.is_editors and note.start <= 2 * at + 1 < note.end)
+  }
+}
