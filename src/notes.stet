@@ -24,6 +24,14 @@ pub fn Note.lemma(self, text: [Text]) -> [Text] {
   text[@start / 2..@end / 2]
 }
 
+// Whether there's more to say of the passage than that some copies are missing.
+pub fn Note.is_disputed(self, text: [Text]) -> Bool {
+  @is_editors
+    or @groups.any(
+      group => not group.reading.is_missing() and not group.reading.supports(@lemma(text))
+    )
+}
+
 pub fn reading_of(alignment: Alignment, start: Size, end: Size) -> Reading {
   var is_incomplete = false
   for slot in start..end {

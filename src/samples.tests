@@ -1,5 +1,7 @@
 // Texts for the other tests.
 import random
+import ./edition { Edition }
+import ./prose { Prose }
 import ./transcription { Transcription }
 
 pub fn witnesses(sources: [Str]) -> List<Frozen<Transcription>> {
@@ -37,4 +39,8 @@ pub fn source(pieces: [Piece]) -> Text {
       :paragraph => "\n\n"
     })
     .join(" ")
+}
+
+pub fn edition(text: Str, sources: [Str]) -> Edition {
+  Edition(Prose.parse(text), witnesses(sources))
 }

@@ -1,0 +1,48 @@
+// A text, its copies and all that follows from them. An Edition never changes: each new wording
+// makes a new one, so its notes can't be out of date.
+import ./align
+import ./alignment { Alignment }
+import ./lines { Line }
+import ./notes { Note }
+import ./passages
+import ./prose { Prose }
+import ./transcription { Transcription }
+
+// These copies are missing in the slots from `start` up to `end`, and not on either side.
+pub data Loss { start: Size, end: Size, copies: List<Size> }
+
+pub type Edition {
+  pub readonly text: Prose,
+  pub readonly witnesses: List<Frozen<Transcription>>,
+  pub readonly alignments: List<Alignment>,
+  pub readonly notes: List<Note>,
+  pub readonly losses: List<Loss>,
+  pub readonly lines: List<Line>,
+}
+
+fn find_losses(alignments: [Alignment]) -> List<Loss> {
+  var copies = Map<(Size, Size), List<Size>>()
+  for index, alignment in alignments {
+    var start = 0
+    for slot in 0..=alignment.slot_count() {
+      if slot < alignment.slot_count() and alignment.is_missing_at(slot) { continue }
+      if start < slot { copies.get_or_insert((start, slot), []).push(index) }
+      start = slot + 1
+    }
+  }
+
+  copies.map((range, group) => Loss { start: range.0, end: range.1, copies: group })
+}
+
+pub fn Edition.new(take text: Prose, take witnesses: List<Frozen<Transcription>>) -> Edition {
+  alignments = align.align_all(text.words, witnesses)
+  found = notes.collate(text.words, alignments, passages.ends(text.words, alignments))
+  losses = find_losses(alignments)
+  wrapped = lines.wrap(text)
+  Edition { text, witnesses, alignments, notes: found, losses, lines: wrapped }
+}
+
+// The index of the line that has this slot. A space goes with the word before it.
+pub fn Edition.line_of(self, slot: Size) -> Size {
+  @lines[1..].partition_point(line => 2 * line.start < slot)
+}
