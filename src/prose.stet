@@ -9,7 +9,9 @@ pub type Prose { pub readonly words: List<Text>, pub readonly breaks: List<Bool>
 // A blank line separates paragraphs.
 pub fn Prose.parse(source: Str) -> Prose {
   var words = List<Text>(), breaks = List<Bool>(), follows_blank_line = false
-  for line in source.lines() {
+
+  // `lines` would drop a byte-order mark, even one that's part of the first word.
+  for line in source.split('\n') {
     line_words = unicode.words(line)
     if line_words.is_empty() { follows_blank_line = true }
     for word in line_words {

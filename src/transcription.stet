@@ -49,7 +49,7 @@ fn has_half_a_mark(piece: Str) -> Bool {
 
 pub fn Transcription.parse(name: Str, source: Str) -> Transcription {
   var unmarked = "", gaps: List<Bool> = [false]
-  for index, line in source.trim_prefix("\u{feff}").lines() {
+  for index, line in source.lines() {
     pieces = split_at_marks(line)
     for marks_before, piece in pieces {
       if has_half_a_mark(piece) { fail BrokenMark { line_number: index + 1 } }
