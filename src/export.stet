@@ -1,0 +1,73 @@
+// The published edition: numbered lines, notes, and a key to the copies and the signs.
+import printf
+import unicode
+import ./apparatus { Entry }
+import ./edition { Edition }
+import ./rebuild
+import ./transcription { siglum }
+
+const note_width = 72
+const margin = 6
+
+const key = """
+  A note gives a line number, the text's words, ] and what other copies read.
+  A copy that isn't named agrees with the text, unless it's missing there.
+  |          separates the readings
+  om.        the copy omits these words
+  [missing]  the copy's page is missing or damaged, so its reading is unknown
+  frag.      the words that survive beside such a gap
+  ed.        the text is the editor's, and is found in no copy
+  ^          the place beside this word, where the text has nothing
+  …          and all the words between
+  #2         the second time that these words begin in the line
+  \\          what follows is a word, and not one of these signs
+  """
+
+// Later rows are indented, so only an entry's first row begins with a number.
+fn add_entry(edit document: Text, entry: Entry) {
+  var row = entry.label().pad_end(margin - 1), used = row.size
+  for index, part in entry.parts {
+    width = 1 + unicode.display_width(part)
+    if index > 0 and used + width > note_width {
+      document.add("{row}\n")
+      (row, used) = (" ".repeat(margin + 1), margin + 1)
+    }
+
+    row.add(" {part}")
+    used += width
+  }
+
+  document.add("{row}\n")
+}
+
+fn format(edition: Edition) -> Text {
+  var document = "TEXT\n\n"
+  for index, line in edition.lines {
+    if index > 0 and edition.text.breaks[line.start] { document.add("\n") }
+    words = edition.text.words[line.start..line.end]
+    document.add("{"{index + 1}".pad_start(margin - 2)}  {words.join(" ")}\n")
+  }
+
+  document.add("\nNOTES\n\n")
+  for entry in apparatus.entries(edition) { add_entry(edit document, entry) }
+
+  document.add("\nCOPIES\n\n")
+  for index, witness in edition.witnesses {
+    document.add("{siglum(index).pad_end(margin)}{printf.replace_control_chars(witness.name)}\n")
+  }
+
+  document.add("\nKEY\n\n{key}\n")
+  document
+}
+
+// Reads the export back before it's handed over, since a wrong note would otherwise be published.
+pub fn document(edition: Edition) -> Text {
+  written = format(edition)
+  for index, witness in edition.witnesses {
+    if rebuild.copy_words(written, siglum(index)) != witness.prose.words {
+      panic("the export doesn't give back a copy's words")
+    }
+  }
+
+  written
+}

@@ -1,0 +1,87 @@
+import ./samples
+
+test "an export has numbered lines, notes and the copies' names" {
+  edition = samples.edition("Of Bread\n\nThe poor want cheap bread.", [
+    "Of Bread The poore want bread.",
+    "[missing] The poore want cheap bread.",
+  ])
+  expect document(edition).starts_with("""
+    TEXT
+
+       1  Of Bread
+
+       2  The poor want cheap bread.
+
+    NOTES
+
+    1     Of Bread ] [missing] (B)
+    2     poor ] ed. | poore (A,B)
+    2     cheap ] om. (A)
+
+    COPIES
+
+    A     copy1.txt
+    B     copy2.txt
+
+    KEY
+    """)
+}
+
+test "a long note is wrapped" {
+  rows = document(samples.edition("a b", ["a {samples.prose_words(100, 1).join(" ")} b"])).lines()
+  expect rows.all(row => row.char_count() <= 80)
+    and rows.count(row => row.starts_with("        ")) > 3
+}
+
+fn expect_rebuilt(text: Str, sources: [Text]) {
+  edition = samples.edition(text, sources.map(source => source[..]))
+  for index, witness in edition.witnesses {
+    expect rebuild.copy_words(format(edition), siglum(index)) == witness.prose.words
+  }
+}
+
+test "every copy is rebuilt from the export" (text: List<samples.Piece>, copies: samples.Copies) {
+  expect_rebuilt(samples.source(text), copies.map(pieces => samples.source(pieces)))
+}
+
+const awkward_words: List<Text> = [
+  "]",
+  "|",
+  "…",
+  "^",
+  "om.",
+  "ed.",
+  "frag.",
+  "[missing]",
+  "#2",
+  "#",
+  "\\",
+  "\\]",
+  "(A)",
+  "NOTES",
+  "1",
+  "\n\n",
+  "\x00",
+  "\u{85}",
+]
+
+test "words that look like signs are rebuilt too" (
+  text: List<u8>,
+  first: List<u8>,
+  second: List<u8>,
+) {
+  sources = [text, first, second].map(picks => {
+    picks.map(pick => awkward_words[pick % awkward_words.size]).join(" ")
+  })
+
+  expect_rebuilt(sources[0], sources[1..])
+}
+
+test "any text is rebuilt" (text: Text, source: Text) {
+  _ = samples.witnesses([source]) catch _ { return }
+  expect_rebuilt(text, [source])
+}
+
+test "more copies than letters are told apart" {
+  expect_rebuilt("a b c", List.filled_by(60, index => "a w{index % 29} c"))
+}
