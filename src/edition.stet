@@ -46,3 +46,16 @@ pub fn Edition.new(take text: Prose, take witnesses: List<Frozen<Transcription>>
 pub fn Edition.line_of(self, slot: Size) -> Size {
   @lines[1..].partition_point(line => 2 * line.start < slot)
 }
+
+pub fn Edition.last_slot(self) -> Size { 2 * @text.words.size }
+
+pub fn Edition.note_covering(self, slot: Size) -> read Note? {
+  note = try @notes.get(@notes.partition_point(note => note.end <= slot))
+  if note.start <= slot { note } else { none }
+}
+
+// The readings to choose from at this slot. Outside a dispute, they're those of the slot alone.
+pub fn Edition.alternatives_at(self, slot: Size) -> Note {
+  if @note_covering(slot) is some(note) and note.is_disputed(@text.words) { return note }
+  notes.note_on(@text.words, @alignments, slot, slot + 1)
+}

@@ -1,0 +1,65 @@
+import ./samples
+
+// Returns what the caret is on after each motion.
+fn path(edition: Edition, motions: [Motion]) -> Text {
+  var slot = settled(edition, 0), seen = List<Text>()
+  for motion in motions {
+    slot = moved(edition, slot, motion)
+    seen.push(stop_at(edition, slot).shown)
+  }
+
+  seen.join(" ")
+}
+
+test "the caret stops at words, additions and gaps" {
+  edition = samples.edition("a b c", ["a x b c", "a b c [missing]"])
+  expect path(edition, [:left, :right, :right, :right, :right, :right, :left]) == "a ^ b c ^ ^ c"
+}
+
+test "the caret keeps near its column from line to line" {
+  text = "one two three\n\nelephant four\n\nfive"
+  motions: [Motion; 7] = [
+    :line_end,
+    :lines(1),
+    :lines(9),
+    :lines(-1),
+    :text_end,
+    :text_start,
+    :lines(-1),
+  ]
+  expect path(samples.edition(text, [text]), motions) == "three elephant five elephant five one one"
+}
+
+test "the caret jumps between disputes, and past what's only missing" {
+  edition = samples.edition("a b c d e f g h", ["a x y d e f g z", "a b c d [missing] g h"])
+  expect path(edition, [:next_note, :next_note, :next_note, :previous_note, :previous_note])
+    == "b h h b b"
+}
+
+type Key = Int where 0 <= it <= 9
+
+test "the caret is always at a stop" (
+  text: List<samples.Piece>,
+  copies: samples.Copies,
+  keys: List<Key>,
+) {
+  sources = copies.map(pieces => samples.source(pieces))
+  edition = samples.edition(samples.source(text), sources.map(source => source[..]))
+  motions: [Motion; 10] = [
+    :left,
+    :right,
+    :lines(1),
+    :lines(-1),
+    :line_start,
+    :line_end,
+    :text_start,
+    :text_end,
+    :next_note,
+    :previous_note,
+  ]
+  var slot = settled(edition, 0)
+  for key in keys {
+    slot = moved(edition, slot, motions[key])
+    expect stop_at(edition, slot).slot == slot
+  }
+}
