@@ -36,3 +36,24 @@ pub fn Prose.paragraphs(self) -> List<Text> {
 
   paragraphs
 }
+
+// The words from `start` up to `end`, with the breaks around and between them.
+pub fn Prose.part(self, start: Size, end: Size) -> Prose {
+  Prose { words: copy @words[start..end], breaks: copy @breaks[start..end + 1] }
+}
+
+// Sets the breaks before and after the words. With no words, those are the same place.
+pub fn Prose.with_edges(self, before: Bool, after: Bool) -> Prose {
+  var breaks = copy @breaks
+  breaks[0] = before
+  breaks[@words.size] = after or (before and @words.is_empty())
+  Prose { words: @words, breaks }
+}
+
+// Puts `replacement` in the place of `part(start, end)`.
+pub fn Prose.spliced(self, start: Size, end: Size, replacement: Prose) -> Prose {
+  Prose {
+    words: @words[..start] + replacement.words + @words[end..],
+    breaks: @breaks[..start] + replacement.breaks + @breaks[end + 1..],
+  }
+}

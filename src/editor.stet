@@ -1,0 +1,127 @@
+// The changes that the editor can make at the caret, and their history.
+import ./alignment { is_space }
+import ./caret { Motion }
+import ./edition { Edition }
+import ./notes { Note }
+import ./prose { Prose }
+
+// Puts `wording` in the place of the words from `start` up to `end`.
+type Change { start: Size, end: Size, wording: Prose }
+
+// Where typed words go, in relation to the word at the caret.
+pub type Placement = instead | before | after
+
+pub type Adoption = adopted | already_in_text | is_missing | no_such_reading
+
+// The large parts are Frozen, because the screen's library copies this for every key.
+pub type Editor {
+  pub readonly edition: Frozen<Edition>,
+  pub readonly caret: Size,
+  undoable: List<Frozen<Change>> = [],
+  redoable: List<Frozen<Change>> = [],
+}
+
+pub fn Editor.new(take edition: Edition) -> Editor {
+  start = caret.settled(edition, 0)
+  Editor { edition: Frozen.of(edition), caret: start }
+}
+
+pub fn Editor.move(edit self, motion: Motion) { @caret = caret.moved(@edition, @caret, motion) }
+
+pub fn Editor.alternatives(self) -> Note { @edition.alternatives_at(@caret) }
+
+// The word at the caret, or nothing if it's at a space.
+pub fn Editor.word(self) -> Text { @edition.text.words[@caret / 2..(@caret + 1) / 2].join("") }
+
+// Returns the changed text, and the change that would restore this one.
+fn Change.applied_to(self, text: Prose) -> (Prose, Change) {
+  inverse = Change {
+    start: @start,
+    end: @start + @wording.words.size,
+    wording: text.part(@start, @end),
+  }
+
+  (text.spliced(@start, @end, @wording), inverse)
+}
+
+// Rebuilds the notes for the changed text, and returns the change that undoes this one.
+fn Editor.apply(edit self, change: Change) -> Frozen<Change> {
+  (text, inverse) = change.applied_to(@edition.text)
+  @edition = Frozen.of(Edition(text, @edition.witnesses))
+  first_slot = 2 * change.start + if change.wording.words.is_empty() { 0 } else { 1 }
+  @caret = caret.settled(@edition, first_slot)
+  Frozen.of(inverse)
+}
+
+fn Editor.make(edit self, change: Change) {
+  if change.wording == @edition.text.part(change.start, change.end) { return }
+  undoing = @apply(change)
+  @undoable.push(undoing)
+  @redoable.clear()
+}
+
+// Keeps the paragraph breaks on either side.
+fn Editor.reword(edit self, start: Size, end: Size, wording: Prose) {
+  breaks = @edition.text.breaks
+  edged = wording.with_edges(breaks[start] and start < end, breaks[end])
+  @make(Change { start, end, wording: edged })
+}
+
+// `index` chooses among the groups of `alternatives()`.
+pub fn Editor.adopt(edit self, index: Size) -> Adoption {
+  note = @alternatives()
+  group = note.groups.get(index) else return :no_such_reading
+  if group.reading.is_missing() { return :is_missing }
+  if group.reading.supports(note.lemma(@edition.text.words)) { return :already_in_text }
+
+  // The words are taken from the first copy that has them, so they keep its paragraphs.
+  source = @edition.alignments[group.copies[0]]
+  wording = source.witness.prose.part(source.cuts[note.start], source.cuts[note.end])
+  (start, end) = (note.start / 2, note.end / 2)
+  if start == end and (wording.breaks[0] or wording.breaks[wording.words.size]) {
+    @make(Change { start, end, wording })
+  } else {
+    @reword(start, end, wording)
+  }
+
+  :adopted
+}
+
+// Typing nothing instead of a word deletes it. At a space, every placement is the same.
+pub fn Editor.enter(edit self, typed: Str, placement: Placement) {
+  wording = Prose.parse(typed)
+  (start, end) = (@caret / 2, (@caret + 1) / 2)
+  match placement {
+    _ if is_space(@caret) => @reword(start, end, wording)
+    :instead => @reword(start, end, wording)
+    :after => @reword(end, end, wording)
+    :before => {
+      edged = wording.with_edges(@edition.text.breaks[start], false)
+      @make(Change { start, end: start, wording: edged })
+    }
+  }
+}
+
+// Starts a paragraph at the caret, or joins the one that starts there to the one before.
+pub fn Editor.toggle_paragraph(edit self) {
+  at = @caret / 2
+  text = @edition.text
+  if at == 0 or at == text.words.size { return }
+  wording = text.part(at, at + 1).with_edges(not text.breaks[at], text.breaks[at + 1])
+  @make(Change { start: at, end: at + 1, wording })
+}
+
+// Returns false if there's nothing to undo.
+pub fn Editor.undo(edit self) -> Bool {
+  change = @undoable.pop() else return false
+  redoing = @apply(change)
+  @redoable.push(redoing)
+  true
+}
+
+pub fn Editor.redo(edit self) -> Bool {
+  change = @redoable.pop() else return false
+  undoing = @apply(change)
+  @undoable.push(undoing)
+  true
+}

@@ -1,0 +1,135 @@
+import random
+import ./samples
+
+fn editing(text: Str, sources: [Str]) -> Editor { Editor(samples.edition(text, sources)) }
+fn Editor.shown(self) -> Text { @edition.text.paragraphs().join(" / ") }
+
+test "adopting a reading changes the text, and its note" {
+  var editor = editing("the colour red", ["the colour red", "the color red"])
+  editor.move(:next_note)
+  expect editor.adopt(0) == :already_in_text and editor.adopt(2) == :no_such_reading
+  expect editor.adopt(1) == :adopted and editor.shown() == "the color red"
+  expect editor.alternatives().lemma(editor.edition.text.words).join(" ") == "color"
+  expect not editor.alternatives().is_editors
+}
+
+test "an omission can be adopted, but a missing page can't" {
+  var editor = editing("a b c d", ["a b c d", "a [missing] d", "a d"])
+  editor.move(:next_note)
+  expect editor.adopt(1) == :is_missing and editor.shown() == "a b c d"
+  expect editor.adopt(2) == :adopted and editor.shown() == "a d" and editor.word() == ""
+  expect editor.adopt(0) == :adopted and editor.shown() == "a b c d"
+}
+
+test "an adopted page keeps its paragraphs" {
+  var editor = editing("a\n\nz", ["a [missing]\n\nz", "a\n\nb c\n\nd z"])
+  editor.move(:next_note)
+  expect editor.adopt(1) == :adopted and editor.shown() == "a / b c / d z"
+}
+
+test "an adopted title stays apart from the text" {
+  var editor = editing("a b", ["a b", "Title\n\na b"])
+  expect editor.adopt(1) == :adopted and editor.shown() == "Title / a b"
+}
+
+test "a correction is the editor's unless a copy has it" {
+  var editor = editing("peas now", ["peas now", "pease now"])
+  editor.enter("peace", :instead)
+  expect editor.shown() == "peace now" and editor.alternatives().is_editors
+  editor.enter(" pease ", :instead)
+  expect editor.shown() == "pease now" and not editor.alternatives().is_editors
+}
+
+test "typed words stay in the caret's paragraph" {
+  (typed, placement, expected) = each(
+    ("x y", Placement.instead, "a / x y / c"),
+    ("x", Placement.before, "a / x b / c"),
+    ("x", Placement.after, "a / b x / c"),
+    ("", Placement.instead, "a / c"),
+    ("", Placement.before, "a / b / c"),
+  )
+  var editor = editing("a\n\nb\n\nc", ["a b c"])
+  editor.move(:right)
+  editor.enter(typed, placement)
+  expect editor.shown() == expected
+}
+
+test "a paragraph is split and joined" {
+  var editor = editing("a b c", ["a b c"])
+  editor.toggle_paragraph()
+  expect not editor.undo()
+  editor.move(:right)
+  editor.toggle_paragraph()
+  expect editor.shown() == "a / b c" and editor.word() == "b"
+  editor.toggle_paragraph()
+  expect editor.shown() == "a b c"
+}
+
+test "a new change ends what can be redone" {
+  var editor = editing("a", ["a"])
+  editor.enter("b", :instead)
+  expect editor.undo()
+  editor.enter("c", :instead)
+  expect not editor.redo() and editor.shown() == "c"
+}
+
+type Choice = Int where 0 <= it <= 3
+type Action = right | next_note | adopt(Choice) | enter(List<samples.Word>, Placement) | paragraph
+type Actions = List<Action> where it.size <= 12
+
+test "every change can be undone and redone" (copies: samples.Copies, actions: Actions) {
+  sources = copies.map(pieces => samples.source(pieces))
+  var editor = editing("to day\n\nthe bread,", sources.map(source => source[..]))
+  var versions: List<Prose> = [editor.edition.text]
+  for action in actions {
+    match action {
+      :right => editor.move(:right)
+      :next_note => editor.move(:next_note)
+      :adopt(index) => _ = editor.adopt(index)
+      :enter(words, placement) =>
+        editor.enter(words.map(word => samples.spelling(word)).join(" "), placement)
+      :paragraph => editor.toggle_paragraph()
+    }
+
+    if versions.last() != editor.edition.text { versions.push(editor.edition.text) }
+  }
+
+  for version in reverse versions[..versions.size - 1] {
+    expect editor.undo() and editor.edition.text == version
+  }
+
+  expect not editor.undo()
+  for version in versions[1..] { expect editor.redo() and editor.edition.text == version }
+}
+
+// Returns the words with about one in eight changed, dropped or added to.
+fn miscopied(words: [Text], seed: u64) -> Text {
+  var rng = random.new(seed)
+  words
+    .map(word => match rng.below(24) {
+      0 => ""
+      1 => "{word}e"
+      2 => "{word} the"
+      else => word
+    })
+    .join(" ")
+}
+
+test "adopting all of one copy's readings gives that copy" (seed: u64) {
+  original = samples.prose_words(40, seed)
+  (first, second, third) =
+    (miscopied(original, seed +% 1), miscopied(original, seed +% 2), miscopied(original, seed +% 3))
+  var editor = editing(first, [first, second, third])
+  for _ in 0..80 {
+    text = editor.edition.text.words
+    note = editor.edition.notes.first_where(note => {
+      note.groups.any(group => group.copies.has(2) and not group.reading.supports(note.lemma(text)))
+    }) else break
+
+    index = note.groups.find_where(group => group.copies.has(2)) else panic("it's in a group")
+    editor.caret = caret.settled(editor.edition, note.start)
+    expect editor.adopt(index) == :adopted
+  }
+
+  expect editor.edition.text.words == Prose.parse(third).words
+}
