@@ -47,7 +47,7 @@ fn Change.applied_to(self, text: Prose) -> (Prose, Change) {
 // Rebuilds the notes for the changed text, and returns the change that undoes this one.
 fn Editor.apply(edit self, change: Change) -> Frozen<Change> {
   (text, inverse) = change.applied_to(@edition.text)
-  @edition = Frozen.of(Edition(text, @edition.witnesses))
+  @edition = Frozen.of(Edition(text, copy @edition.witnesses))
   first_slot = 2 * change.start + if change.wording.words.is_empty() { 0 } else { 1 }
   @caret = caret.settled(@edition, first_slot)
   Frozen.of(inverse)

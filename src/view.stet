@@ -1,15 +1,110 @@
-// What the screen shows, and what each key does.
+// What the screen shows: the text, the alternatives at the caret, and the notes on its line.
 import extra/term_ui as ui
-import ./lines
-import ./prose { Prose }
+import extra/tui { Run, Style }
+import ./app { App }
+import ./notes { Group, Note }
+import ./text_pane { editors_style, muted_style }
+import ./transcription { siglum }
 
-pub fn show(text: Prose) {
-  wrapped = lines.wrap(text)
-  ui.scroll_list("text", wrapped.size, index => {
-    line = wrapped[index]
-    ui.label("{"{index + 1}".pad_start(4)}  {text.words[line.start..line.end].join(" ")}")
+const max_reading_rows = 5
+const note_rows = 3
+
+// A longer reading is shown by its first and last words.
+const max_shown_words = 8
+
+const hints = "n next note  Tab select  q quit"
+
+// This runs again after every key, so the state is changed only inside a handler.
+pub fn show(edit app: App) {
+  ui.intercept_keys(event => event is :key(key, :plain) and app.press(key))
+  if app.has_quit { ui.quit() }
+
+  title_bar(app)
+  ui.canvas((edit frame) => text_pane.draw(edit frame, app.editor))
+  readings_panel(app)
+  notes_panel(app)
+  ui.label(hints, style: muted_style)
+}
+
+fn title_bar(app: App) {
+  edition = app.editor.edition
+  ui.row(gap: 3, padding: (1, 0), style: Style { bold: true }, () => {
+    ui.label("Line {edition.line_of(app.editor.caret) + 1} of {edition.lines.size}")
+    ui.label(edition.witnesses.size.with_noun("copy", "copies"))
+    ui.label(app.entries.size.with_noun("note", "notes"))
   })
+}
 
-  if ui.is_pressed(:char('q'), help: "quit") { ui.quit() }
-  ui.key_help()
+fn shortened(words: [Text]) -> Text {
+  if words.size <= max_shown_words { return words.join(" ") }
+  "{words.first_items(4).join(" ")} … {words.last_items(3).join(" ")} ({words.size} words)"
+}
+
+fn sigla(group: Group) -> Text { group.copies.map(index => siglum(index)).join(" ") }
+
+// What has to be said of a reading besides its words.
+fn remark(group: Group, lemma: [Text]) -> Str {
+  reading = group.reading
+  if reading.is_missing() {
+    "missing, so its reading is unknown"
+  } else if reading.supports(lemma) {
+    if lemma.is_empty() { "nothing, as in the text" } else { "in the text" }
+  } else if reading.is_omission() {
+    "omitted"
+  } else if reading.is_incomplete {
+    "a fragment, beside a gap"
+  } else {
+    ""
+  }
+}
+
+fn reading_runs(note: Note, index: Size, lemma: [Text], wording: Str) -> List<Run> {
+  group = note.groups[index]
+  width = note.groups.map(other => sigla(other).size).max() else panic("there's a group")
+  [
+    Run { text: " {index + 1}  ", style: muted_style },
+    Run { text: "{sigla(group).pad_end(min(width, 20))}  ", style: Style { color: :cyan } },
+    Run { text: if wording.is_empty() { "" } else { "{wording}  " } },
+    Run { text: remark(group, lemma), style: Style { dim: true, italic: true } },
+  ]
+}
+
+// Its height doesn't depend on the caret, so the text doesn't jump about.
+fn readings_panel(app: App) {
+  edition = app.editor.edition
+  note = app.editor.alternatives()
+  lemma = note.lemma(edition.text.words)
+  rows = min(edition.witnesses.size + 1, max_reading_rows)
+  ui.panel("Readings at the caret", height: :fixed(rows + 2), () => {
+    if note.is_editors {
+      wording = if lemma.is_empty() { "Leaving this out" } else { "“{shortened(lemma)}”" }
+      ui.label(" ed. {wording} is the editor's, found in no copy", style: Style {
+        color: editors_style.color,
+      })
+    }
+
+    _ = ui.list("readings", note.groups.size, app.selected, takes_focus: false, index => {
+      wording = shortened(note.groups[index].reading.words)
+      ui.styled_text(reading_runs(note, index, lemma, wording), wraps: false)
+    })
+  })
+}
+
+// If the line's notes don't all fit, those before the caret give way.
+fn notes_panel(app: App) {
+  line = app.editor.edition.line_of(app.editor.caret)
+  var on_line = List<Size>()
+  for index, entry in app.entries.value {
+    if entry.first_line <= line <= entry.last_line { on_line.push(index) }
+  }
+
+  passed = on_line.count(index => 2 * app.entries[index].start + 1 < app.editor.caret)
+  first = max(min(passed - 1, on_line.size - note_rows), 0)
+  title = "{on_line.size.with_noun("note", "notes")} on this line"
+  ui.panel(title, height: :fixed(note_rows + 2), () => {
+    for index in on_line[first..].first_items(note_rows) {
+      entry = app.entries[index]
+      ui.label(" {entry.label()}  {entry.parts.join(" ")}")
+    }
+  })
 }
