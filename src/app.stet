@@ -2,36 +2,65 @@
 import extra/tui { Key }
 import ./apparatus { Entry }
 import ./caret { Motion }
-import ./editor { Editor }
+import ./editor { Editor, Placement }
 
 const lines_per_page = 10
+
+pub type Mode = browsing | typing(Placement)
 
 pub type App {
   pub readonly editor: Editor,
   pub readonly entries: Frozen<List<Entry>>,
   // The highlighted one of the alternatives at the caret.
   pub readonly selected: Size = 0,
+  pub readonly mode: Mode = :browsing,
+  // What's in the prompt.
+  pub typed: Text = "",
+  // It's shown until the next key.
+  pub message: Text = "",
   pub readonly has_quit: Bool = false,
 }
 
-type Command = move(Motion) | select_next | quit
+type Command =
+  | move(Motion)
+  | select_next
+  | adopt_selected
+  | adopt(Size)
+  | start_typing(Placement)
+  | delete
+  | toggle_paragraph
+  | undo
+  | redo
+  | quit
 
 table command_for(key: Key) -> Command? {
-  :left or :char('h')  => :move(:left)
-  :right or :char('l') => :move(:right)
-  :up or :char('k')    => :move(:lines(-1))
-  :down or :char('j')  => :move(:lines(1))
-  :page_up             => :move(:lines(-lines_per_page))
-  :page_down           => :move(:lines(lines_per_page))
-  :home                => :move(:line_start)
-  :end                 => :move(:line_end)
-  :char('g')           => :move(:text_start)
-  :char('G')           => :move(:text_end)
-  :char('n')           => :move(:next_note)
-  :char('N')           => :move(:previous_note)
-  :tab                 => :select_next
-  :char('q')           => :quit
-  else                 => none
+  :left or :char('h')   => :move(:left)
+  :right or :char('l')  => :move(:right)
+  :up or :char('k')     => :move(:lines(-1))
+  :down or :char('j')   => :move(:lines(1))
+  :page_up              => :move(:lines(-lines_per_page))
+  :page_down            => :move(:lines(lines_per_page))
+  :home                 => :move(:line_start)
+  :end                  => :move(:line_end)
+  :char('g')            => :move(:text_start)
+  :char('G')            => :move(:text_end)
+  :char('n')            => :move(:next_note)
+  :char('N')            => :move(:previous_note)
+  :tab                  => :select_next
+  :enter                => :adopt_selected
+  :char('e')            => :start_typing(:instead)
+  :char('i')            => :start_typing(:before)
+  :char('a')            => :start_typing(:after)
+  :delete or :char('d') => :delete
+  :char('p')            => :toggle_paragraph
+  :char('u')            => :undo
+  :char('r')            => :redo
+  :char('q')            => :quit
+  else                  => none
+}
+
+fn adoption_for(key: Key) -> Command? {
+  if key is :char(digit) and digit is '1'..='9' { :adopt(Int(digit) - Int('1')) } else { none }
 }
 
 pub fn App.new(take editor: Editor) -> App {
@@ -39,17 +68,62 @@ pub fn App.new(take editor: Editor) -> App {
   App { editor, entries }
 }
 
-// Returns false if the key means nothing.
+// Brings the notes up to date after a change to the text.
+fn App.refresh(edit self) {
+  @entries = Frozen.of(apparatus.entries(@editor.edition))
+  @selected = 0
+}
+
+fn App.adopt(edit self, index: Size) {
+  match @editor.adopt(index) {
+    :adopted => @refresh()
+    :already_in_text => @message = "The text already has that reading."
+    :is_missing => @message = "That page is missing, so it has no reading to adopt."
+    :no_such_reading => @message = "There's no reading {index + 1} here."
+  }
+}
+
+fn App.enter(edit self, typed: Str, placement: Placement) {
+  @editor.enter(typed, placement)
+  @refresh()
+}
+
+// Returns false if the key means nothing, or is for the open prompt.
 pub fn App.press(edit self, key: Key) -> Bool {
-  command = command_for(key) else return false
+  if @mode is not :browsing {
+    if key is :escape { @mode = :browsing }
+    return key is :escape
+  }
+
+  command = adoption_for(key) else command_for(key) else return false
+  @message.clear()
   match command {
     :move(motion) => {
       @editor.move(motion)
       @selected = 0
     }
     :select_next => @selected = (@selected + 1) % @editor.alternatives().groups.size
+    :adopt_selected => @adopt(@selected)
+    :adopt(index) => @adopt(index)
+    :start_typing(placement) => {
+      @mode = :typing(placement)
+      @typed = if placement is :instead { @editor.word() } else { "" }
+    }
+    :delete => @enter("", :instead)
+    :toggle_paragraph => {
+      @editor.toggle_paragraph()
+      @refresh()
+    }
+    :undo => if @editor.undo() { @refresh() } else { @message = "There's nothing to undo." }
+    :redo => if @editor.redo() { @refresh() } else { @message = "There's nothing to redo." }
     :quit => @has_quit = true
   }
 
   true
+}
+
+// Acts on what was typed at the prompt, and closes it.
+pub fn App.submit(edit self) {
+  if @mode is :typing(placement) { @enter(@typed, placement) }
+  @mode = :browsing
 }

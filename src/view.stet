@@ -2,6 +2,7 @@
 import extra/term_ui as ui
 import extra/tui { Run, Style }
 import ./app { App }
+import ./editor { Placement }
 import ./notes { Group, Note }
 import ./text_pane { editors_style, muted_style }
 import ./transcription { siglum }
@@ -12,7 +13,7 @@ const note_rows = 3
 // A longer reading is shown by its first and last words.
 const max_shown_words = 8
 
-const hints = "n next note  Tab select  q quit"
+const hints = "n next note  1-9 adopt  e correct  u undo  q quit"
 
 // This runs again after every key, so the state is changed only inside a handler.
 pub fn show(edit app: App) {
@@ -23,7 +24,29 @@ pub fn show(edit app: App) {
   ui.canvas((edit frame) => text_pane.draw(edit frame, app.editor))
   readings_panel(app)
   notes_panel(app)
-  ui.label(hints, style: muted_style)
+  bottom_row(edit app)
+}
+
+table prompt_for(placement: Placement) -> Str {
+  :instead => "Correct to:"
+  :before  => "Insert before:"
+  :after   => "Add after:"
+}
+
+fn prompt(edit app: App, title: Str) {
+  ui.row(gap: 1, () => {
+    ui.label(title, style: Style { bold: true })
+    if ui.text_input("prompt", edit app.typed) { app.submit() }
+    ui.label("Esc cancels", style: muted_style)
+  })
+}
+
+fn bottom_row(edit app: App) {
+  match app.mode {
+    :typing(placement) => prompt(edit app, prompt_for(placement))
+    :browsing if app.message.is_empty() => ui.label(hints, style: muted_style)
+    :browsing => ui.label(app.message, style: Style { bold: true })
+  }
 }
 
 fn title_bar(app: App) {

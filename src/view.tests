@@ -1,4 +1,6 @@
 // A Session runs the view with no terminal.
+import ./apparatus
+import ./edition { Edition }
 import ./editor { Editor }
 import ./samples
 
@@ -49,4 +51,58 @@ test "the caret stays in view on a narrow screen, and in a long text" {
   text = "{samples.prose_words(500, 1).join(" ")} Finis"
   var app = App(Editor(samples.edition(text, [text])))
   expect ui.highlighted_text(render(edit app, "G", (20, 14))).contains("Finis")
+}
+
+test "adopting a reading rebuilds the notes" {
+  screen = screen_after(each("n2", "n\t\r"))
+  expect screen.contains("The poor want") and screen.contains("2  poor ] poore (A)")
+}
+
+test "a typed correction is labeled as the editor's" {
+  screen = screen_after("ne\x7f\x7f\x7f\x7faupers\r")
+  expect screen.contains("“paupers” is the editor's")
+  expect screen.contains("paupers ] ed. | poore (A) | poor (B,C)")
+}
+
+test "words are inserted, added and deleted" {
+  expect screen_after("iOn q\rllaX\rgd").contains("1  q Of X Bread")
+}
+
+test "Esc abandons a correction" {
+  expect screen_after("nexyz").contains("Correct to: poorexyz")
+  expect screen_after("nexyz\x1b") == screen_after("n")
+}
+
+test "a missing page can't be adopted" {
+  screen = screen_after("nnn3")
+  expect screen.contains("no reading to adopt") and screen.contains("nothing at all")
+}
+
+test "undo and redo bring back the notes too" {
+  expect screen_after("n2u") == screen_after("n") and screen_after("n2ur") == screen_after("n2")
+  expect screen_after("u").contains("nothing to undo")
+}
+
+const useful_keys: List<Text> = [
+  "h", "l", "j", "k", "G", "n", "N", "\t", "\r", "1", "2", "3", "e", "i", "a", "d", "d", "p", "u",
+  "r",
+]
+
+type Presses = List<u8> where it.size <= 25
+
+test "any keys, on any screen, leave notes that fit the text" (
+  presses: Presses,
+  columns: u8,
+  rows: u8,
+) {
+  var app = pamphlet()
+  typed = presses.map(press => useful_keys[press % useful_keys.size]).join("")
+  _ = render(edit app, typed, (columns % 100, rows % 30))
+  edition = app.editor.edition
+  afresh = Edition(edition.text, edition.witnesses)
+  expect app.entries.value == apparatus.entries(afresh)
+}
+
+test "the whole text can be deleted, and adopted again" {
+  expect screen_after("{"dl".repeat(20)}g{"dG".repeat(20)}1").contains("The poore want ^ bread")
 }
