@@ -1,0 +1,19 @@
+test "work reads back as it was saved" (text: Text, source: Text) {
+  witness = Transcription.parse("a.txt", "{source} [missing]") catch _ { return }
+  work = Work { text: Prose.parse(text), witnesses: [Frozen.of(witness)] }
+  expect Work.from_json(work.to_json()) == work
+}
+
+expect Work.from_json(`{"paragraphs":[],"copies":[]}`) fails json.Error { .. }
+
+test "a copy is added once, and replaced only if that's asked for" {
+  var work = Work(Transcription.parse("a.txt", "one"))
+  work.add(Transcription.parse("b.txt", "one"), false)
+  work.add(Transcription.parse("a.txt", "one"), false)
+  expect work.add(Transcription.parse("a.txt", "two"), false) fails NameTaken { name: "a.txt" }
+  expect work.witnesses.map(witness => witness.source).join(" ") == "one one"
+
+  work.add(Transcription.parse("a.txt", "two"), true)
+  expect work.witnesses.map(witness => witness.source).join(" ") == "two one"
+  expect work.text.words == ["one"]
+}
