@@ -8,6 +8,9 @@ const lines_per_page = 10
 
 pub type Mode = browsing | typing(Placement)
 
+// Whether the text is on the disk. `failed` has the reason.
+pub type Saving = saved | pending | failed(Text)
+
 pub type App {
   pub readonly editor: Editor,
   pub readonly entries: Frozen<List<Entry>>,
@@ -18,6 +21,7 @@ pub type App {
   pub typed: Text = "",
   // It's shown until the next key.
   pub message: Text = "",
+  pub saving: Saving = :saved,
   pub readonly has_quit: Bool = false,
 }
 
@@ -72,6 +76,7 @@ pub fn App.new(take editor: Editor) -> App {
 fn App.refresh(edit self) {
   @entries = Frozen.of(apparatus.entries(@editor.edition))
   @selected = 0
+  if @saving is :saved { @saving = :pending }
 }
 
 fn App.adopt(edit self, index: Size) {

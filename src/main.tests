@@ -1,44 +1,177 @@
-// These tests run the real main on a fake terminal. Time is simulated, so waiting takes no time.
-import sockets { FakeSignals }
-import system { FakeDisk, FakeEnv, FakeLog, FakeStdin, FakeStdout }
-import unix { FakeTerminal }
-
-fn disk_with_a_copy() -> FakeDisk {
-  var disk = FakeDisk.new()
-  disk.files["a.txt"] = copy "Of bread".bytes
-  disk
+// These tests run the real main on a simulated machine, with a terminal and a disk.
+import extra/tui
+import server/scenarios {
+  HostProcess, becomes_true, power_loss, read_file, run_command, set_disk_fault, start_command,
+  write_file,
 }
 
-with Env = FakeEnv { vars: Map(), arguments: ["a.txt"] },
-  Fs, Disk = disk_with_a_copy(),
-  Log = FakeLog.new(),
-  Signals = FakeSignals.new(),
-  Stdin = FakeStdin { input: [], stays_open: true },
-  Stdout, Console = FakeStdout.new(),
-  Terminal = FakeTerminal.new()
-
-test "q quits, and the terminal is put back" {
-  // If the q were lost, the program would rightly keep running.
-  run_as_written()
-  Stdin.after(2s, "q")
-  expect main() == 0 and Terminal.mode is :normal
-  expect Stdout.out.contains("bread")
+fn screen(program: HostProcess) -> Text {
+  var pane = tui.Pane.new(80, 24, 0)
+  _ = pane.push(program.terminal_output().bytes)
+  pane.frame(0).text()
 }
 
-test "Ctrl-C isn't a success" {
-  run_as_written()
-  Stdin.after(1s, "\x03")
-  expect main() == 130
+// Types the keys, and waits for the screen to show the text.
+fn press(program: HostProcess, keys: Str, expected: Str) {
+  program.type_text(keys)
+  expect becomes_true(2s, () => screen(program).contains(expected))
 }
 
-test "the terminal is put back after SIGTERM" {
-  run_as_written()  // If the signal were lost, the program would rightly keep running.
-  Signals.after(1s, :term)
-  _ = main()
-  expect Terminal.mode is :normal and Signals.exit_signal == :term
+fn opened(arguments: Str) -> HostProcess {
+  program = start_command(arguments, has_terminal: true)
+  press(program, "", "Readings at the caret")
+  program
 }
 
-test "it says so if there's no terminal" {
-  Terminal.attached = false
-  expect main() == 1 and Log.lines.any(line => line.contains("can't use the terminal"))
+fn quit(program: HostProcess) {
+  program.type_text("q")
+  expect program.wait_for_exit(2s) == 0
+}
+
+fn write_copies() {
+  write_file("a.txt", "The poore want bread")
+  write_file("b.txt", "The poor want [missing]")
+}
+
+fn saved_text() -> Text {
+  work = Work.from_json(read_file("ed/work.json") else panic("it wasn't saved")) catch _ {
+    panic("it's damaged")
+  }
+
+  work.text.words.join(" ")
+}
+
+fn expect_refused(arguments: Str, reason: Str) {
+  result = run_command(arguments)
+  expect result.exit_code == 1 and result.stderr.contains(reason)
+}
+
+test "an edition is started, edited, exported and taken up again" with scenarios {
+  scenarios.run(main, autostart: false, () => {
+    write_copies()
+    first = opened("ed a.txt b.txt")
+    press(first, "n2x", "Exported to ed/export.txt")
+    quit(first)
+    expect read_file("ed/export.txt")?.contains("poor ] poore (A)\n1     bread ] [missing] (B)")
+      == true
+
+    write_file("c.txt", "The poor want cake")
+    second = opened("ed c.txt")
+    press(second, "G", "bread ] [missing] (B) | cake (C)")
+    expect screen(second).contains("The poor want bread")
+    quit(second)
+  })
+}
+
+test "a change is saved however the program is stopped" with scenarios {
+  scenarios.run(main, autostart: false, () => {
+    write_copies()
+    program = opened("ed a.txt b.txt")
+    press(program, "n2", "The poor want")
+    match each(0..4) {
+      0 => program.type_text("q")
+      1 => program.type_text("\x03")
+      2 => program.signal(:term)
+      else => program.signal(:hup)
+    }
+
+    expect program.wait_for_exit(2s) is not none and saved_text() == "The poor want bread"
+  })
+}
+
+test "what's shown as saved survives a power cut" with scenarios {
+  scenarios.run(main, autostart: false, () => {
+    write_copies()
+    program = opened("ed a.txt b.txt")
+    press(program, "n2", "Saved\n    1░ The poor want")
+    power_loss()
+    expect saved_text() == "The poor want bread"
+  })
+}
+
+test "a failed save is shown, and tried again" with scenarios {
+  scenarios.run(main, autostart: false, () => {
+    write_copies()
+    program = opened("ed a.txt b.txt")
+    set_disk_fault(:full)
+    press(program, "n2", "NOT SAVED")
+    press(program, "x", "Not exported")
+    expect saved_text() == "The poore want bread"
+
+    set_disk_fault(:ok)
+    press(program, "", "Saved")
+    expect saved_text() == "The poor want bread"
+    quit(program)
+  })
+}
+
+test "a text that can't be saved is printed at the end" with scenarios {
+  scenarios.run(main, autostart: false, () => {
+    write_copies()
+    program = opened("ed a.txt b.txt")
+    set_disk_fault(:full)
+    program.type_text("n2q")
+    expect program.wait_for_exit(2s) == 1
+    expect screen(program).contains("The poor want bread")
+      and screen(program).contains("can't save")
+  })
+}
+
+test "two editors can't have one edition open" with scenarios {
+  scenarios.run(main, autostart: false, () => {
+    write_copies()
+    both = [
+      start_command("ed a.txt", has_terminal: true),
+      start_command("ed b.txt", has_terminal: true),
+    ]
+    expect becomes_true(2s, () => both.any(program => program.exit_code() == 1))
+    (refused, running) = if both[0].exit_code() is none {
+      (both[1], both[0])
+    } else {
+      (both[0], both[1])
+    }
+
+    expect screen(refused).contains("already open")
+    press(running, "", "1 copy")
+    quit(running)
+  })
+}
+
+test "bad input is refused, and changes nothing" with scenarios {
+  scenarios.run(main, autostart: false, () => {
+    write_copies()
+    write_file("broken.txt", "The\n[missing page")
+    write_file("latin1.txt", [0xe9])
+    write_file("other/a.txt", "Something else")
+    expect_refused("ed", "can't open the edition's folder")
+    expect_refused("other", "name the copies")
+    expect_refused("a.txt b.txt", "a.txt")
+    expect_refused("ed a.txt nowhere.txt", "nowhere.txt")
+    expect_refused("ed a.txt broken.txt", "line 2")
+    expect_refused("ed latin1.txt", "UTF-8")
+    expect_refused("ed a.txt other/a.txt", "two copies are named")
+    expect read_file("ed/work.json") is none
+
+    expect_refused("ed a.txt", "can't use the terminal")
+    before = read_file("ed/work.json")
+    write_file("ed/export.txt", "A copy")
+    expect_refused("ed ed/export.txt", "where the export goes")
+    expect_refused("ed b.txt other/a.txt", "--update")
+    expect read_file("ed/work.json") == before
+
+    write_file("ed/work.json", "shopping list")
+    expect_refused("ed a.txt", "damaged")
+    expect read_file("ed/work.json") == "shopping list"
+  })
+}
+
+test "--update replaces a transcription, and leaves the text" with scenarios {
+  scenarios.run(main, autostart: false, () => {
+    write_copies()
+    quit(opened("ed a.txt b.txt"))
+    write_file("a.txt", "The poor want bread")
+    program = opened("ed a.txt --update")
+    press(program, "", "poore ] ed. | poor (A,B)")
+    quit(program)
+  })
 }

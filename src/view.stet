@@ -13,7 +13,7 @@ const note_rows = 3
 // A longer reading is shown by its first and last words.
 const max_shown_words = 8
 
-const hints = "n next note  1-9 adopt  e correct  u undo  q quit"
+const hints = "n next note  1-9 adopt  e correct  u undo  x export  q quit"
 
 // This runs again after every key, so the state is changed only inside a handler.
 pub fn show(edit app: App) {
@@ -55,6 +55,11 @@ fn title_bar(app: App) {
     ui.label("Line {edition.line_of(app.editor.caret) + 1} of {edition.lines.size}")
     ui.label(edition.witnesses.size.with_noun("copy", "copies"))
     ui.label(app.entries.size.with_noun("note", "notes"))
+    match app.saving {
+      :saved => ui.label("Saved", style: muted_style)
+      :pending => ui.label("Saving", style: muted_style)
+      :failed(reason) => ui.label("NOT SAVED: {reason}", style: Style { color: :red }, width: :fill)
+    }
   })
 }
 
