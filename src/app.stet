@@ -6,7 +6,7 @@ import ./editor { Editor, Placement }
 
 const lines_per_page = 10
 
-pub type Mode = browsing | typing(Placement)
+pub type Mode = browsing | typing(Placement) | searching | choosing_line
 
 // Whether the text is on the disk. `failed` has the reason.
 pub type Saving = saved | pending | failed(Text)
@@ -22,6 +22,7 @@ pub type App {
   // It's shown until the next key.
   pub message: Text = "",
   pub saving: Saving = :saved,
+  last_query: Text = "",
   pub readonly has_quit: Bool = false,
 }
 
@@ -35,6 +36,8 @@ type Command =
   | toggle_paragraph
   | undo
   | redo
+  | search
+  | choose_line
   | quit
 
 table command_for(key: Key) -> Command? {
@@ -59,6 +62,8 @@ table command_for(key: Key) -> Command? {
   :char('p')            => :toggle_paragraph
   :char('u')            => :undo
   :char('r')            => :redo
+  :char('/')            => :search
+  :char(':')            => :choose_line
   :char('q')            => :quit
   else                  => none
 }
@@ -93,6 +98,21 @@ fn App.enter(edit self, typed: Str, placement: Placement) {
   @refresh()
 }
 
+fn App.search(edit self, query: Str) {
+  @last_query = query
+  if not @editor.find(query) { @message = "The text doesn't have “{query}”." }
+}
+
+fn App.go_to_line(edit self, typed: Str) {
+  line_count = @editor.edition.lines.size
+  if typed.trim().to_int() is some(number) and 1 <= number <= line_count {
+    @editor.move(:text_start)
+    @editor.move(:lines(number - 1))
+  } else {
+    @message = "The lines are numbered from 1 to {line_count}."
+  }
+}
+
 // Returns false if the key means nothing, or is for the open prompt.
 pub fn App.press(edit self, key: Key) -> Bool {
   if @mode is not :browsing {
@@ -121,6 +141,8 @@ pub fn App.press(edit self, key: Key) -> Bool {
     }
     :undo => if @editor.undo() { @refresh() } else { @message = "There's nothing to undo." }
     :redo => if @editor.redo() { @refresh() } else { @message = "There's nothing to redo." }
+    :search => (@mode, @typed) = (:searching, @last_query)
+    :choose_line => (@mode, @typed) = (:choosing_line, "")
     :quit => @has_quit = true
   }
 
@@ -129,6 +151,13 @@ pub fn App.press(edit self, key: Key) -> Bool {
 
 // Acts on what was typed at the prompt, and closes it.
 pub fn App.submit(edit self) {
-  if @mode is :typing(placement) { @enter(@typed, placement) }
+  match @mode {
+    :typing(placement) => @enter(@typed, placement)
+    :searching => @search(@typed)
+    :choosing_line => @go_to_line(@typed)
+    :browsing => {}
+  }
+
+  @selected = 0
   @mode = :browsing
 }

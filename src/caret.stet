@@ -1,4 +1,5 @@
 // Where the caret can rest, and how it moves. Its position is a slot (see alignment.stet).
+import text_search
 import unicode
 import ./alignment { is_space }
 import ./edition { Edition }
@@ -97,4 +98,26 @@ pub fn moved(edition: Edition, slot: Size, motion: Motion) -> Size {
       settled(edition, note?.start else slot)
     }
   }
+}
+
+// Returns the next place where these words are, going round from the end to the start. Case and
+// accents are ignored, and each of them can be part of a word.
+pub fn find(edition: Edition, slot: Size, query: Str) -> Size? {
+  wanted = unicode.words(query).map(word => text_search.fold(word))
+  words = edition.text.words.map(word => text_search.fold(word))
+  for distance in 0..words.size {
+    start = ((slot + 1) / 2 + distance) % words.size
+    if starts_with_matches(words[start..], wanted) { return 2 * start + 1 }
+  }
+
+  none
+}
+
+fn starts_with_matches(words: [Text], wanted: [Text]) -> Bool {
+  if words.size < wanted.size { return false }
+  for at, part in wanted {
+    if not words[at].contains(part) { return false }
+  }
+
+  true
 }

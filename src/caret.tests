@@ -63,3 +63,10 @@ test "the caret is always at a stop" (
     expect stop_at(edition, slot).slot == slot
   }
 }
+
+test "a search goes forward and round, and ignores case and accents" {
+  edition = samples.edition("The café, the cat", ["The"])
+  expect find(edition, 1, "THE") == 5 and find(edition, 5, "the") == 1
+  expect find(edition, 5, "the cafe") == 1 and find(edition, 1, "cat the") is none
+  expect find(samples.edition("", ["a"]), 0, "a") is none
+}

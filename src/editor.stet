@@ -28,6 +28,12 @@ pub fn Editor.new(take edition: Edition) -> Editor {
 
 pub fn Editor.move(edit self, motion: Motion) { @caret = caret.moved(@edition, @caret, motion) }
 
+// Returns false if the text doesn't have these words.
+pub fn Editor.find(edit self, query: Str) -> Bool {
+  @caret = caret.find(@edition, @caret, query) else return false
+  true
+}
+
 pub fn Editor.alternatives(self) -> Note { @edition.alternatives_at(@caret) }
 
 // The word at the caret, or nothing if it's at a space.

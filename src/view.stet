@@ -44,6 +44,8 @@ fn prompt(edit app: App, title: Str) {
 fn bottom_row(edit app: App) {
   match app.mode {
     :typing(placement) => prompt(edit app, prompt_for(placement))
+    :searching => prompt(edit app, "Find:")
+    :choosing_line => prompt(edit app, "Go to line:")
     :browsing if app.message.is_empty() => ui.label(hints, style: muted_style)
     :browsing => ui.label(app.message, style: Style { bold: true })
   }

@@ -107,3 +107,14 @@ test "any keys, on any screen, leave notes that fit the text" (
 test "the whole text can be deleted, and adopted again" {
   expect screen_after("{"dl".repeat(20)}g{"dG".repeat(20)}1").contains("The poore want ^ bread")
 }
+
+test "a search is repeated by Enter" {
+  expect screen_after("/want\r").contains("1  A B C  want")
+  expect screen_after("/want\r/\rd").contains("the rich ^ nothing")
+  expect screen_after("/cake\r").contains("doesn't have “cake”")
+}
+
+test "the caret goes to a line by its number" {
+  expect screen_after(":2\r").contains("Line 2 of 2")
+  expect screen_after(":{each("0", "3", "x", "99999999999999999999")}\r").contains("from 1 to 2")
+}
