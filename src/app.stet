@@ -6,7 +6,13 @@ import ./editor { Editor, Placement }
 
 const lines_per_page = 10
 
-pub type Mode = browsing | typing(Placement) | searching | choosing_line
+pub type Mode =
+  | browsing
+  | typing(Placement)
+  | searching
+  | choosing_line
+  | viewing_readings
+  | viewing_help
 
 // Whether the text is on the disk. `failed` has the reason.
 pub type Saving = saved | pending | failed(Text)
@@ -38,6 +44,8 @@ type Command =
   | redo
   | search
   | choose_line
+  | view_readings
+  | view_help
   | quit
 
 table command_for(key: Key) -> Command? {
@@ -64,6 +72,8 @@ table command_for(key: Key) -> Command? {
   :char('r')            => :redo
   :char('/')            => :search
   :char(':')            => :choose_line
+  :char('v')            => :view_readings
+  :char('?')            => :view_help
   :char('q')            => :quit
   else                  => none
 }
@@ -113,7 +123,7 @@ fn App.go_to_line(edit self, typed: Str) {
   }
 }
 
-// Returns false if the key means nothing, or is for the open prompt.
+// Returns false if the key means nothing, or is for the open prompt or dialog.
 pub fn App.press(edit self, key: Key) -> Bool {
   if @mode is not :browsing {
     if key is :escape { @mode = :browsing }
@@ -143,6 +153,8 @@ pub fn App.press(edit self, key: Key) -> Bool {
     :redo => if @editor.redo() { @refresh() } else { @message = "There's nothing to redo." }
     :search => (@mode, @typed) = (:searching, @last_query)
     :choose_line => (@mode, @typed) = (:choosing_line, "")
+    :view_readings => @mode = :viewing_readings
+    :view_help => @mode = :viewing_help
     :quit => @has_quit = true
   }
 
@@ -155,7 +167,7 @@ pub fn App.submit(edit self) {
     :typing(placement) => @enter(@typed, placement)
     :searching => @search(@typed)
     :choosing_line => @go_to_line(@typed)
-    :browsing => {}
+    :browsing | :viewing_readings | :viewing_help => {}
   }
 
   @selected = 0

@@ -13,7 +13,29 @@ const note_rows = 3
 // A longer reading is shown by its first and last words.
 const max_shown_words = 8
 
-const hints = "n next note  1-9 adopt  e correct  u undo  x export  q quit"
+const remark_style = Style { dim: true, italic: true }
+
+const hints = "n next note  1-9 adopt  e correct  u undo  x export  ? help  q quit"
+
+const help = """
+  Arrows, h j k l   move by words and lines, or further by PgUp PgDn
+  Home End, g G     go to the ends of the line, or of the text
+  n N               go to the next note, or the previous one
+  / :               find words, or go to a line
+  1-9               adopt that reading, or choose by Tab and Enter
+  v                 view the readings in full, with the copies' names
+  e                 correct the word
+  i a               insert words before it, or add them after it
+  d                 delete it
+  p                 start a paragraph at it, or join two
+  u r               undo, or redo
+  x                 export the numbered lines and the notes
+  q                 quit. Every change is saved as it's made
+
+  Yellow words are disputed, and magenta italics are the editor's own.
+  ^ is a place where a copy has more words, or a gap.
+  ░ is beside the lines that a copy is missing.
+  """
 
 // This runs again after every key, so the state is changed only inside a handler.
 pub fn show(edit app: App) {
@@ -25,6 +47,10 @@ pub fn show(edit app: App) {
   readings_panel(app)
   notes_panel(app)
   bottom_row(edit app)
+  if app.mode is :viewing_readings { readings_dialog(app) }
+  if app.mode is :viewing_help {
+    ui.dialog("help", "Keys", width: :fixed(72), () => ui.text(help))
+  }
 }
 
 table prompt_for(placement: Placement) -> Str {
@@ -46,6 +72,8 @@ fn bottom_row(edit app: App) {
     :typing(placement) => prompt(edit app, prompt_for(placement))
     :searching => prompt(edit app, "Find:")
     :choosing_line => prompt(edit app, "Go to line:")
+    :viewing_readings | :viewing_help =>
+      ui.label("Esc closes  PgUp and PgDn scroll", style: muted_style)
     :browsing if app.message.is_empty() => ui.label(hints, style: muted_style)
     :browsing => ui.label(app.message, style: Style { bold: true })
   }
@@ -95,7 +123,7 @@ fn reading_runs(note: Note, index: Size, lemma: [Text], wording: Str) -> List<Ru
     Run { text: " {index + 1}  ", style: muted_style },
     Run { text: "{sigla(group).pad_end(min(width, 20))}  ", style: Style { color: :cyan } },
     Run { text: if wording.is_empty() { "" } else { "{wording}  " } },
-    Run { text: remark(group, lemma), style: Style { dim: true, italic: true } },
+    Run { text: remark(group, lemma), style: remark_style },
   ]
 }
 
@@ -117,6 +145,21 @@ fn readings_panel(app: App) {
       wording = shortened(note.groups[index].reading.words)
       ui.styled_text(reading_runs(note, index, lemma, wording), wraps: false)
     })
+  })
+}
+
+fn readings_dialog(app: App) {
+  edition = app.editor.edition
+  note = app.editor.alternatives()
+  ui.dialog("in full", "Readings in full", width: :percent(90), gap: 1, () => {
+    for index, group in note.groups {
+      names = group.copies.map(at => "{siglum(at)} ({edition.witnesses[at].name})").join(", ")
+      ui.styled_text([
+        Run { text: "{index + 1}  {names}  ", style: Style { color: :cyan } },
+        Run { text: remark(group, note.lemma(edition.text.words)), style: remark_style },
+        Run { text: "\n{group.reading.words.join(" ")}" },
+      ])
+    }
   })
 }
 

@@ -118,3 +118,18 @@ test "the caret goes to a line by its number" {
   expect screen_after(":2\r").contains("Line 2 of 2")
   expect screen_after(":{each("0", "3", "x", "99999999999999999999")}\r").contains("from 1 to 2")
 }
+
+test "the help is shown until Esc, and other keys do nothing meanwhile" {
+  expect screen_after("?").contains("adopt that reading")
+  expect screen_after("?d\x1b") == screen_after("")
+}
+
+test "a long reading is shortened, and can be viewed in full" {
+  page = List.filled_by(600, n => "w{n}").join(" ")
+  var app = App(Editor(samples.edition("a z", ["a [missing] z", "a {page} z"])))
+  expect render(edit app, "n").text().contains("w0 w1 w2 w3 … w597 w598 w599 (600 words)")
+
+  opened = render(edit app, "v").text()
+  expect opened.contains("B (copy2.txt)") and opened.contains("w100 ")
+  expect render(edit app, "\x1b[6~".repeat(4)).text().contains("w590 ")
+}
