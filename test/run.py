@@ -1,0 +1,119 @@
+#!/usr/bin/env python3
+"""Edits a long pamphlet in the built program, $PROGRAM, on a pseudo-terminal, and then rebuilds
+every copy from the export by following its key. Usage: run.py [WORDS [COPIES]]"""
+import fcntl
+import os
+import pty
+import random
+import re
+import select
+import struct
+import subprocess
+import sys
+import termios
+import time
+
+WORDS = int(sys.argv[1]) if len(sys.argv) > 1 else 20_000
+COPIES = int(sys.argv[2]) if len(sys.argv) > 2 else 12
+PAGE = 300
+EDITS = 20
+
+rng = random.Random(1)
+vocabulary = ["".join(rng.choices("etaoinshrdlu", k=rng.randint(2, 9))) for _ in range(3000)]
+original = rng.choices(vocabulary, [1 / (rank + 1) for rank in range(3000)], k=WORDS)
+
+
+def miscopied(words):
+    """Changes about one word in 30. Nothing is omitted, so any om. in the export is a mistake."""
+    return [word + "e" if rng.randrange(30) == 0 else word for word in words]
+
+
+def write_copies():
+    """Returns each copy's words. All but the first have lost a page."""
+    copies = {}
+    for index in range(COPIES):
+        words = miscopied(original)
+        start = rng.randrange(WORDS - PAGE)
+        pieces = [words[:start], words[start + PAGE:]] if index else [words]
+        name = f"copy{index}.txt"
+        with open(name, "w") as file:
+            file.write("\n[missing]\n".join(" ".join(piece) for piece in pieces))
+        copies[name] = sum(pieces, [])
+    return copies
+
+
+def wait_for(keyboard, expected):
+    output = b""
+    while expected not in output:
+        assert select.select([keyboard], [], [], 60)[0], f"it didn't show {expected}"
+        output += os.read(keyboard, 65536)
+
+
+def edit(names):
+    keyboard, terminal = pty.openpty()
+    fcntl.ioctl(terminal, termios.TIOCSWINSZ, struct.pack("4H", 24, 80, 0, 0))
+    program = subprocess.Popen([os.environ["PROGRAM"], "ed", *names], stdin=terminal, stdout=terminal)
+    os.close(terminal)
+    try:
+        wait_for(keyboard, b"Readings")
+        started = time.monotonic()
+        os.write(keyboard, b"nnn2" * (EDITS - 1) + b"ne!\r:0\r")
+        wait_for(keyboard, b"numbered")
+        print(f"{(time.monotonic() - started) / EDITS * 1000:.0f} ms for each change")
+        os.write(keyboard, b"xq")
+        try:
+            wait_for(keyboard, b"\0")
+        except OSError:
+            pass  # On Linux, this is how a read says that the program has closed the terminal.
+        assert program.wait(60) == 0
+    finally:
+        program.kill()
+
+
+def locate(text, line_starts, number, quote):
+    occurrence = int(quote.pop()[1:]) if quote[-1].startswith("#") else 1
+    line = range(line_starts[number - 1], line_starts[number])
+    start = [at for at in line if text[at:at + len(quote)] == quote][occurrence - 1]
+    return start, start + len(quote)
+
+
+def rebuilt(text_rows, notes, siglum):
+    text, line_starts = [], [0]
+    for row in text_rows:
+        text += row.split()[1:]
+        line_starts.append(len(text))
+
+    words = [[word] for word in text]
+    for note in notes:
+        head, readings = note.split(" ] ")
+        label, *lemma = head.split()
+        lines = [int(number) for number in label.split("-")]
+        for reading in readings.split(" | "):
+            *wording, sigla = reading.split()
+            if siglum not in sigla.strip("()").split(","):
+                continue
+            if "…" in lemma:
+                middle = lemma.index("…")
+                start, _ = locate(text, line_starts, lines[0], lemma[:middle])
+                _, end = locate(text, line_starts, lines[-1], lemma[middle + 1:])
+            else:
+                start, end = locate(text, line_starts, lines[0], lemma[:])
+            words[start:end] = [[] for _ in range(start, end)]
+            words[start] = [word for word in wording if word != "[missing]"]
+    return [word for place in words for word in place]
+
+
+copies = write_copies()
+edit(copies)
+with open("ed/export.txt") as file:
+    _, text, notes, listed, _ = re.split(r"^(?:TEXT|NOTES|COPIES|KEY)\n", file.read(), flags=re.M)
+
+notes = re.sub(r"\n +", " ", notes).strip().splitlines()
+assert not [note for note in notes if " om. " in note]
+assert len([note for note in notes if " ed. " in note]) == 1
+rows = [row for row in text.splitlines() if row]
+for row in listed.strip().splitlines():
+    siglum, name = row.split()
+    assert rebuilt(rows, notes, siglum) == copies.pop(name), name
+assert not copies
+print(f"{COPIES} copies were rebuilt from {len(rows)} lines and {len(notes)} notes")
