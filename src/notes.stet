@@ -33,6 +33,20 @@ pub fn Note.is_disputed(self, text: [Text]) -> Bool {
 }
 
 pub fn reading_of(alignment: Alignment, start: Size, end: Size) -> Reading {
+  claim result.words == alignment.words_in(start, end)
+  claim result.is_incomplete == any slot in start..end { alignment.is_missing_at(slot) }
+
+  // However a copy is aligned, it's never said to omit words, or to agree that there are none, at a
+  // place where its transcription marks a gap.
+  claim if start < end
+      and result.words.is_empty()
+      and alignment.witness.gaps[alignment.cuts[start]] {
+    result.is_missing() and not result.is_omission() and not result.supports([])
+  }
+
+  // Nor is a copy that has no gaps ever called incomplete.
+  claim if result.is_incomplete { alignment.witness.gaps.has(true) }
+
   var is_incomplete = false
   for slot in start..end {
     if alignment.is_missing_at(slot) { is_incomplete = true }
@@ -41,10 +55,30 @@ pub fn reading_of(alignment: Alignment, start: Size, end: Size) -> Reading {
   Reading { words: copy alignment.words_in(start, end), is_incomplete }
 }
 
+// Each copy is in the group that has its reading, no two groups have the same reading, and no
+// group has any other copy.
+spec fn is_grouping(groups: [Group], readings: [Reading]) -> Bool {
+  (every index in 0..readings.size {
+    any group in groups { group.copies.has(index) }
+  })
+    and (every group in groups {
+      group.copies.size > 0 and every index in group.copies {
+        index < readings.size and readings[index] == group.reading
+      }
+    })
+    and (every i in 0..groups.size {
+      every j in 0..i { groups[i].reading != groups[j].reading }
+    })
+}
+
 // The groups are in the order of their first copies.
-fn group(readings: [Reading]) -> List<Group> {
+fn grouped(readings: [Reading]) -> List<Group> {
+  claim is_grouping(result, readings)
+
   var groups = List<Group>()
   for index, reading in readings {
+    invariant is_grouping(groups, readings[..index])
+
     if groups.find_where(group => group.reading == reading) is some(at) {
       groups[at].copies.push(index)
     } else {
@@ -55,21 +89,87 @@ fn group(readings: [Reading]) -> List<Group> {
   groups
 }
 
+// Whether each copy has been aligned with a text of this many words.
+pub fn fits(alignments: [Alignment], word_count: Size) -> Bool {
+  alignments.all(alignment => alignment.cuts.size == 2 * word_count + 2)
+}
+
+spec fn stretch(alignment: Alignment, start: Int, end: Int) -> [Text] {
+  if not 0 <= start <= end < alignment.cuts.size { return [] }
+  alignment.witness.prose.words[alignment.cuts[start]..alignment.cuts[end]]
+}
+
+// The words that a note gives for a copy.
+spec fn words_for(note: Note, index: Int) -> [Text] {
+  at = note.groups.find_where(group => group.copies.any(member => member == index)) else return []
+  note.groups[at].reading.words
+}
+
+// What a reader gets for a copy, up to the slot `end`, by putting its readings into the text.
+pub spec fn rebuilt(text: [Text], notes: [Note], index: Int, end: Int) -> [Text] {
+  if not 0 <= end / 2 <= text.size { return [] }
+  last = notes.last() else return text[..end / 2]
+  if last.end > end { return [] }
+  rebuilt(text, notes[..notes.size - 1], index, last.start)
+    + words_for(last, index)
+    + text[last.end / 2..end / 2]
+}
+
 pub fn note_on(text: [Text], alignments: [Alignment], start: Size, end: Size) -> Note {
+  require start <= end <= 2 * text.size + 1, fits(alignments, text.size)
+  claim result.start == start and result.end == end
+  claim is_grouping(result.groups, alignments.map(alignment => reading_of(alignment, start, end)))
+  claim every index in 0..alignments.size {
+    words_for(result, index) == stretch(alignments[index], start, end)
+  }
+
+  // Words are the editor's exactly when no copy has them here.
+  claim if start / 2 < end / 2 {
+    result.is_editors == every alignment in alignments {
+      stretch(alignment, start, end) != text[start / 2..end / 2]
+    }
+  }
+
+  // Leaving words out is hers exactly when every copy either has some or is missing.
+  claim if start / 2 == end / 2 {
+    result.is_editors
+      == ((any alignment in alignments { stretch(alignment, start, end).size > 0 })
+        and every alignment in alignments {
+          stretch(alignment, start, end).size > 0
+            or any slot in start..end { alignment.is_missing_at(slot) }
+        })
+  }
+
   lemma = text[start / 2..end / 2]
   readings = alignments.map(alignment => reading_of(alignment, start, end))
 
   // Where every copy is missing and the text has nothing either, the editor has made no choice.
   is_blank = lemma.is_empty() and readings.all(reading => reading.words.is_empty())
   is_editors = not is_blank and not readings.any(reading => reading.supports(lemma))
-  Note { start, end, groups: group(readings), is_editors }
+  Note { start, end, groups: grouped(readings), is_editors }
 }
 
 // Returns a note for each passage in which some copy's words aren't the text's. `ends` has the slot
 // after each passage, in order.
 pub fn collate(text: [Text], alignments: [Alignment], ends: [Size]) -> List<Note> {
+  require fits(alignments, text.size), ends.is_sorted(), ends.last() == 2 * text.size + 1
+  claim every index in 0..alignments.size {
+    rebuilt(text, result, index, 2 * text.size + 1) == alignments[index].witness.prose.words
+  }
+
+  claim every note in result { note == note_on(text, alignments, note.start, note.end) }
+
   var notes = List<Note>(), start = 0
-  for end in ends {
+  for at, end in ends {
+    invariant start == if at == 0 { 0 } else { ends[at - 1] }
+    invariant every note in notes {
+      note.end <= start and note == note_on(text, alignments, note.start, note.end)
+    }
+
+    invariant every index in 0..alignments.size {
+      rebuilt(text, notes, index, start) == stretch(alignments[index], 0, start)
+    }
+
     if alignments.any(alignment => alignment.words_in(start, end) != text[start / 2..end / 2]) {
       notes.push(note_on(text, alignments, start, end))
     }
