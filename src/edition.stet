@@ -19,6 +19,20 @@ pub type Edition {
   pub readonly losses: List<Loss>,
   pub readonly lines: List<Line>,
 }
+  // Each copy's words can be rebuilt from this text and these notes.
+  claim every index, witness in @witnesses {
+    notes.rebuilt(@text.words, @notes, index, 2 * @text.words.size + 1) == witness.prose.words
+  }
+
+  // Each note is the one for this text and these copies, so all that `note_on` claims is true of
+  // it.
+  claim @alignments.size == @witnesses.size
+    and every index, witness in @witnesses { @alignments[index].witness == witness }
+  claim notes.fits(@alignments, @text.words.size)
+  claim every note in @notes {
+    note.start <= note.end <= 2 * @text.words.size + 1
+      and note == notes.note_on(@text.words, @alignments, note.start, note.end)
+  }
 
 fn find_losses(alignments: [Alignment]) -> List<Loss> {
   var copies = Map<(Size, Size), List<Size>>()

@@ -50,6 +50,14 @@ fn Change.applied_to(self, text: Prose) -> (Prose, Change) {
   (text.spliced(@start, @end, @wording), inverse)
 }
 
+// Undoing a change restores the text exactly, with its paragraphs.
+pub proof fn is_undone_exactly(text: Prose, change: Change) {
+  require change.start <= change.end <= text.words.size
+  claim if change.applied_to(text) returns done {
+    if done.1.applied_to(done.0) returns undone { undone.0 == text }
+  }
+}
+
 // Rebuilds the notes for the changed text, and returns the change that undoes this one.
 fn Editor.apply(edit self, change: Change) -> Frozen<Change> {
   (text, inverse) = change.applied_to(@edition.text)
