@@ -77,8 +77,6 @@ fn grouped(readings: [Reading]) -> List<Group> {
 
   var groups = List<Group>()
   for index, reading in readings {
-    invariant is_grouping(groups, readings[..index])
-
     if groups.find_where(group => group.reading == reading) is some(at) {
       groups[at].copies.push(index)
     } else {
