@@ -22,13 +22,14 @@ const scrap_size = 2 * gap_margin + phrase_size
 // A position in the text, and one in the copy.
 type Pin { text: Size, other: Size }
 
-// Returns where each phrase begins, or none for one that's repeated, in order of position.
+// Returns where each phrase begins, or none for one that's repeated, in order of position. Capitals
+// and punctuation are ignored, since one transcriber may differ in them throughout.
 fn phrases(tokens: [Token]) -> Map<u64, Size?> {
   var found = Map<u64, Size?>()
   for end in phrase_size..=tokens.size {
     start = end - phrase_size
     var hash: u64 = 0
-    for token in tokens[start..end] { hash = matching.mix(hash, token.hash) }
+    for token in tokens[start..end] { hash = matching.mix(hash, token.shape) }
     found[hash] = if found.has(hash) { none } else { start }
   }
 

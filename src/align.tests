@@ -69,3 +69,10 @@ test "a moved passage leaves the rest aligned" {
   expect omitted_and_missing(alignment) == (positions(20, 40), [])
   expect alignment.words_in(400, 401) == text[20..40]
 }
+
+test "a copy that's all in capitals is still aligned around its missing pages" {
+  text = samples.prose_words(2000, 1)
+  pages = [text[..300].join(" "), text[500..1500].join(" "), text[1800..].join(" ")]
+  expect omitted_and_missing(aligned(text, pages.join(" [missing] ").upper_ascii()))
+    == ([], positions(300, 500) + positions(1500, 1800))
+}
