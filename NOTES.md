@@ -17,3 +17,20 @@
 4. Wording found in no copy is labeled as the editor's, and wording that a copy has is not.
 5. The notes always describe the text as it is now.
 6. The editor's work is never lost: a change can be undone, and it's saved or she is told that it isn't.
+
+## Other rules
+- Lines are wrapped at 64 columns, so they have the same numbers on every screen and in the export.
+  A transcription's own line breaks aren't kept.
+- Neighboring words share a note if they divide the copies in the same way, or if a copy only spaces
+  them differently ("to day" and "today"). Adopting a reading replaces all the words of its note.
+- A passage that a copy has in another place is noted as an omission and an addition.
+- Words that a copy lacks right beside its gap count as missing, since nothing could tell them apart.
+- A missing page can't be adopted. The words that survive beside it can.
+- A transcription with half a mark, such as `[missing` with no `]` on that line, is refused.
+- `[missing]` is an ordinary word if the editor types it into the text.
+- A copy is known by its file's name, without the folder, so two can't have the same name. One can
+  be removed only by editing work.json, which moves the later copies' letters up.
+- An edition can be open in one terminal at a time. Its undo history lasts until it's closed.
+- A failed save is shown in the title bar and tried again. If it still fails at the end, the text is
+  printed, and the program exits with 1.
+- export.txt is replaced each time that `x` is pressed, and at no other time.
