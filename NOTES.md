@@ -26,7 +26,8 @@
 - A passage that a copy has in another place is noted as an omission and an addition.
 - Words that a copy lacks right beside its gap count as missing, since nothing could tell them apart.
 - A missing page can't be adopted. The words that survive beside it can.
-- A transcription with half a mark, such as `[missing` with no `]` on that line, is refused.
+- A transcription with half a mark is refused. That's a bracket with no partner on its line, and the
+  word "missing" within 20 words on its open side, as in `[page 2 missing` or `missing.]`.
 - `[missing]` is an ordinary word if the editor types it into the text.
 - A copy is known by its file's name, without the folder, so two can't have the same name. One can
   be removed only by editing work.json, which moves the later copies' letters up.

@@ -19,21 +19,33 @@ pub BrokenMark is Shown {
   }
 }
 
+const mark_word = "missing"
+
+// Where a bracket has no partner, its remark is taken to run for this many words.
+const max_remark_words = 20
+
+// A word in small letters, or a bracket that has no partner on its line.
+type Term { text: Text, line_number: Size }
+
+fn Term.is_bracket(self) -> Bool { @text is "[" | "]" }
+
 // A remark in square brackets marks a gap if it begins or ends with the word "missing".
 fn marks_gap(remark: Str) -> Bool {
   lower = remark.lower_ascii()
   words = unicode.split_where(lower, c => not unicode.is_letter(c)).filter(word => word != "")
-  words.first() == "missing" or words.last() == "missing"
+  words.first() == mark_word or words.last() == mark_word
 }
 
-// Returns what stands before, between and after the line's marks.
+// Returns what stands before, between and after the line's marks. A mark may have brackets inside
+// it, as in "[page [2] missing]".
 fn split_at_marks(line: Str) -> List<Str> {
-  var pieces = List<Str>(), start = 0, opened_at: Size? = none
+  var pieces = List<Str>(), start = 0, opened_at = List<Size>()
   for at, byte in line.bytes {
-    if byte == '[' { opened_at = at }
-    if byte == ']' and opened_at.take() is some(open) and marks_gap(line[open + 1..at]) {
+    if byte == '[' { opened_at.push(at) }
+    if byte == ']' and opened_at.pop() is some(open) and marks_gap(line[open + 1..at]) {
       pieces.push(line[start..open])
       start = at + 1
+      opened_at.clear()
     }
   }
 
@@ -41,18 +53,40 @@ fn split_at_marks(line: Str) -> List<Str> {
   pieces
 }
 
-// Taking half a mark for words would turn the missing page into an omission.
-fn has_half_a_mark(piece: Str) -> Bool {
-  lower = piece.lower_ascii()
-  lower.contains("[missing") or lower.contains("missing]")
+// Leaves out the remarks that have both of their brackets.
+fn loose_terms(piece: Str, line_number: Size) -> List<Term> {
+  spaced = piece.lower_ascii().replace("[", " [ ").replace("]", " ] ")
+  var terms = List<Term>(), opened_at = List<Size>()
+  for text in unicode.split_where(spaced, c => not unicode.is_letter(c) and c is not '[' | ']') {
+    if text == "[" { opened_at.push(terms.size) }
+    if text == "]" and opened_at.pop() is some(open) {
+      terms.truncate(open)
+    } else if text != "" {
+      terms.push(Term { text, line_number })
+    }
+  }
+
+  terms
+}
+
+// Taking half a mark for words would turn the missing page into an omission or another reading.
+fn refuse_half_marks(terms: [Term]) {
+  for at, term in terms {
+    if term.text != mark_word { continue }
+    before = terms[..at].last_items(max_remark_words).last_where(other => other.is_bracket())
+    after = terms[at + 1..].first_items(max_remark_words).first_where(other => other.is_bracket())
+    if before?.text == "[" or after?.text == "]" {
+      fail BrokenMark { line_number: term.line_number }
+    }
+  }
 }
 
 pub fn Transcription.parse(name: Str, source: Str) -> Transcription {
-  var unmarked = "", gaps: List<Bool> = [false]
+  var unmarked = "", gaps: List<Bool> = [false], terms = List<Term>()
   for index, line in source.lines() {
     pieces = split_at_marks(line)
     for marks_before, piece in pieces {
-      if has_half_a_mark(piece) { fail BrokenMark { line_number: index + 1 } }
+      terms.append(loose_terms(piece, index + 1))
       if marks_before > 0 { gaps[gaps.size - 1] = true }
       gaps.grow_by(unicode.words(piece).size, false)
     }
@@ -62,6 +96,7 @@ pub fn Transcription.parse(name: Str, source: Str) -> Transcription {
     if pieces.size == 1 or not unicode.trim(rest).is_empty() { unmarked.add("{rest}\n") }
   }
 
+  refuse_half_marks(terms)
   Transcription { name, source, prose: Prose.parse(unmarked), gaps }
 }
 

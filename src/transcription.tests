@@ -17,6 +17,80 @@ expect marked("[sic] [the missing link] missing") == "[sic] [the missing link] m
 expect marked("[so [missing] on]") == "[so # on]"
 expect marked("a\n[missing page\n3] b") fails BrokenMark { line_number: 2 }
 expect marked("[page 3\nMISSING] b") fails BrokenMark { line_number: 2 }
+expect marked("a [page [2] missing.] b [missing: [A2] only] c") == "a # b # c"
+
+test "half a mark is refused, whatever stands between its bracket and its word" {
+  (source, line_number) = each(
+    ("one two three [pages 2-3\nmissing.] eight nine ten", 2),
+    ("one two three [ missing eight nine ten", 1),
+    ("one two three [page 2 missing eight nine ten", 1),
+    ("one two three [pages 2-3\nmissing eight nine ten", 2),
+    ("one two three missing: page 2] eight nine ten", 1),
+    ("one [page [2] missing) ten", 1),
+    ("one [\n\nMissing\n\n] ten", 3),
+    ("one [missing] two [missing three [sic] ten", 1),
+  )
+  expect marked(source) fails BrokenMark(mark) and mark.line_number == line_number
+}
+
+test "other brackets are words, even where the text says missing" {
+  source = each(
+    "he spoke, [dismissing] them",
+    "[1] missing persons [2]",
+    "[a long\nremark] on missing [the\npoint]",
+    "a] missing [b",
+  )
+  expect marked(source) == source.replace("\n", " ")
+}
+
+test "a stray bracket reaches for 20 words" {
+  (near, far) = ("word ".repeat(19), "word ".repeat(20))
+  expect marked(each("[{near}missing", "missing {near}]")) fails BrokenMark { line_number: 1 }
+  source = each("[{far}missing", "missing {far}]")
+  expect marked(source) == source
+}
+
+test "a mark that's wrapped anywhere, or has lost a bracket, is never taken for words" {
+  mark = each(
+    "[missing]",
+    "[ Missing ]",
+    "[pages 2-3 missing.]",
+    "[missing: two leaves, torn out]",
+    "[(p. [4]) MISSING]",
+  )
+  expect marked("one {mark} two") == "one # two"
+
+  at = each(1..mark.size)
+  is_inside_word = mark[at - 1].is_letter() and mark[at].is_letter()
+  if not is_inside_word {
+    expect marked("one {mark[..at]}\n{mark[at..]} two") fails BrokenMark { .. }
+  }
+
+  expect marked("one {mark[1..]} two") fails BrokenMark { .. }
+  expect marked("one {mark[..mark.size - 1]} two") fails BrokenMark { .. }
+}
+
+type Item = word | remark | mark | long_mark | line_break | blank_line
+
+test "the words and the gaps are just those that were written" (items: List<Item>) {
+  var source = "", expected = List<Text>()
+  for index, item in items {
+    written = match item {
+      :word => "w{index}"
+      :remark => "[w{index}]"
+      :mark => "[missing]"
+      :long_mark => "[Page {index} missing.]"
+      :line_break => "\r\n"
+      :blank_line => "\n\n"
+    }
+
+    source.add(" {written}")
+    if item is :word | :remark { expected.push(written) }
+    if item is :mark | :long_mark and expected.last() != "#" { expected.push("#") }
+  }
+
+  expect marked(source) == expected.join(" ")
+}
 
 test "a mark on a line of its own doesn't end the paragraph" {
   expect Transcription.parse("a.txt", "a\n[missing]\nb\n\nc").prose.paragraphs() == ["a b", "c"]
