@@ -3,7 +3,7 @@ import io
 import ./edition { Edition }
 import ./export
 import ./transcription { Transcription }
-import ./work { Work }
+import ./work { BrokenCopy, Work }
 
 pub data Failure { message: LogLine }
 
@@ -28,20 +28,22 @@ pub fn lock(folder: Path, may_create: Bool) -> io.Lock {
 }
 
 // Returns none if the edition hasn't been started.
-fn load(folder: Path) -> Work? {
+fn load(folder: Path, updates: [Transcription]) -> Work? {
   source = io.read(work_path(folder)) catch e {
     if e.reason is :missing { return none }
     fail Failure { message: "can't read the edition: {e}" }
   }
 
-  Work.from_json(source) catch e {
+  Work.from_json(source, updates) catch e {
+    if e is BrokenCopy(broken) { fail Failure { message: "{broken}" } }
     fail Failure { message: "the edition's work.json is damaged: {e}" }
   }
 }
 
-// Loads the edition or starts one, and adds these copies to it. It's saved if that changed it.
+// Loads the edition or starts one, and adds these copies to it. It's saved if that may have
+// changed it.
 pub fn open(folder: Path, copies: [Transcription], may_replace: Bool) -> Work {
-  saved = load(folder)
+  saved = load(folder, updates: if may_replace { copies } else { [] })
   var work = saved else {
     Work(copies.first()
       else fail Failure { message: "that folder has no edition, so name the copies to start from" })
@@ -51,7 +53,7 @@ pub fn open(folder: Path, copies: [Transcription], may_replace: Bool) -> Work {
     work.add(witness, may_replace) catch e { fail Failure { message: "{e}" } }
   }
 
-  if saved != work {
+  if may_replace or saved != work {
     save(folder, work) catch e { fail Failure { message: "can't save the edition: {e}" } }
   }
 

@@ -175,3 +175,21 @@ test "--update replaces a transcription, and leaves the text" with scenarios {
     quit(program)
   })
 }
+
+test "an edition that was saved with half a mark is kept, and --update mends it" with scenarios {
+  scenarios.run(main, autostart: false, () => {
+    write_copies()
+    saved = `{"paragraphs":["The poor want cake"],"copies":[`
+      + `{"name":"b.txt","transcription":"The poor want [ missing"}]}`
+    write_file("ed/work.json", saved)
+    for arguments in ["ed", "ed b.txt", "ed a.txt --update"] {
+      expect_refused(arguments, "b.txt: line 1: a [missing] mark needs both")
+      expect read_file("ed/work.json") == saved
+    }
+
+    quit(opened("ed b.txt --update"))
+    program = opened("ed")
+    press(program, "", "cake ] ed. | [missing] (A)")
+    quit(program)
+  })
+}

@@ -1,7 +1,7 @@
 // What's kept between sittings: the working text and the transcriptions. The notes are rebuilt.
 import json { Json }
 import ./prose { Prose }
-import ./transcription { Transcription }
+import ./transcription { BrokenMark, Transcription }
 
 pub data Work { text: Prose, witnesses: List<Frozen<Transcription>> }
 
@@ -17,6 +17,15 @@ pub data NameTaken { name: Text }
 pub NameTaken is Shown {
   fn text(self) -> LogLine {
     "the edition has a different copy named {@name}. Rename this one, or replace that one with --update"
+  }
+}
+
+// A saved copy that has half a mark, which an earlier version may have accepted.
+pub data BrokenCopy { name: Text, mark: BrokenMark }
+
+pub BrokenCopy is Shown {
+  fn text(self) -> LogLine {
+    "the edition's copy of {@name}: {@mark}. Correct that file, and load it again with --update"
   }
 }
 
@@ -43,12 +52,18 @@ pub fn Work.to_json(self) -> Text {
   "{json.pretty(json.encode(Saved { paragraphs: @text.paragraphs(), copies }))}\n"
 }
 
-pub fn Work.from_json(source: [u8]) -> Work {
+fn SavedCopy.parsed(self, updates: [Transcription]) -> Transcription {
+  Transcription.parse(@name, @transcription) catch mark {
+    updates.first_where(update => update.name == @name) else fail BrokenCopy { name: @name, mark }
+  }
+}
+
+// One of the `updates` stands in for a saved copy of the same name that can't be read, so that the
+// text isn't lost along with it.
+pub fn Work.from_json(source: [u8], updates: [Transcription] = []) -> Work {
   saved = json.decode_saved<Saved>(source)
   Work {
     text: Prose.parse(saved.paragraphs.join("\n\n")),
-    witnesses: saved.copies.map(
-      item => Frozen.of(Transcription.parse(item.name, item.transcription))
-    ),
+    witnesses: saved.copies.map(item => Frozen.of(item.parsed(updates))),
   }
 }
