@@ -3,13 +3,11 @@
 import ./align
 import ./alignment { Alignment }
 import ./lines { Line }
+import ./losses { Loss }
 import ./notes { Note }
 import ./passages
 import ./prose { Prose }
 import ./transcription { Transcription }
-
-// These copies are missing in the slots from `start` up to `end`, and not on either side.
-pub data Loss { start: Size, end: Size, copies: List<Size> }
 
 pub type Edition {
   pub readonly text: Prose,
@@ -34,26 +32,17 @@ pub type Edition {
       and note == notes.note_on(@text.words, @alignments, note.start, note.end)
   }
 
-fn find_losses(alignments: [Alignment]) -> List<Loss> {
-  var copies = Map<(Size, Size), List<Size>>()
-  for index, alignment in alignments {
-    var start = 0
-    for slot in 0..=alignment.slot_count() {
-      if slot < alignment.slot_count() and alignment.is_missing_at(slot) { continue }
-      if start < slot { copies.get_or_insert((start, slot), []).push(index) }
-      start = slot + 1
-    }
-  }
-
-  copies.map((range, group) => Loss { start: range.0, end: range.1, copies: group })
-}
+  // The losses say just where each copy is missing.
+  claim losses.are_true(@losses, @alignments)
+  claim losses.are_complete(@losses, @alignments)
+  claim losses.are_grouped(@losses)
 
 pub fn Edition.new(take text: Prose, take witnesses: List<Frozen<Transcription>>) -> Edition {
   alignments = align.align_all(text.words, witnesses)
   found = notes.collate(text.words, alignments, passages.ends(text.words, alignments))
-  losses = find_losses(alignments)
+  lost = losses.find(alignments)
   wrapped = lines.wrap(text)
-  Edition { text, witnesses, alignments, notes: found, losses, lines: wrapped }
+  Edition { text, witnesses, alignments, notes: found, losses: lost, lines: wrapped }
 }
 
 // The index of the line that has this slot. A space goes with the word before it.
