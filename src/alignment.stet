@@ -8,12 +8,15 @@ import ./transcription { Transcription }
 pub fn is_space(slot: Size) -> Bool { slot % 2 == 0 }
 
 // A slot holds the copy's words from `cuts[slot]` up to `cuts[slot + 1]`. The `where` says that
-// this shares out all of them, in order, which is all that exact notes need of the search.
+// this shares out all of them, in order, and pairs at most one with each of the text's words.
+// That's all that exact notes need of the search.
 pub data Alignment { witness: Frozen<Transcription>, cuts: List<Size> }
   where cuts.size >= 2,
+    cuts.size % 2 == 0,
     cuts.is_sorted(),
     cuts[0] == 0,
-    cuts[cuts.size - 1] == witness.prose.words.size
+    cuts[cuts.size - 1] == witness.prose.words.size,
+    every slot in 0..cuts.size - 1 { is_space(slot) or cuts[slot + 1] - cuts[slot] <= 1 }
 
 pub fn Alignment.slot_count(self) -> Size { @cuts.size - 1 }
 
@@ -24,6 +27,13 @@ pub fn Alignment.words_in(self, start: Size, end: Size) -> [Text] {
 // Whether the copy is missing at this slot. A word that survives at the edge of a gap isn't, but
 // the space beside it is.
 pub fn Alignment.is_missing_at(self, slot: Size) -> Bool {
+  // A copy is only missing where it marks a gap, and never at a word that it has.
+  claim if result {
+    any gap in @cuts[slot]..@cuts[slot + 1] + 1 { @witness.gaps[gap] }
+  }
+
+  claim if result and not is_space(slot) { @words_in(slot, slot + 1).is_empty() }
+
   (from, to) = (@cuts[slot], @cuts[slot + 1])
   (from == to or is_space(slot)) and @witness.gaps[from..to + 1].has(true)
 }

@@ -44,6 +44,29 @@ pub spec fn are_grouped(losses: [Loss]) -> Bool {
   }
 }
 
+// No gap that a transcription marks goes unnoticed, however the copy is aligned.
+pub proof fn has_every_gap(losses: [Loss], alignments: [Alignment], index: Size, gap: Size) {
+  require are_complete(losses, alignments), are_true(losses, alignments), index < alignments.size
+  require gap < alignments[index].witness.gaps.size, alignments[index].witness.gaps[gap]
+  claim any loss in losses {
+    loss.copies.has(index)
+      and alignments[index].cuts[loss.start] <= gap <= alignments[index].cuts[loss.end]
+  }
+
+  spec alignment = alignments[index]
+  spec slot = space_holding(alignment, gap, alignment.cuts.size - 2)
+  prove lacks(alignment, slot)
+}
+
+// The last space, up to `slot`, that begins at or before this place in the copy.
+spec fn space_holding(alignment: Alignment, gap: Int, slot: Int) -> Int {
+  require 0 <= slot < alignment.cuts.size - 1, slot % 2 == 0, 0 <= gap <= alignment.cuts[slot + 1]
+  claim 0 <= result <= slot and result % 2 == 0
+  claim alignment.cuts[result] <= gap <= alignment.cuts[result + 1]
+
+  if alignment.cuts[slot] <= gap { slot } else { space_holding(alignment, gap, slot - 2) }
+}
+
 fn missing_stretches(alignment: Alignment) -> List<(Size, Size)> {
   claim every range in result { is_whole_stretch(alignment, range.0, range.1) }
   claim every slot in 0..alignment.cuts.size {
