@@ -1,6 +1,7 @@
 // The notes in their printed form.
 import ./edition { Edition }
 import ./notes { Group, Note }
+import ./selection
 import ./transcription { siglum }
 
 pub table Sign | mark: Str {
@@ -83,9 +84,13 @@ fn variant(group: Group) -> List<Text> {
   parts
 }
 
-fn entry(edition: Edition, start: Size, end: Size, variants: [List<Text>]) -> Entry {
+fn entry(edition: Edition, note: Note) -> Entry {
+  var readings = note.dissenters(edition.text.words).map(group => variant(group))
+  if note.is_editors { readings.insert(0, [Sign.editors.mark]) }
+
+  (start, end) = (note.start / 2, note.end / 2)
   var parts = lemma(edition, start, end)
-  for index, reading in variants {
+  for index, reading in readings {
     parts.push(if index == 0 { Sign.lemma_end.mark } else { Sign.separator.mark })
     parts.extend(reading)
   }
@@ -95,30 +100,6 @@ fn entry(edition: Edition, start: Size, end: Size, variants: [List<Text>]) -> En
   Entry { start, end, first_line, last_line, parts }
 }
 
-// Copies that agree with the text aren't named.
-fn note_entry(edition: Edition, note: Note) -> Entry {
-  var variants = List<List<Text>>()
-  if note.is_editors { variants.push([Sign.editors.mark]) }
-  for group in note.groups {
-    agrees = group.reading.supports(note.lemma(edition.text.words))
-    if not agrees { variants.push(variant(group)) }
-  }
-
-  entry(edition, note.start / 2, note.end / 2, variants)
-}
-
-// A missing page gets one entry, however many others fall inside it.
 pub fn entries(edition: Edition) -> List<Entry> {
-  var found = edition.notes
-    .filter(note => note.is_disputed(edition.text.words))
-    .map(note => note_entry(edition, note))
-  noted = Set.of(found.map(item => (item.start, item.end)))
-  for loss in edition.losses {
-    (start, end) = (loss.start / 2, loss.end / 2)
-    if noted.has((start, end)) { continue }
-    found.push(entry(edition, start, end, [[Sign.missing.mark, sigla(loss.copies)]]))
-  }
-
-  found.sort_by(item => (item.start, item.start < item.end, -item.end))
-  found
+  selection.printed_notes(edition).map(note => entry(edition, note))
 }

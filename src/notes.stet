@@ -24,8 +24,20 @@ pub fn Note.lemma(self, text: [Text]) -> [Text] {
   text[@start / 2..@end / 2]
 }
 
+// The groups that a printed note names. The others agree with the text.
+pub fn Note.dissenters(self, text: [Text]) -> List<Group> {
+  @groups.filter(group => not group.reading.supports(@lemma(text)))
+}
+
 // Whether there's more to say of the passage than that some copies are missing.
 pub fn Note.is_disputed(self, text: [Text]) -> Bool {
+  claim if @start <= @end <= 2 * text.size + 1 {
+    result
+      == (@is_editors or any group in @groups {
+        not group.reading.is_missing() and group.reading.words != text[@start / 2..@end / 2]
+      })
+  }
+
   @is_editors
     or @groups.any(
       group => not group.reading.is_missing() and not group.reading.supports(@lemma(text))
@@ -145,6 +157,43 @@ pub fn note_on(text: [Text], alignments: [Alignment], start: Size, end: Size) ->
   is_blank = lemma.is_empty() and readings.all(reading => reading.words.is_empty())
   is_editors = not is_blank and not readings.any(reading => reading.supports(lemma))
   Note { start, end, groups: grouped(readings), is_editors }
+}
+
+// Whether the copy has other words than the text here, and isn't just missing.
+spec fn differs(alignment: Alignment, text: [Text], start: Int, end: Int) -> Bool {
+  0 <= start <= end <= 2 * text.size + 1
+    and end < alignment.cuts.size
+    and stretch(alignment, start, end) != text[start / 2..end / 2]
+    and (stretch(alignment, start, end).size > 0
+      or every slot in start..end { not alignment.is_missing_at(slot) })
+}
+
+// A note is disputed, and so printed, exactly when it's the editor's or a copy differs.
+pub proof fn is_disputed_rightly(text: [Text], alignments: [Alignment], start: Size, end: Size) {
+  require start <= end <= 2 * text.size + 1, fits(alignments, text.size)
+  claim if note_on(text, alignments, start, end) returns note {
+    if note.is_disputed(text) returns is_disputed {
+      is_disputed
+        == (note.is_editors or any alignment in alignments { differs(alignment, text, start, end) })
+    }
+  }
+
+  if note_on(text, alignments, start, end) returns note {
+    spec lemma = text[start / 2..end / 2]
+    spec readings = alignments.map(alignment => reading_of(alignment, start, end))
+    prove every index in 0..alignments.size {
+      differs(alignments[index], text, start, end)
+        == (not readings[index].is_missing() and not readings[index].supports(lemma))
+    }
+
+    prove every index in 0..alignments.size {
+      any group in note.groups { group.reading == readings[index] }
+    }
+
+    prove every group in note.groups {
+      group.copies[0] < alignments.size and group.reading == readings[group.copies[0]]
+    }
+  }
 }
 
 // Returns a note for each passage in which some copy's words aren't the text's. `ends` has the slot

@@ -1,0 +1,70 @@
+// Chooses the notes that are printed: the disputes, and one for each missing stretch.
+import ./edition { Edition }
+import ./losses { Loss }
+import ./notes { Group, Note, Reading }
+
+// The note for a missing page, however many others fall inside it.
+fn note_of(loss: Loss) -> Note {
+  missing = Group { reading: Reading { words: [], is_incomplete: true }, copies: loss.copies }
+  Note { start: loss.start, end: loss.end, groups: [missing], is_editors: false }
+}
+
+// Whether the note is on the same words as the loss, and names all of its copies as incomplete.
+pub spec fn reports(note: Note, text: [Text], loss: Loss) -> Bool {
+  note.start / 2 == loss.start / 2 and note.end / 2 == loss.end / 2 and every index in loss.copies {
+    any group in note.groups {
+      group.copies.has(index)
+        and group.reading.is_incomplete
+        and (group.reading.words.size == 0
+          or group.reading.words != text[note.start / 2..note.end / 2])
+    }
+  }
+}
+
+fn is_reported_by_a_dispute(edition: Edition, loss: Loss) -> Bool {
+  claim if result {
+    any note in edition.notes {
+      note.is_disputed(edition.text.words) and reports(note, edition.text.words, loss)
+    }
+  }
+
+  text = edition.text.words
+  note = edition.note_covering((loss.start + loss.end) / 2) else return false
+  named = note.dissenters(text)
+  note.is_disputed(text)
+    and (note.start / 2, note.end / 2) == (loss.start / 2, loss.end / 2)
+    and loss.copies.all(index => {
+      named.any(group => group.reading.is_incomplete and group.copies.has(index))
+    })
+}
+
+// They're in the order of the text, with a long note before those that it encloses.
+pub fn printed_notes(edition: Edition) -> List<Note> {
+  // Every dispute and every loss is printed.
+  claim every note in edition.notes {
+    if note.is_disputed(edition.text.words) { result.has(note) }
+  }
+
+  claim every loss in edition.losses {
+    any note in result { reports(note, edition.text.words, loss) }
+  }
+
+  // Nothing else is.
+  claim every note in result {
+    (edition.notes.has(note) and note.is_disputed(edition.text.words))
+      or any loss in edition.losses { note == note_of(loss) }
+  }
+
+  disputes = edition.notes.filter(note => note.is_disputed(edition.text.words))
+  unreported = edition.losses.filter(loss => not is_reported_by_a_dispute(edition, loss))
+  gaps = unreported.map(loss => note_of(loss))
+  prove every loss in unreported { gaps.has(note_of(loss)) }
+  prove every loss in edition.losses { reports(note_of(loss), edition.text.words, loss) }
+  var found = disputes + gaps
+  prove every loss in edition.losses {
+    any note in found { reports(note, edition.text.words, loss) }
+  }
+
+  found.sort_by(note => (note.start / 2, note.start / 2 < note.end / 2, -(note.end / 2)))
+  found
+}
