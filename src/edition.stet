@@ -32,6 +32,11 @@ pub type Edition {
       and note == notes.note_on(@text.words, @alignments, note.start, note.end)
   }
 
+  // No word that the copies all lack is without a note that labels it.
+  claim every at in 0..@text.words.size {
+    notes.is_accounted_for(@text.words, @alignments, @notes, at)
+  }
+
   // The losses say just where each copy is missing.
   claim losses.are_true(@losses, @alignments)
   claim losses.are_complete(@losses, @alignments)

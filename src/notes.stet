@@ -196,6 +196,20 @@ pub proof fn is_disputed_rightly(text: [Text], alignments: [Alignment], start: S
   }
 }
 
+// Whether the word at this position is labeled as the editor's, or else some copy has it. It holds
+// of any word if there are no copies.
+pub spec fn is_accounted_for(
+  text: [Text],
+  alignments: [Alignment],
+  notes: [Note],
+  at: Int,
+) -> Bool {
+  0 <= at < text.size
+    and (alignments.size == 0
+      or (any alignment in alignments { alignment.witness.prose.words.has(text[at]) })
+      or any note in notes { note.is_editors and note.start / 2 <= at < note.end / 2 })
+}
+
 // Returns a note for each passage in which some copy's words aren't the text's. `ends` has the slot
 // after each passage, in order.
 pub fn collate(text: [Text], alignments: [Alignment], ends: [Size]) -> List<Note> {
@@ -204,17 +218,29 @@ pub fn collate(text: [Text], alignments: [Alignment], ends: [Size]) -> List<Note
     rebuilt(text, result, index, 2 * text.size + 1) == alignments[index].witness.prose.words
   }
 
+  claim every note in result { note.start <= note.end <= 2 * text.size + 1 }
   claim every note in result { note == note_on(text, alignments, note.start, note.end) }
+  claim every at in 0..text.size { is_accounted_for(text, alignments, result, at) }
 
   var notes = List<Note>(), start = 0
   for at, end in ends {
     invariant start == if at == 0 { 0 } else { ends[at - 1] }
     invariant every note in notes {
-      note.end <= start and note == note_on(text, alignments, note.start, note.end)
+      note.start <= note.end <= start and note == note_on(text, alignments, note.start, note.end)
     }
 
     invariant every index in 0..alignments.size {
       rebuilt(text, notes, index, start) == stretch(alignments[index], 0, start)
+    }
+
+    invariant every word in 0..start / 2 { is_accounted_for(text, alignments, notes, word) }
+
+    prove every alignment in alignments {
+      if stretch(alignment, start, end) == text[start / 2..end / 2] {
+        every word in start / 2..end / 2 {
+          alignment.witness.prose.words[alignment.cuts[start] + word - start / 2] == text[word]
+        }
+      }
     }
 
     if alignments.any(alignment => alignment.words_in(start, end) != text[start / 2..end / 2]) {

@@ -68,3 +68,30 @@ pub fn printed_notes(edition: Edition) -> List<Note> {
   found.sort_by(note => (note.start / 2, note.start / 2 < note.end / 2, -(note.end / 2)))
   found
 }
+
+// A reader never takes a word of the editor's for a copy's.
+pub proof fn own_words_are_labeled(edition: Edition, at: Size) {
+  require at < edition.text.words.size, edition.witnesses.size > 0
+  require every witness in edition.witnesses { not witness.prose.words.has(edition.text.words[at]) }
+  claim if printed_notes(edition) returns printed {
+    any note in printed { note.is_editors and note.start / 2 <= at < note.end / 2 }
+  }
+
+  prove notes.is_accounted_for(edition.text.words, edition.alignments, edition.notes, at)
+}
+
+// A reader is told of every gap that a transcription marks, at the words where it's been placed.
+pub proof fn gaps_are_printed(edition: Edition, index: Size, gap: Size) {
+  require index < edition.witnesses.size, edition.witnesses[index].gaps.get(gap) == true
+  claim if printed_notes(edition) returns printed {
+    any loss in edition.losses {
+      loss.copies.has(index)
+        and edition.alignments[index].cuts[loss.start]
+          <= gap
+          <= edition.alignments[index].cuts[loss.end]
+        and any note in printed { reports(note, edition.text.words, loss) }
+    }
+  }
+
+  losses.has_every_gap(edition.losses, edition.alignments, index, gap)
+}
