@@ -29,7 +29,18 @@ pub fn Entry.label(self) -> Text {
   if @first_line == @last_line { "{@first_line + 1}" } else { "{@first_line + 1}-{@last_line + 1}" }
 }
 
+// The signs that say what a reading is, spelled as the export's key has them.
+spec fn is_label(part: [u8]) -> Bool {
+  part == "om." or part == "[missing]" or part == "frag." or part == "ed."
+}
+
+spec fn has_no_label(parts: [Text]) -> Bool {
+  every part in parts { not is_label(part) }
+}
+
 fn escaped(word: Str) -> Text {
+  claim not is_label(result)
+
   looks_like_sign = Sign.all.any(sign => sign.mark == word)
     or word.starts_with(occurrence_mark)
     or word.starts_with(escape_mark)
@@ -38,6 +49,8 @@ fn escaped(word: Str) -> Text {
 
 // Quotes these words of the text, and says which are meant if they begin twice in their line.
 fn quoted(edition: Edition, start: Size, end: Size) -> List<Text> {
+  claim has_no_label(result)
+
   words = edition.text.words
   line = edition.lines[edition.line_of(2 * start + 1)]
   var places = List<Size>()
@@ -54,6 +67,8 @@ fn quoted(edition: Edition, start: Size, end: Size) -> List<Text> {
 }
 
 fn lemma(edition: Edition, start: Size, end: Size) -> List<Text> {
+  claim has_no_label(result)
+
   space: List<Text> = [Sign.space.mark]
   if edition.text.words.is_empty() {
     space
@@ -68,9 +83,20 @@ fn lemma(edition: Edition, start: Size, end: Size) -> List<Text> {
   }
 }
 
-fn sigla(copies: [Size]) -> Text { "({copies.map(index => siglum(index)).join(",")})" }
+fn sigla(copies: [Size]) -> Text {
+  claim not is_label(result)
+
+  "({copies.map(index => siglum(index)).join(",")})"
+}
 
 fn variant(group: Group) -> List<Text> {
+  // A reading has the one sign that's true of it, whatever its words look like.
+  spec has_words = group.reading.words.size > 0
+  claim result.has("om.") == (not has_words and not group.reading.is_incomplete)
+  claim result.has("[missing]") == (not has_words and group.reading.is_incomplete)
+  claim result.has("frag.") == (has_words and group.reading.is_incomplete)
+  claim not result.has("ed.")
+
   var parts = group.reading.words.map(word => escaped(word))
   if group.reading.is_omission() {
     parts.push(Sign.omitted.mark)
@@ -85,12 +111,28 @@ fn variant(group: Group) -> List<Text> {
 }
 
 fn entry(edition: Edition, note: Note) -> Entry {
+  claim result.start == note.start / 2 and result.end == note.end / 2
+  claim result.parts.has("ed.") == note.is_editors
+
+  // A missing page never puts "om." in an entry, and always puts "[missing]" there.
+  claim if result.parts.has("om.") {
+    any group in note.groups { group.reading.is_omission() }
+  }
+
+  claim result.parts.has("[missing]") == any group in note.groups { group.reading.is_missing() }
+
   var readings = note.dissenters(edition.text.words).map(group => variant(group))
   if note.is_editors { readings.insert(0, [Sign.editors.mark]) }
 
   (start, end) = (note.start / 2, note.end / 2)
   var parts = lemma(edition, start, end)
   for index, reading in readings {
+    invariant every part: Text {
+      if is_label(part) {
+        parts.has(part) == any done in readings[..index] { done.has(part) }
+      }
+    }
+
     parts.push(if index == 0 { Sign.lemma_end.mark } else { Sign.separator.mark })
     parts.extend(reading)
   }
@@ -101,5 +143,9 @@ fn entry(edition: Edition, note: Note) -> Entry {
 }
 
 pub fn entries(edition: Edition) -> List<Entry> {
+  // There's an entry for each of the chosen notes, and no other.
+  claim result.size == selection.printed_notes(edition).size
+  claim every at, note in selection.printed_notes(edition) { result[at] == entry(edition, note) }
+
   selection.printed_notes(edition).map(note => entry(edition, note))
 }
