@@ -63,8 +63,9 @@ fn format(edition: Edition) -> Text {
 // Reads the export back before it's handed over, since a wrong note would otherwise be published.
 pub fn document(edition: Edition) -> Text {
   written = format(edition)
+  export = rebuild.read_export(written) else panic("the export can't be read back")
   for index, witness in edition.witnesses {
-    if rebuild.copy_words(written, siglum(index)) != witness.prose.words {
+    if export.rebuilt(siglum(index)).words != witness.prose.words {
       panic("the export doesn't give back a copy's words")
     }
   }

@@ -35,8 +35,9 @@ test "a long note is wrapped" {
 
 fn expect_rebuilt(text: Str, sources: [Text]) {
   edition = samples.edition(text, sources.map(source => source[..]))
+  export = rebuild.read_export(format(edition)) else panic("it can't be read")
   for index, witness in edition.witnesses {
-    expect rebuild.copy_words(format(edition), siglum(index)) == witness.prose.words
+    expect export.rebuilt(siglum(index)).words == witness.prose.words
   }
 }
 

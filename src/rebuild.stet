@@ -1,5 +1,28 @@
-// Rebuilds a copy's words from nothing but an export, as a reader would by following its key. This
-// checks the code that writes the export, so it deliberately shares none of it.
+// Reads an export and rebuilds the copies from nothing else, as a reader would by following its
+// key. This checks the code that writes the export, so it deliberately shares none of it.
+
+// What a note says that some copies have.
+pub type Content = words(List<Text>) | fragment(List<Text>) | omitted | missing
+
+pub fn Content.wording(self) -> List<Text> {
+  match self {
+    :words(words) | :fragment(words) => words
+    :omitted | :missing => []
+  }
+}
+
+pub data Variant { content: Content, sigla: List<Text> }
+
+// A note on the words from `start` up to `end`, or on the space before `start` if they're equal.
+pub data Footnote { start: Size, end: Size, is_editors: Bool, variants: List<Variant> }
+
+pub data Source { siglum: Text, name: Text }
+pub data Export { words: List<Text>, notes: List<Footnote>, sources: List<Source> }
+
+// A copy as the export gives it. For each of the text's words, `is_kept` says whether the copy is
+// left with it, and `places` says how many of the copy's words come before it, or before what
+// stands for it. `places` has one more entry, for the end.
+pub data Rebuilt { words: List<Text>, is_kept: List<Bool>, places: List<Size> }
 
 // The text's words, and the position of the first word of each line.
 type Printed { words: List<Str>, line_starts: List<Size> }
@@ -15,11 +38,15 @@ fn section(document: Str, heading: Str, next_heading: Str) -> List<Str>? {
 
 fn parts_of(row: Str) -> List<Str> { row.split(' ').filter(part => not part.is_empty()) }
 
-fn read_text(rows: [Str]) -> Printed {
+fn read_text(rows: [Str]) -> Printed? {
+  from rows
+
   var printed = Printed { words: [], line_starts: [] }
-  for row in rows {
+  for index, row in rows {
+    parts = parts_of(row)
+    if parts.first() != "{index + 1}" { return none }
     printed.line_starts.push(printed.words.size)
-    printed.words.extend(parts_of(row)[1..])
+    printed.words.extend(parts[1..])
   }
 
   printed
@@ -69,36 +96,81 @@ fn Printed.lemma_range(self, label: Str, lemma: [Str]) -> (Size, Size)? {
   (start, end)
 }
 
-// Returns this copy's words in a note's readings, or none if it isn't named there.
-fn reading_for(siglum: Str, readings: [Str]) -> List<Text>? {
-  for reading in readings.split_where(part => part == "|") {
-    sigla = try reading.last()
-    if not sigla.trim_prefix("(").trim_suffix(")").split(',').has(siglum) { continue }
-    words = reading[..reading.size - 1].filter(part => part is not "om." | "[missing]" | "frag.")
-    return unescaped(words)
-  }
-
-  none
+fn read_words(parts: [Str]) -> List<Text>? {
+  has_sign = parts.any(part => part is "om." | "[missing]" | "frag." | "ed." | "]" | "^" | "…")
+  if parts.is_empty() or has_sign { none } else { unescaped(parts) }
 }
 
-// Returns none if a note can't be placed in the text.
-pub fn copy_words(document: Str, siglum: Str) -> List<Text>? {
-  printed = read_text(try section(document, "TEXT", "NOTES"))
-  size = printed.words.size
-  var is_kept = List.filled(size, true), added_before = List.filled(size + 1, List<Text>())
-  for note in read_notes(try section(document, "NOTES", "COPIES")) {
-    bracket = try note.find("]")
-    words = reading_for(siglum, note[bracket + 1..]) else continue
-    (start, end) = try printed.lemma_range(note[0], note[1..bracket])
-    for at in start..end { is_kept[at] = false }
-    added_before[start].append(words)
+fn read_variant(parts: [Str]) -> Variant? {
+  sigla = try (try (try parts.last()).strip_prefix("(")).strip_suffix(")")
+  wording = parts[..parts.size - 1]
+  content: Content = match wording {
+    ["om."] => :omitted
+    ["[missing]"] => :missing
+    _ if wording.last() == "frag." => :fragment(try read_words(wording[..wording.size - 1]))
+    else => :words(try read_words(wording))
   }
 
-  var rebuilt = List<Text>()
-  for at, added in added_before {
-    rebuilt.extend(added)
-    if at < size and is_kept[at] { rebuilt.push(printed.words[at]) }
+  Variant { content, sigla: sigla.split(',').map(siglum => "{siglum}") }
+}
+
+fn Printed.read_note(self, parts: [Str]) -> Footnote? {
+  bracket = try parts.find("]")
+  (start, end) = try @lemma_range(parts[0], parts[1..bracket])
+  if start > end { return none }
+
+  var note = Footnote { start, end, is_editors: false, variants: [] }
+  for index, reading in parts[bracket + 1..].split_where(part => part == "|") {
+    if index == 0 and reading is ["ed."] {
+      note.is_editors = true
+    } else {
+      note.variants.push(try read_variant(reading))
+    }
   }
 
-  rebuilt
+  note
+}
+
+fn read_source(row: Str) -> Source {
+  (siglum, name) = row.cut(' ')
+  Source { siglum, name: (name else "").trim() }
+}
+
+// Returns none if the lines are misnumbered, or a note is malformed or can't be placed in the text.
+pub fn read_export(document: Str) -> Export? {
+  printed = try read_text(try section(document, "TEXT", "NOTES"))
+  var notes = List<Footnote>()
+  for parts in read_notes(try section(document, "NOTES", "COPIES")) {
+    notes.push(try printed.read_note(parts))
+  }
+
+  sources = (try section(document, "COPIES", "KEY")).map(row => read_source(row))
+  Export { words: printed.words.map(word => "{word}"), notes, sources }
+}
+
+// Returns none if the copy isn't named.
+pub fn Footnote.content_for(self, siglum: Str) -> Content? {
+  @variants.first_where(variant => variant.sigla.any(named => named == siglum))?.content
+}
+
+pub fn Export.rebuilt(self, siglum: Str) -> Rebuilt {
+  size = @words.size
+  var is_kept = List.filled(size, true)
+  var added = List.filled(size + 1, List<Text>()), replacing = List.filled(size + 1, List<Text>())
+  for note in @notes {
+    content = note.content_for(siglum) else continue
+    for at in note.start..note.end { is_kept[at] = false }
+    edit place = if note.start == note.end { added[note.start] } else { replacing[note.start] }
+    place.append(content.wording())
+  }
+
+  var words = List<Text>(), places = List<Size>()
+  for at in 0..=size {
+    words.extend(added[at])
+    places.push(words.size)
+    words.extend(replacing[at])
+    if at < size and is_kept[at] { words.push(@words[at]) }
+  }
+
+  Rebuilt { words, is_kept, places }
 }
