@@ -3,7 +3,7 @@ import printf
 import unicode
 import ./apparatus { Entry }
 import ./edition { Edition }
-import ./rebuild
+import ./proofread
 import ./transcription { siglum }
 
 const note_width = 72
@@ -62,12 +62,11 @@ fn format(edition: Edition) -> Text {
 
 // Reads the export back before it's handed over, since a wrong note would otherwise be published.
 pub fn document(edition: Edition) -> Text {
+  claim proofread.first_fault(result, edition.text.words, edition.witnesses) is none
+
   written = format(edition)
-  export = rebuild.read_export(written) else panic("the export can't be read back")
-  for index, witness in edition.witnesses {
-    if export.rebuilt(siglum(index)).words != witness.prose.words {
-      panic("the export doesn't give back a copy's words")
-    }
+  if proofread.first_fault(written, edition.text.words, edition.witnesses) is some(fault) {
+    panic("the export is wrong: {fault.message}")
   }
 
   written

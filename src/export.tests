@@ -1,3 +1,4 @@
+import ./rebuild
 import ./samples
 
 test "an export has numbered lines, notes and the copies' names" {
@@ -39,6 +40,8 @@ fn expect_rebuilt(text: Str, sources: [Text]) {
   for index, witness in edition.witnesses {
     expect export.rebuilt(siglum(index)).words == witness.prose.words
   }
+
+  expect proofread.first_fault(format(edition), edition.text.words, edition.witnesses) is none
 }
 
 test "every copy is rebuilt from the export" (text: List<samples.Piece>, copies: samples.Copies) {
@@ -85,4 +88,31 @@ test "any text is rebuilt" (text: Text, source: Text) {
 
 test "more copies than letters are told apart" {
   expect_rebuilt("a b c", List.filled_by(60, index => "a w{index % 29} c"))
+}
+
+test "a slip in any one sign or group of any export is noticed" (
+  text: List<samples.Word>,
+  copies: samples.Copies,
+) {
+  sources = copies.map(pieces => samples.source(pieces))
+  wording = text.map(word => samples.spelling(word)).join(" ")
+  edition = samples.edition(wording, sources.map(source => source[..]))
+
+  // Each note is put on one row, and the key is left off, since it has the signs too.
+  written = "{format(edition).cut_text("KEY").0}KEY".replace("\n{" ".repeat(margin + 1)}", "")
+  expect proofread.first_fault(written, edition.text.words, edition.witnesses) is none
+  for (right, wrong) in [
+    ("[missing]", "om."),
+    ("om.", "[missing]"),
+    (" frag.", ""),
+    ("ed. | ", ""),
+    (" ] ", " ] ed. | "),
+    ("om. (A,", "om. (A) | om. ("),
+  ] {
+    pieces = written.split_text(right).list()
+    for at in 1..pieces.size {
+      slipped = "{pieces[..at].join(right)}{wrong}{pieces[at..].join(right)}"
+      expect proofread.first_fault(slipped, edition.text.words, edition.witnesses) is not none
+    }
+  }
 }

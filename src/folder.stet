@@ -63,5 +63,10 @@ pub fn open(folder: Path, copies: [Transcription], may_replace: Bool) -> Work {
 pub fn save(folder: Path, work: Work) { io.save(work_path(folder), work.to_json()) }
 
 pub fn write_export(folder: Path, edition: Edition) {
+  // What's published is just what has been read back and checked.
+  claim before io.save(_, contents) {
+    any export.document(_) returned checked { contents == checked.bytes }
+  }
+
   io.save(export_path(folder), export.document(edition))
 }

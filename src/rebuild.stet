@@ -33,6 +33,7 @@ fn section(document: Str, heading: Str, next_heading: Str) -> List<Str>? {
 
   rows = document.lines()
   (start, end) = (try rows.find(heading), try rows.find(next_heading))
+  if end < start { return none }
   rows[start + 1..end].filter(row => not row.is_empty())
 }
 
@@ -53,10 +54,11 @@ fn read_text(rows: [Str]) -> Printed? {
 }
 
 // Returns the parts of each note, which may go on over indented rows.
-fn read_notes(rows: [Str]) -> List<List<Str>> {
+fn read_notes(rows: [Str]) -> List<List<Str>>? {
   var notes = List<List<Str>>()
   for row in rows {
     if not row.starts_with(" ") { notes.push([]) }
+    if notes.is_empty() { return none }
     notes[notes.size - 1].append(parts_of(row))
   }
 
@@ -116,7 +118,7 @@ fn read_variant(parts: [Str]) -> Variant? {
 
 fn Printed.read_note(self, parts: [Str]) -> Footnote? {
   bracket = try parts.find("]")
-  (start, end) = try @lemma_range(parts[0], parts[1..bracket])
+  (start, end) = try @lemma_range(try parts[..bracket].first(), parts[1..bracket])
   if start > end { return none }
 
   var note = Footnote { start, end, is_editors: false, variants: [] }
@@ -140,7 +142,7 @@ fn read_source(row: Str) -> Source {
 pub fn read_export(document: Str) -> Export? {
   printed = try read_text(try section(document, "TEXT", "NOTES"))
   var notes = List<Footnote>()
-  for parts in read_notes(try section(document, "NOTES", "COPIES")) {
+  for parts in try read_notes(try section(document, "NOTES", "COPIES")) {
     notes.push(try printed.read_note(parts))
   }
 

@@ -36,3 +36,5 @@ test "a malformed note isn't read" {
 }
 
 expect read_export("TEXT\n1  a\n3  b\nNOTES\nCOPIES\nKEY\n") is none
+expect with_notes(each("]", "  x (A)")) is none
+expect read_export("NOTES\nTEXT\nCOPIES\nKEY\n") is none

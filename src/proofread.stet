@@ -1,0 +1,117 @@
+// Checks an export against the editor's text and the transcriptions themselves. It knows nothing of
+// the alignments or the notes that the export was written from, so it can't share their mistakes.
+import printf
+import ./rebuild { Export, Footnote, Rebuilt }
+import ./transcription { Transcription }
+
+pub table Fault | message: LogLine {
+  unreadable    | "it can't be read back"
+  wrong_text    | "its text isn't the editor's"
+  wrong_sources | "it doesn't list each copy under a letter of its own"
+  not_grouped   | "its readings aren't grouped"
+  wrong_words   | "it doesn't give back a copy's words"
+  wrong_gaps    | "it doesn't show just where a copy is missing"
+  wrong_label   | "it doesn't label just the editor's wording as hers"
+}
+
+// A copy as it's printed, and its transcription's gaps.
+type Witness { siglum: Str, printed: Rebuilt, gaps: [Bool] }
+
+fn has_repeats<T: Key + Copy>(items: [T]) -> Bool { Set.of(items).size < items.size }
+
+// No reading or copy comes twice, and no copy is named for agreeing with the text.
+fn is_grouped(note: Footnote, text: [Text], sigla: [Text]) -> Bool {
+  named = note.variants.flat_map(variant => variant.sigla)
+  not has_repeats(note.variants.map(variant => variant.content))
+    and not has_repeats(named)
+    and named.all(siglum => sigla.has(siglum))
+    and note.variants.all(variant => {
+      variant.content is :missing or variant.content.wording() != text[note.start..note.end]
+    })
+}
+
+// Whether each sign is true of the transcription, and each of its gaps is shown by one.
+fn Witness.has_true_signs(self, notes: [Footnote]) -> Bool {
+  var shown = List.filled(@gaps.size, false)
+  for note in notes {
+    content = note.content_for(@siglum) else continue
+    size = content.wording().size
+    from = @printed.places[note.start] - if note.start == note.end { size } else { 0 }
+    match content {
+      :omitted => if @gaps[from] { return false }
+      :missing => for at in note.start..max(note.end, note.start + 1) {
+        shown[@printed.places[at]] = true
+      }
+      :fragment(_) => {
+        if not @gaps[from..from + size + 1].has(true) { return false }
+        for at in from..=from + size { shown[at] = @gaps[at] or shown[at] }
+      }
+      :words(_) => {
+        // A variant of the text's words may border on a gap, but an addition there is a fragment.
+        around = if note.start == note.end {
+          @gaps[from..from + size + 1]
+        } else {
+          @gaps[from + 1..from + size]
+        }
+
+        if around.has(true) { return false }
+      }
+    }
+  }
+
+  shown == @gaps
+}
+
+// Whether the copy is evidence that nothing stood in the note's space.
+fn Witness.has_nothing_at(self, note: Footnote) -> Bool {
+  note.content_for(@siglum) is none and not @gaps[@printed.places[note.start]]
+}
+
+// A word, or leaving words out, is labeled as the editor's exactly when no copy agrees, and
+// only once.
+fn has_true_labels(export: Export, witnesses: [Witness]) -> Bool {
+  var is_labeled = List.filled(export.words.size, false)
+  for note in export.notes {
+    if note.start == note.end {
+      is_her_choice = note.variants.any(variant => variant.content is not :missing)
+        and not witnesses.any(witness => witness.has_nothing_at(note))
+      if note.is_editors != is_her_choice { return false }
+    } else if note.is_editors {
+      if is_labeled[note.start..note.end].has(true) { return false }
+      for at in note.start..note.end { is_labeled[at] = true }
+    }
+  }
+
+  every at, is_hers in is_labeled {
+    is_hers != witnesses.any(witness => witness.printed.is_kept[at])
+  }
+}
+
+pub fn first_fault(document: Str, text: [Text], copies: [Frozen<Transcription>]) -> Fault? {
+  export = rebuild.read_export(document) else return :unreadable
+  if export.words != text { return :wrong_text }
+
+  sigla = export.sources.map(source => source.siglum)
+  names = copies.map(witness => "{printf.replace_control_chars(witness.name).trim()}")
+  if has_repeats(sigla) or export.sources.map(source => source.name) != names {
+    return :wrong_sources
+  }
+
+  if has_repeats(export.notes.map(note => (note.start, note.end))) { return :not_grouped }
+  if not export.notes.all(note => is_grouped(note, text, sigla)) { return :not_grouped }
+
+  var witnesses = List<Witness>()
+  for index, source in copies {
+    witness = Witness {
+      siglum: sigla[index],
+      printed: export.rebuilt(sigla[index]),
+      gaps: source.gaps,
+    }
+
+    if witness.printed.words != source.prose.words { return :wrong_words }
+    if not witness.has_true_signs(export.notes) { return :wrong_gaps }
+    witnesses.push(witness)
+  }
+
+  if has_true_labels(export, witnesses) { none } else { :wrong_label }
+}
