@@ -43,6 +43,8 @@ pub type Edition {
   claim losses.are_grouped(@losses)
 
 pub fn Edition.new(take text: Prose, take witnesses: List<Frozen<Transcription>>) -> Edition {
+  claim result.text == old text and result.witnesses == old witnesses
+
   alignments = align.align_all(text.words, witnesses)
   found = notes.collate(text.words, alignments, passages.ends(text.words, alignments))
   lost = losses.find(alignments)

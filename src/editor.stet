@@ -20,6 +20,25 @@ pub type Editor {
   undoable: List<Frozen<Change>> = [],
   redoable: List<Frozen<Change>> = [],
 }
+  // Whatever changes the text adds a step that undoes it, and keeps the earlier steps.
+  claim every method except [apply, undo] {
+    (@edition.text == old @edition.text and @undoable == old @undoable)
+      or (@undoable.last() is some(step)
+        and @undoable == old @undoable + [step]
+        and turns(step, @edition.text, old @edition.text))
+  }
+
+  // No editing touches the transcriptions.
+  claim every method { @edition.witnesses == old @edition.witnesses }
+
+// Whether the change turns one text into the other, with its paragraphs.
+spec fn turns(change: Change, before: Prose, after: Prose) -> Bool {
+  change.start <= change.end <= before.words.size
+    and after.words
+      == before.words[..change.start] + change.wording.words + before.words[change.end..]
+    and after.breaks
+      == before.breaks[..change.start] + change.wording.breaks + before.breaks[change.end + 1..]
+}
 
 pub fn Editor.new(take edition: Edition) -> Editor {
   start = caret.settled(edition, 0)
@@ -60,6 +79,9 @@ pub proof fn is_undone_exactly(text: Prose, change: Change) {
 
 // Rebuilds the notes for the changed text, and returns the change that undoes this one.
 fn Editor.apply(edit self, change: Change) -> Frozen<Change> {
+  claim turns(change, old @edition.text, @edition.text)
+  claim turns(result, @edition.text, old @edition.text)
+
   (text, inverse) = change.applied_to(@edition.text)
   @edition = Frozen.of(Edition(text, copy @edition.witnesses))
   first_slot = 2 * change.start + if change.wording.words.is_empty() { 0 } else { 1 }
@@ -127,6 +149,14 @@ pub fn Editor.toggle_paragraph(edit self) {
 
 // Returns false if there's nothing to undo.
 pub fn Editor.undo(edit self) -> Bool {
+  // It takes the latest step, and only that one.
+  claim result == (old @undoable.size > 0)
+  claim if (old @undoable).last() is some(step) {
+    turns(step, old @edition.text, @edition.text) and old @undoable == @undoable + [step]
+  } else {
+    @edition.text == old @edition.text
+  }
+
   change = @undoable.pop() else return false
   redoing = @apply(change)
   @redoable.push(redoing)
