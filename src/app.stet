@@ -27,9 +27,24 @@ pub type App {
   pub typed: Text = "",
   // It's shown until the next key.
   pub message: Text = "",
-  pub saving: Saving = :saved,
+  pub readonly saving: Saving = :saved,
   last_query: Text = "",
   pub readonly has_quit: Bool = false,
+}
+  // No key leaves the notes on the screen out of date.
+  claim every method {
+    if are_current(old @entries, old @editor) { are_current(@entries, @editor) }
+  }
+
+  // Nor does one change the text and leave it shown as saved, or call an unsaved text saved.
+  claim every method except [mark_saved] {
+    if @saving is :saved {
+      old @saving is :saved and @editor.edition.text == old @editor.edition.text
+    }
+  }
+
+spec fn are_current(entries: Frozen<List<Entry>>, editor: Editor) -> Bool {
+  entries.value == apparatus.entries(editor.edition)
 }
 
 type Command =
@@ -83,9 +98,14 @@ fn adoption_for(key: Key) -> Command? {
 }
 
 pub fn App.new(take editor: Editor) -> App {
+  claim are_current(result.entries, result.editor)
+
   entries = Frozen.of(apparatus.entries(editor.edition))
   App { editor, entries }
 }
+
+pub fn App.mark_saved(edit self) { @saving = :saved }
+pub fn App.mark_unsaved(edit self, reason: Str) { @saving = :failed(reason) }
 
 // Brings the notes up to date after a change to the text.
 fn App.refresh(edit self) {

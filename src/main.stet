@@ -59,16 +59,23 @@ fn read_copies(files: [cli.File], home: Path) -> List<Transcription> {
   copies
 }
 
+// The text is only called saved once that very text has been written.
+claim never uses App.mark_saved except [save]
+
 fn save(home: Path, edit app: App) {
+  claim before App.mark_saved(marked) {
+    any folder.save(_, work) returned _ { work.text == marked.editor.edition.text }
+  }
+
   edition = app.editor.edition
   folder.save(home, Work { text: edition.text, witnesses: edition.witnesses })
-  app.saving = :saved
+  app.mark_saved()
 }
 
 // Editing goes on after a save has failed, and the save is tried again.
 fn use_folder(home: Path, edit app: App) {
   if app.saving is not :saved and ui.every("save", save_interval) {
-    save(home, edit app) catch e { app.saving = :failed("{e}") }
+    save(home, edit app) catch e { app.mark_unsaved("{e}") }
   }
 
   if app.mode is :browsing and ui.is_pressed(:char('x')) {
