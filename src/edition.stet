@@ -33,9 +33,12 @@ pub type Edition {
   }
 
   // No word that the copies all lack is without a note that labels it.
-  claim every at in 0..@text.words.size {
-    notes.is_accounted_for(@text.words, @alignments, @notes, at)
+  claim if @witnesses.size > 0 {
+    notes.labels_all(@text.words, @alignments, @notes, @text.words.size)
   }
+
+  // Each word is in just one numbered line.
+  claim @lines.size > 0 and lines.run_up_to(@lines, @text.words.size)
 
   // The losses say just where each copy is missing.
   claim losses.are_true(@losses, @alignments)

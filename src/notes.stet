@@ -196,18 +196,45 @@ pub proof fn is_disputed_rightly(text: [Text], alignments: [Alignment], start: S
   }
 }
 
-// Whether the word at this position is labeled as the editor's, or else some copy has it. It holds
-// of any word if there are no copies.
-pub spec fn is_accounted_for(
-  text: [Text],
-  alignments: [Alignment],
-  notes: [Note],
-  at: Int,
-) -> Bool {
+// Whether some copy has the word at this position, anywhere.
+pub spec fn is_attested(text: [Text], alignments: [Alignment], at: Int) -> Bool {
   0 <= at < text.size
-    and (alignments.size == 0
-      or (any alignment in alignments { alignment.witness.prose.words.has(text[at]) })
-      or any note in notes { note.is_editors and note.start / 2 <= at < note.end / 2 })
+    and any alignment in alignments { alignment.witness.prose.words.has(text[at]) }
+}
+
+// Whether each word before `end` that the copies all lack is in a note that labels it.
+pub spec fn labels_all(text: [Text], alignments: [Alignment], notes: [Note], end: Int) -> Bool {
+  every at in 0..end {
+    is_attested(text, alignments, at)
+      or any note in notes { note.is_editors and note.start / 2 <= at < note.end / 2 }
+  }
+}
+
+proof fn agreement_attests(text: [Text], alignments: [Alignment], start: Size, end: Size) {
+  require start <= end <= 2 * text.size + 1, fits(alignments, text.size)
+  claim if any alignment in alignments {
+    stretch(alignment, start, end) == text[start / 2..end / 2]
+  } {
+    every at in start / 2..end / 2 { is_attested(text, alignments, at) }
+  }
+
+  prove every alignment in alignments {
+    if stretch(alignment, start, end) == text[start / 2..end / 2] {
+      every at in start / 2..end / 2 {
+        alignment.witness.prose.words[alignment.cuts[start] + at - start / 2] == text[at]
+      }
+    }
+  }
+}
+
+proof fn labels_more(text: [Text], alignments: [Alignment], notes: [Note], note: Note) {
+  require labels_all(text, alignments, notes, note.start / 2)
+  require note.is_editors
+    or every at in note.start / 2..note.end / 2 { is_attested(text, alignments, at) }
+  claim labels_all(text, alignments, notes + [note], note.end / 2)
+
+  prove every earlier in notes { (notes + [note]).has(earlier) }
+  prove (notes + [note])[notes.size] == note
 }
 
 // Returns a note for each passage in which some copy's words aren't the text's. `ends` has the slot
@@ -220,7 +247,7 @@ pub fn collate(text: [Text], alignments: [Alignment], ends: [Size]) -> List<Note
 
   claim every note in result { note.start <= note.end <= 2 * text.size + 1 }
   claim every note in result { note == note_on(text, alignments, note.start, note.end) }
-  claim every at in 0..text.size { is_accounted_for(text, alignments, result, at) }
+  claim if alignments.size > 0 { labels_all(text, alignments, result, text.size) }
 
   var notes = List<Note>(), start = 0
   for at, end in ends {
@@ -233,18 +260,17 @@ pub fn collate(text: [Text], alignments: [Alignment], ends: [Size]) -> List<Note
       rebuilt(text, notes, index, start) == stretch(alignments[index], 0, start)
     }
 
-    invariant every word in 0..start / 2 { is_accounted_for(text, alignments, notes, word) }
+    invariant if alignments.size > 0 { labels_all(text, alignments, notes, start / 2) }
 
-    prove every alignment in alignments {
-      if stretch(alignment, start, end) == text[start / 2..end / 2] {
-        every word in start / 2..end / 2 {
-          alignment.witness.prose.words[alignment.cuts[start] + word - start / 2] == text[word]
-        }
-      }
-    }
-
+    proof agreement_attests(text, alignments, start, end)
     if alignments.any(alignment => alignment.words_in(start, end) != text[start / 2..end / 2]) {
-      notes.push(note_on(text, alignments, start, end))
+      note = note_on(text, alignments, start, end)
+      proof labels_more(text, alignments, notes, note)
+      notes.push(note)
+    } else {
+      prove if alignments.size > 0 {
+        stretch(alignments[0], start, end) == text[start / 2..end / 2]
+      }
     }
 
     start = end

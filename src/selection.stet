@@ -77,7 +77,7 @@ pub proof fn own_words_are_labeled(edition: Edition, at: Size) {
     any note in printed { note.is_editors and note.start / 2 <= at < note.end / 2 }
   }
 
-  prove notes.is_accounted_for(edition.text.words, edition.alignments, edition.notes, at)
+  prove not notes.is_attested(edition.text.words, edition.alignments, at)
 }
 
 // A reader is told of every gap that a transcription marks, at the words where it's been placed.
