@@ -19,6 +19,9 @@ const max_search_size = 1_000_000
 // A scrap between two gaps may have no pin, so it's searched for in a stretch of any length.
 const scrap_size = 2 * gap_margin + phrase_size
 
+// Words between two gaps are placed by comparing up to this many on each side with the text.
+const probe_reach = 16
+
 // A position in the text, and one in the copy.
 type Pin { text: Size, other: Size }
 
@@ -51,21 +54,33 @@ fn shared_phrases(text_phrases: Map<u64, Size?>, other: [Token]) -> List<Pin> {
   })
 }
 
+// Returns how many of the text's `spare` words are lost before the copy's word `at`. They go to the
+// side that has a gap. If both do, the words around `at` are put where they're most like the text.
+fn lost_before(text: [Token], other: [Token], gaps: [Bool], at: Size, spare: Size) -> Size {
+  gap_before = gaps[..at].find_last_where(is_gap => is_gap) else return 0
+  gap_after = at + (gaps[at..].find(true) else return spare)
+  (start, end) = (max(gap_before, at - probe_reach), min(gap_after, at + probe_reach))
+  distances = List.filled_by(spare + 1, lost => {
+    var distance = 0
+    for index in start..end { distance += text[index + lost].distance(other[index]) }
+    distance
+  })
+
+  distances.find_min_by(distance => distance) else panic("there's at least one place")
+}
+
 fn add_steps(edit steps: List<Step>, text: [Token], other: [Token], gaps: [Bool]) {
   if text.is_empty() { return steps.grow_by(other.size, :copy_only) }
   if other.size <= scrap_size or text.size * other.size <= max_search_size {
     return steps.append(matching.cheapest_steps(text, other, gaps))
   }
 
-  // The words that the text has to spare go to the half that has a gap.
   half = other.size / 2
   spare = max(text.size - other.size, 0)
   split = if spare == 0 or not gaps.has(true) {
     text.size / 2
-  } else if gaps[..half].has(true) {
-    half + spare
   } else {
-    half
+    half + lost_before(text, other, gaps, half, spare)
   }
 
   add_steps(edit steps, text[..split], other[..half], gaps[..half + 1])

@@ -1,3 +1,4 @@
+import random
 import ./samples
 
 fn aligned(text: [Text], source: Str) -> Alignment {
@@ -75,4 +76,62 @@ test "a copy that's all in capitals is still aligned around its missing pages" {
   pages = [text[..300].join(" "), text[500..1500].join(" "), text[1800..].join(" ")]
   expect omitted_and_missing(aligned(text, pages.join(" [missing] ").upper_ascii()))
     == ([], positions(300, 500) + positions(1500, 1800))
+}
+
+// Whether the copy is said to omit, add or change anything.
+fn has_variants(text: [Text], alignment: Alignment) -> Bool {
+  any slot in 0..alignment.slot_count() {
+    words = alignment.words_in(slot, slot + 1)
+    words != text[slot / 2..(slot + 1) / 2]
+      and not (words.is_empty() and alignment.is_missing_at(slot))
+  }
+}
+
+// Returns the words without some pages, whose edges are at these positions.
+fn without_pages(words: [Text], edges: [Int]) -> Text {
+  bounds = [0] + edges.sorted() + [words.size]
+  bounds.chunks(2).map(kept => words[kept[0]..kept[1]].join(" ")).join(" [missing] ")
+}
+
+type Pages = List<(u8, u8)> where it.size <= 4
+
+test "a copy that has only lost pages has no variants, however many they are" (
+  seed: u64,
+  pages: Pages,
+) {
+  text = samples.prose_words(510, seed)
+  edges = pages.flat_map(page => [2 * Int(page.0), 2 * Int(page.1)])
+  expect not has_variants(text, aligned(text, without_pages(text, edges)))
+}
+
+test "respellings beside lost pages don't turn them into omissions" (seed: u64, pages: Pages) {
+  text = samples.prose_words(510, seed)
+  var rng = random.new(seed +% 1)
+  respelled = text.map(word => if rng.below(4) == 0 { "{word}e" } else { word })
+  edges = pages.flat_map(page => [2 * Int(page.0), 2 * Int(page.1)])
+  expect omitted_and_missing(aligned(text, without_pages(respelled, edges))).0.is_empty()
+}
+
+test "a scrap is found between two long losses" {
+  set_time_limit(120s)
+  text = positions(0, 24_000).map(n => "w{n}")
+  size = each(5, 20, 26, 40)
+  source = without_pages(text, [100, 9000, 9000 + size, 23_900])
+  expect not has_variants(text, aligned(text, source))
+}
+
+test "two pages are missing, not omitted, where there's nothing to pin" {
+  set_time_limit(120s)
+  text = positions(0, 1600).map(n => "w{n % 7}")
+  expect not has_variants(text, aligned(text, without_pages(text, [100, 200, 1300, 1450])))
+}
+
+type ScrapSize = Int where 1 <= it <= 60
+type Scraps = List<(u8, ScrapSize)> where 2 <= it.size <= 4
+
+test "any scraps of a long text are found where they stood" (scraps: Scraps) {
+  set_time_limit(120s)
+  text = positions(0, 26_000).map(n => "w{n}")
+  kept = scraps.flat_map(scrap => [100 * Int(scrap.0), 100 * Int(scrap.0) + scrap.1])
+  expect not has_variants(text, aligned(text, without_pages(text, [0] + kept + [text.size])))
 }

@@ -44,13 +44,18 @@ fn is_transposed(text: [Token], other: [Token], i: Size, j: Size) -> Bool {
   [-1, 1].any(side => text.get(i + side) == other[j] and other.get(j + side) == text[i])
 }
 
-fn pair_cost(text: [Token], other: [Token], i: Size, j: Size) -> Int {
-  if text[i] == other[j] { return 0 }
-  if is_transposed(text, other, i, j) { return transposed_cost }
+// What it costs to read one word for the other.
+pub fn Token.distance(self, other: Token) -> Int {
+  if self == other { return 0 }
 
-  (a, b) = (text[i].shape, other[j].shape)
+  (a, b) = (@shape, other.shape)
   unshared = (a ^ b).count_ones()
   respelled_cost + (replaced_cost - respelled_cost) * unshared / (a.count_ones() + b.count_ones())
+}
+
+fn pair_cost(text: [Token], other: [Token], i: Size, j: Size) -> Int {
+  if text[i] != other[j] and is_transposed(text, other, i, j) { return transposed_cost }
+  text[i].distance(other[j])
 }
 
 // The least cost of reaching a point, for each kind of last step.
