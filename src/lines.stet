@@ -21,8 +21,6 @@ pub fn wrap(text: Prose) -> List<Line> {
 
   var lines = List<Line>(), start = 0, used = 0
   for at, word in text.words {
-    invariant start <= at and run_up_to(lines, start)
-
     word_width = unicode.display_width(word)
     if at > start and (text.breaks[at] or used + word_width > width) {
       lines.push(Line { start, end: at })

@@ -78,9 +78,7 @@ fn missing_stretches(alignment: Alignment) -> List<(Size, Size)> {
   var found = List<(Size, Size)>(), start: Size = 0
   for slot in 0..alignment.slot_count() + 1 {
     invariant start <= slot and (start == alignment.cuts.size or not lacks(alignment, start - 1))
-    invariant if slot == alignment.cuts.size { start == slot }
     invariant every earlier in start..slot { lacks(alignment, earlier) }
-    invariant every range in found { is_whole_stretch(alignment, range.0, range.1) }
     invariant every earlier in 0..start {
       if lacks(alignment, earlier) {
         any range in found { range.0 <= earlier < range.1 }

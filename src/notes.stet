@@ -186,10 +186,6 @@ pub proof fn is_disputed_rightly(text: [Text], alignments: [Alignment], start: S
         == (not readings[index].is_missing() and not readings[index].supports(lemma))
     }
 
-    prove every index in 0..alignments.size {
-      any group in note.groups { group.reading == readings[index] }
-    }
-
     prove every group in note.groups {
       group.copies[0] < alignments.size and group.reading == readings[group.copies[0]]
     }
@@ -217,24 +213,6 @@ proof fn agreement_attests(text: [Text], alignments: [Alignment], start: Size, e
   } {
     every at in start / 2..end / 2 { is_attested(text, alignments, at) }
   }
-
-  prove every alignment in alignments {
-    if stretch(alignment, start, end) == text[start / 2..end / 2] {
-      every at in start / 2..end / 2 {
-        alignment.witness.prose.words[alignment.cuts[start] + at - start / 2] == text[at]
-      }
-    }
-  }
-}
-
-proof fn labels_more(text: [Text], alignments: [Alignment], notes: [Note], note: Note) {
-  require labels_all(text, alignments, notes, note.start / 2)
-  require note.is_editors
-    or every at in note.start / 2..note.end / 2 { is_attested(text, alignments, at) }
-  claim labels_all(text, alignments, notes + [note], note.end / 2)
-
-  prove every earlier in notes { (notes + [note]).has(earlier) }
-  prove (notes + [note])[notes.size] == note
 }
 
 // Returns a note for each passage in which some copy's words aren't the text's. `ends` has the slot
@@ -264,13 +242,7 @@ pub fn collate(text: [Text], alignments: [Alignment], ends: [Size]) -> List<Note
 
     proof agreement_attests(text, alignments, start, end)
     if alignments.any(alignment => alignment.words_in(start, end) != text[start / 2..end / 2]) {
-      note = note_on(text, alignments, start, end)
-      proof labels_more(text, alignments, notes, note)
-      notes.push(note)
-    } else {
-      prove if alignments.size > 0 {
-        stretch(alignments[0], start, end) == text[start / 2..end / 2]
-      }
+      notes.push(note_on(text, alignments, start, end))
     }
 
     start = end

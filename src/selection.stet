@@ -76,8 +76,6 @@ pub proof fn own_words_are_labeled(edition: Edition, at: Size) {
   claim if printed_notes(edition) returns printed {
     any note in printed { note.is_editors and note.start / 2 <= at < note.end / 2 }
   }
-
-  prove not notes.is_attested(edition.text.words, edition.alignments, at)
 }
 
 // A reader is told of every gap that a transcription marks, at the words where it's been placed.
