@@ -27,11 +27,15 @@
 - Words that a copy lacks right beside its gap count as missing, since nothing could tell them apart.
 - A missing page can't be adopted. The words that survive beside it can.
 - A transcription with half a mark is refused. That's a bracket with no partner on its line, and the
-  word "missing" within 20 words on its open side, as in `[page 2 missing` or `missing.]`.
+  word "missing" within 20 words on its open side, as in `[page 2 missing` or `missing.]`. An
+  edition that was saved with one doesn't open until that copy is corrected and loaded by `--update`.
+- A mark may have brackets inside it, as in `[page [2] missing]`. A remark with "missing" only in
+  the middle, such as `[page 2 is missing here]`, is taken for the copy's own words.
 - `[missing]` is an ordinary word if the editor types it into the text.
 - A copy is known by its file's name, without the folder, so two can't have the same name. One can
   be removed only by editing work.json, which moves the later copies' letters up.
 - An edition can be open in one terminal at a time. Its undo history lasts until it's closed.
 - A failed save is shown in the title bar and tried again. If it still fails at the end, the text is
   printed, and the program exits with 1.
-- export.txt is replaced each time that `x` is pressed, and at no other time.
+- export.txt is replaced each time that `x` is pressed, and at no other time. If the export fails its
+  check, which would be a bug, the old file is kept and she is told.
