@@ -33,6 +33,10 @@ test "half a mark is refused, whatever stands between its bracket and its word" 
   expect marked(source) fails BrokenMark(mark) and mark.line_number == line_number
 }
 
+test "a remark with missing in the middle is refused" {
+  expect marked("one\ntwo [page 2 is missing here] nine") fails BrokenMark { line_number: 2 }
+}
+
 test "other brackets are words, even where the text says missing" {
   source = each(
     "he spoke, [dismissing] them",
