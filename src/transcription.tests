@@ -74,6 +74,19 @@ test "a mark that's wrapped anywhere, or has lost a bracket, is never taken for 
   expect marked("one {mark[..mark.size - 1]} two") fails BrokenMark { .. }
 }
 
+type Filler = List<u8> where it.size <= 12
+
+fn filler(picks: [u8]) -> Text {
+  words = ["page", "2", "is", "here", "pp. 3-4;", "[sic]", "(torn)", "leaves,"]
+  picks.map(pick => words[pick % words.size]).join(" ")
+}
+
+test "no remark that says missing is taken for the copy's words" (before: Filler, after: Filler) {
+  remark = "[{filler(before)} {each("missing", "Missing:")} {filler(after)}]"
+  read = marked("one {remark} two") catch BrokenMark(_) { return }
+  expect read == "one # two"
+}
+
 type Item = word | remark | mark | long_mark | line_break | blank_line
 
 test "the words and the gaps are just those that were written" (items: List<Item>) {
