@@ -26,11 +26,11 @@
 - A passage that a copy has in another place is noted as an omission and an addition.
 - Words that a copy lacks right beside its gap count as missing, since nothing could tell them apart.
 - A missing page can't be adopted. The words that survive beside it can.
-- A transcription with half a mark is refused. That's a bracket with no partner on its line, and the
-  word "missing" within 20 words on its open side, as in `[page 2 missing` or `missing.]`. An
-  edition that was saved with one doesn't open until that copy is corrected and loaded by `--update`.
-- A mark may have brackets inside it, as in `[page [2] missing]`. A remark with "missing" only in
-  the middle, such as `[page 2 is missing here]`, is taken for the copy's own words.
+- A transcription with a faulty mark is refused. That's a bracket that isn't part of a mark, with
+  the word "missing" inside it and within 20 words, as in `[page 2 missing`, `missing.]` or
+  `[page 2 is missing here]`. An edition that was saved with one doesn't open until that copy is
+  corrected and loaded by `--update`.
+- A mark may have brackets inside it, as in `[page [2] missing]`.
 - `[missing]` is an ordinary word if the editor types it into the text.
 - A copy is known by its file's name, without the folder, so two can't have the same name. One can
   be removed only by editing work.json, which moves the later copies' letters up.

@@ -15,16 +15,16 @@ pub data BrokenMark { line_number: Size }
 
 pub BrokenMark is Shown {
   fn text(self) -> LogLine {
-    "line {@line_number}: a [missing] mark needs both of its brackets on one line"
+    "line {@line_number}: a [missing] mark needs both of its brackets on one line, and that word first or last"
   }
 }
 
 const mark_word = "missing"
 
-// Where a bracket has no partner, its remark is taken to run for this many words.
+// A bracket that isn't part of a mark is taken to reach for this many words.
 const max_remark_words = 20
 
-// A word in small letters, or a bracket that has no partner on its line.
+// A word in small letters, or a bracket.
 type Term { text: Text, line_number: Size }
 
 fn Term.is_bracket(self) -> Bool { @text is "[" | "]" }
@@ -53,13 +53,15 @@ fn split_at_marks(line: Str) -> List<Str> {
   pieces
 }
 
-// Leaves out the remarks that have both of their brackets.
+// Leaves out the remarks that have both of their brackets, and don't say "missing".
 fn loose_terms(piece: Str, line_number: Size) -> List<Term> {
   spaced = piece.lower_ascii().replace("[", " [ ").replace("]", " ] ")
   var terms = List<Term>(), opened_at = List<Size>()
   for text in unicode.split_where(spaced, c => not unicode.is_letter(c) and c is not '[' | ']') {
     if text == "[" { opened_at.push(terms.size) }
-    if text == "]" and opened_at.pop() is some(open) {
+    if text == "]"
+        and opened_at.pop() is some(open)
+        and not terms[open..].any(term => term.text == mark_word) {
       terms.truncate(open)
     } else if text != "" {
       terms.push(Term { text, line_number })
@@ -69,8 +71,8 @@ fn loose_terms(piece: Str, line_number: Size) -> List<Term> {
   terms
 }
 
-// Taking half a mark for words would turn the missing page into an omission or another reading.
-fn refuse_half_marks(terms: [Term]) {
+// Taking a faulty mark for words would turn the missing page into an omission or another reading.
+fn refuse_faulty_marks(terms: [Term]) {
   for at, term in terms {
     if term.text != mark_word { continue }
     before = terms[..at].last_items(max_remark_words).last_where(other => other.is_bracket())
@@ -96,7 +98,7 @@ pub fn Transcription.parse(name: Str, source: Str) -> Transcription {
     if pieces.size == 1 or not unicode.trim(rest).is_empty() { unmarked.add("{rest}\n") }
   }
 
-  refuse_half_marks(terms)
+  refuse_faulty_marks(terms)
   Transcription { name, source, prose: Prose.parse(unmarked), gaps }
 }
 

@@ -13,7 +13,8 @@ fn marked(source: Str) -> Text {
 expect marked("a [missing] b") == "a # b"
 expect marked("\u{feff}[Missing: page 1]\na\n[two leaves missing.]") == "# a #"
 expect marked("bro[missing]ken [missing] [missing]") == "bro # ken #"
-expect marked("[sic] [the missing link] missing") == "[sic] [the missing link] missing"
+expect marked("[sic] the missing link [sic] missing") == "[sic] the missing link [sic] missing"
+expect marked("[sic] [the missing link] missing") fails BrokenMark { line_number: 1 }
 expect marked("[so [missing] on]") == "[so # on]"
 expect marked("a\n[missing page\n3] b") fails BrokenMark { line_number: 2 }
 expect marked("[page 3\nMISSING] b") fails BrokenMark { line_number: 2 }

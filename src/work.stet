@@ -20,7 +20,7 @@ pub NameTaken is Shown {
   }
 }
 
-// A saved copy that has half a mark, which an earlier version may have accepted.
+// A saved copy that has a faulty mark, which an earlier version may have accepted.
 pub data BrokenCopy { name: Text, mark: BrokenMark }
 
 pub BrokenCopy is Shown {
