@@ -40,6 +40,11 @@ test "a phrase gets one note" {
     == ["to day: to day=A, today=B, to daye=C"]
 }
 
+test "leaving out an ampersand doesn't make the word beside it the editor's" {
+  expect summary("poor & needy", ["poore & needy", "poor needy", "poore needy"])
+    == ["poor: poore=AC, poor=B", "&: &=A, =BC"]
+}
+
 test "a missing page and an omission are different groups" {
   expect summary("a b c d", ["a b c d", "a d", "a [missing] d"]) == ["b c: b c=A, =B, ?=C"]
 }
