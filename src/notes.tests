@@ -84,3 +84,38 @@ test "no word that the copies lack goes unlabeled" (
     expect notes.any(note => note.is_editors and note.start <= 2 * at + 1 < note.end)
   }
 }
+
+type Treatment = kept | respelled | omitted
+type Treatments = List<[Treatment; 6]> where 1 <= it.size <= 4
+
+// Words without letters have only one spelling.
+const spellings: List<(Text, Text)> = [
+  ("poor", "poore"),
+  ("&", "&"),
+  ("hungry", "hungrie"),
+  ("1642", "1642"),
+  ("—", "—"),
+  ("citizens", "citizenes"),
+]
+
+fn Treatment.applied(self, at: Size) -> Text {
+  match self {
+    :kept => spellings[at].0
+    :respelled => spellings[at].1
+    :omitted => ""
+  }
+}
+
+test "copies are grouped by what they have for each word, and it's the editor's if none has it" (
+  copies: Treatments,
+) {
+  text = spellings.map(pair => pair.0)
+  written = copies.map(treatments => List.filled_by(text.size, at => treatments[at].applied(at)))
+  sources = written.map(words => words.join(" "))
+  for note in notes_for(text, sources.map(source => source[..])) {
+    for at in note.start / 2..note.end / 2 {
+      expect note.is_editors == written.all(words => words[at] != text[at])
+      expect note.groups.size == Set.of(written.map(words => words[at])).size
+    }
+  }
+}
