@@ -38,6 +38,8 @@ test "a phrase gets one note" {
     == ["is truly: is truly=A, truly is=B"]
   expect summary("go to day", ["go to day", "go today", "go to daye"])
     == ["to day: to day=A, today=B, to daye=C"]
+  expect summary("go to day ;", ["go To-day ;", "go to daye ;"]).size == 1
+  expect summary("go well ;", ["go well;", "go wel ;"]) == ["well ;!: well;=A, wel ;=B"]
 }
 
 test "leaving out an ampersand doesn't make the word beside it the editor's" {

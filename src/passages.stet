@@ -20,14 +20,21 @@ fn is_undisputed(text: [Text], alignments: [Alignment], slot: Size) -> Bool {
   alignments.all(alignment => alignment.words_in(slot, slot + 1) == text[slot / 2..(slot + 1) / 2])
 }
 
-fn letters(words: [Text]) -> Text {
-  unicode.split_where(unicode.lower(words.join("")), c => not unicode.is_letter(c)).join("")
+// Leaves out capitals and punctuation. A word that has nothing else, such as "&", is kept.
+fn bare(word: Str) -> Text {
+  lower = unicode.lower(word)
+  kept =
+    unicode.split_where(lower, c => not unicode.is_letter(c) and not unicode.is_digit(c)).join("")
+  if kept.is_empty() { lower } else { kept }
 }
+
+fn run_together(words: [Text]) -> Text { words.map(word => bare(word)).join("") }
 
 // Whether a copy only divides these words differently, as in "to day" and "today".
 fn is_redivided(text: [Text], alignment: Alignment, start: Size, end: Size) -> Bool {
   (ours, theirs) = (text[start / 2..end / 2], alignment.words_in(start, end))
-  ours.size != theirs.size and letters(ours) == letters(theirs)
+  ours.size != theirs.size
+    and (ours.join("") == theirs.join("") or run_together(ours) == run_together(theirs))
 }
 
 // Whether two disputed slots belong in one note.
