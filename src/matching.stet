@@ -34,6 +34,8 @@ pub fn Token.of(word: Str) -> Token {
     }
   }
 
+  // Signs such as "&" and "—" have no letters, and aren't spellings of one another.
+  if shape == 0 { return Token { hash, shape: letter_pair_bit(0, hash) } }
   Token { hash, shape: shape | letter_pair_bit(previous, 0) }
 }
 

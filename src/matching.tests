@@ -26,6 +26,10 @@ test "a word is paired with its other spelling" {
   expect signs("the publick great good", "the Public good") == "==-="
 }
 
+test "one sign isn't taken for a spelling of another" {
+  expect signs("poor & hungry — men", "& men") == "-=--="
+}
+
 test "two words that change places are paired, and not dropped and added" {
   expect signs("it is truly said here", "it truly is said here") == "====="
 }
