@@ -108,13 +108,21 @@ fn Treatment.applied(self, at: Size) -> Text {
   }
 }
 
+// Pairs each of the text's words with the one at its position, unless that's empty.
+fn word_for_word(words: [Text]) -> Alignment {
+  Alignment {
+    witness: samples.witnesses([words.join(" ")])[0],
+    cuts: List.filled_by(2 * words.size + 2, slot => words[..slot / 2].count(word => word != "")),
+  }
+}
+
 test "copies are grouped by what they have for each word, and it's the editor's if none has it" (
   copies: Treatments,
 ) {
   text = spellings.map(pair => pair.0)
   written = copies.map(treatments => List.filled_by(text.size, at => treatments[at].applied(at)))
-  sources = written.map(words => words.join(" "))
-  for note in notes_for(text, sources.map(source => source[..])) {
+  alignments = written.map(words => word_for_word(words))
+  for note in collate(text, alignments, passages.ends(text, alignments)) {
     for at in note.start / 2..note.end / 2 {
       expect note.is_editors == written.all(words => words[at] != text[at])
       expect note.groups.size == Set.of(written.map(words => words[at])).size
