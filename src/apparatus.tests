@@ -44,3 +44,9 @@ test "the editor's wording is labeled" {
 test "a word that looks like a sign is escaped" {
   expect printed("a ] b", ["a ] b", "a om. b"]) == [`1 \] ] \om. (B)`]
 }
+
+test "words typed shortly before a gap don't make the copy's last words the editor's" {
+  expect printed("we all say so and none can deny that the poor want bread", [
+    "we that the poor want bread [missing]",
+  ]) == ["1 all … deny ] ed. | om. (A)", "1 bread ^ ] [missing] (A)"]
+}
