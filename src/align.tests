@@ -135,3 +135,25 @@ test "any scraps of a long text are found where they stood" (scraps: Scraps) {
   kept = scraps.flat_map(scrap => [100 * Int(scrap.0), 100 * Int(scrap.0) + scrap.1])
   expect not has_variants(text, aligned(text, without_pages(text, [0] + kept + [text.size])))
 }
+
+type Length = Int where 0 <= it <= 40
+type Phrase = Int where 4 <= it <= 30
+
+test "an omission is told from a lost page, if a phrase stands between them" (
+  seed: u64,
+  omitted: Length,
+  kept: Phrase,
+  lost: Length,
+) {
+  is_gap_first = each(false, true)
+  (first, second) = if is_gap_first { (lost, omitted) } else { (omitted, lost) }
+  text = samples.rare_words(20 + first + kept + second + 20, seed)
+  (start, end) = (20 + first, 20 + first + kept)
+  phrase = text[start..end].join(" ")
+  middle = if is_gap_first { "[missing] {phrase}" } else { "{phrase} [missing]" }
+  alignment = aligned(text, "{text[..20].join(" ")} {middle} {text.last_items(20).join(" ")}")
+
+  (before, after) = (positions(20, start), positions(end, end + second))
+  expect omitted_and_missing(alignment)
+    == if is_gap_first { (after, before) } else { (before, after) }
+}

@@ -24,6 +24,18 @@ pub fn prose_words(count: Size, seed: u64) -> List<Text> {
   words
 }
 
+// Returns words that are all but sure to be unlike each other.
+pub fn rare_words(count: Size, seed: u64) -> List<Text> {
+  var rng = random.new(seed), words = List<Text>()
+  for _ in 0..count {
+    var word = ""
+    for _ in 0..8 { word.push_char(Char(u8('a' + rng.below(26)))) }
+    words.push(word)
+  }
+
+  words
+}
+
 // There are few of these, so that generated copies often agree.
 pub type Word = Int where 0 <= it <= 5
 pub type Piece = word(Word) | gap | paragraph
