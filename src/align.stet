@@ -2,13 +2,15 @@
 // leaves short stretches for the slower search in matching.stet.
 import ./alignment { Alignment }
 import ./matching { Step, Token }
-import ./pins { Pin }
+import ./pins { Pin, phrase_size }
 import ./stretches
 import ./transcription { Transcription }
 
-// Nothing is pinned this near to a gap, in words, since the phrase may come again in the missing
-// page. But in a copy that's all gaps, a pin is accepted after `max_unpinned` words.
+// A pin is doubtful this near to a gap, in words, since its phrase may come again in the missing
+// page.
 const gap_margin = 12
+
+// In a copy where every pin is doubtful, one is accepted after this many words.
 const max_unpinned = 200
 
 fn is_near_gap(pin: Pin, gaps: [Bool]) -> Bool {
@@ -26,8 +28,35 @@ fn firm_pins(found: [Pin], gaps: [Bool]) -> List<Pin> {
   firm
 }
 
+// For each of the copy's words, whether it's paired with one that's like it.
+fn matched_words(text: [Token], other: [Token], steps: [Step]) -> List<Bool> {
+  var matched = List<Bool>(), at = 0
+  for step in steps {
+    if step != :text_only {
+      word = other[matched.size]
+      matched.push(step == :pair and text[at].distance(word) <= matching.like_distance)
+    }
+
+    if step != :copy_only { at += 1 }
+  }
+
+  matched
+}
+
+// A doubtful pin is used after all if the search finds no other place for most of its phrase.
+// Otherwise the words between a long omission and a gap would be taken for an addition.
 fn steps_for(text: [Token], other: [Token], gaps: [Bool], found: [Pin]) -> List<Step> {
-  stretches.steps_through(text, other, gaps, firm_pins(found, gaps))
+  firm = firm_pins(found, gaps)
+  steps = stretches.steps_through(text, other, gaps, firm)
+  matched = matched_words(text, other, steps)
+  unplaced = found.filter(pin => {
+    2 * matched[pin.other..pin.other + phrase_size].count(is_matched => is_matched) < phrase_size
+  })
+
+  if unplaced.is_empty() { return steps }
+  var pinned = (firm + unplaced).sorted_by(pin => pin.other)
+  pinned.dedup()
+  stretches.steps_through(text, other, gaps, pinned)
 }
 
 fn cuts_of(steps: [Step]) -> List<Size> {

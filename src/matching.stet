@@ -18,6 +18,9 @@ const transposed_cost = 3
 const replaced_cost = 6
 const unreachable = 1 << 60
 
+// Words are alike if they're at most this far apart, so that pairing them is as good as adding one.
+pub const like_distance = unpaired_cost
+
 pub fn mix(hash: u64, value: u64) -> u64 {
   product = (hash ^ value) *% 0x9e37_79b9_7f4a_7c15
   product ^ (product >> 32)
