@@ -50,3 +50,12 @@ test "words typed shortly before a gap don't make the copy's last words the edit
     "we that the poor want bread [missing]",
   ]) == ["1 all … deny ] ed. | om. (A)", "1 bread ^ ] [missing] (A)"]
 }
+
+test "copies that make the same skip are grouped, though one has a variant further on" {
+  text = "so they said. The mill is dry and the well is shut to us"
+  expect printed(text, [
+    text,
+    "so they said. The well is shut to us",
+    "so they said. The well is shutt to us",
+  ]) == ["1 mill … the ] om. (B,C)", "1 shut ] shutt (C)"]
+}
