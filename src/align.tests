@@ -157,3 +157,25 @@ test "an omission is told from a lost page, if a phrase stands between them" (
   expect omitted_and_missing(alignment)
     == if is_gap_first { (after, before) } else { (before, after) }
 }
+
+type Repeat = List<Bool> where 1 <= it.size <= 6
+
+test "a skip between like words is cut in one way, whatever is respelled around it" (
+  seed: u64,
+  is_capitalized: Repeat,
+  skipped: Length,
+  distance: Length,
+) {
+  words = samples.rare_words(150, seed)
+  (before, after) = (words[..41], words[41..82])
+  first = words[82..82 + is_capitalized.size]
+  second = List.filled_by(first.size, at => {
+    if is_capitalized[at] { first[at].upper_ascii() } else { first[at] }
+  })
+
+  text = before + first + words[100..101 + skipped] + second + after
+  plain = before + each(first, second[..]) + after
+  var respelled = copy plain
+  respelled[each(before.size - 1 - distance, plain.size - after.size + distance)].add("e")
+  expect aligned(text, respelled.join(" ")).cuts == aligned(text, plain.join(" ")).cuts
+}
