@@ -17,10 +17,18 @@ fn is_near_gap(pin: Pin, gaps: [Bool]) -> Bool {
   gaps[max(pin.other - gap_margin, 0)..min(pin.other + gap_margin, gaps.size)].has(true)
 }
 
+// Phrases are found without their capitals and punctuation. So after a skip from "The" to "the",
+// the first few pins may be on the wrong one of the two, and only the search can tell.
+fn follows_shift(found: [Pin], index: Size) -> Bool {
+  earlier = found.get(index - (phrase_size - 1)) else return true
+  found[index].text - earlier.text != found[index].other - earlier.other
+}
+
 fn firm_pins(found: [Pin], gaps: [Bool]) -> List<Pin> {
   var firm = List<Pin>(), unpinned_from = 0
-  for pin in found {
-    if is_near_gap(pin, gaps) and pin.other - unpinned_from < max_unpinned { continue }
+  for index, pin in found {
+    is_doubtful = is_near_gap(pin, gaps) or follows_shift(found, index)
+    if is_doubtful and pin.other - unpinned_from < max_unpinned { continue }
     firm.push(pin)
     unpinned_from = pin.other + 1
   }
