@@ -179,3 +179,11 @@ test "a skip between like words is cut in one way, whatever is respelled around 
   respelled[each(before.size - 1 - distance, plain.size - after.size + distance)].add("e")
   expect aligned(text, respelled.join(" ")).cuts == aligned(text, plain.join(" ")).cuts
 }
+
+test "a long loss is missing, where the text lacks as much just before it" {
+  set_time_limit(120s)
+  original = samples.rare_words(2600, 1)
+  text = original[..100] + original[1300..]
+  expect omitted_and_missing(aligned(text, without_page(original, 1300, 2500)))
+    == ([], positions(100, 1300))
+}
