@@ -187,3 +187,54 @@ test "a long loss is missing, where the text lacks as much just before it" {
   expect omitted_and_missing(aligned(text, without_page(original, 1300, 2500)))
     == ([], positions(100, 1300))
 }
+
+// The words from `start` up to `end`.
+type Span { start: Size, end: Size }
+
+fn Span.has(self, at: Int) -> Bool { @start <= at < @end }
+
+// The text lacks one span of the original, and the copy has lost another. Checks what's said of
+// each of the text's words, apart from the two at each edge, which chance may put on either side.
+fn expect_placed(original: [Text], written: [Text], lacked: Span, lost: Span) {
+  kept = positions(0, original.size).filter(at => not lacked.has(at))
+  alignment = aligned(kept.map(at => original[at]), without_page(written, lost.start, lost.end))
+  for index, at in kept {
+    if [lacked.start, lacked.end, lost.start, lost.end].any(edge => edge - 2 <= at < edge + 2) {
+      continue
+    }
+
+    slot = 2 * index + 1
+    expect alignment.is_missing_at(slot) == lost.has(at)
+    expect lost.has(at) or alignment.words_in(slot, slot + 1) == written[at..at + 1]
+  }
+}
+
+type PageCount = Int where 1 <= it <= 10
+
+// The second loss may overlap the first by a page, follow it directly, or begin a page later.
+type PagesBetween = Int where -1 <= it <= 1
+
+type Damage { first: PageCount, between: PagesBetween, second: PageCount, is_text_first: Bool }
+
+// Returns what the text lacks and what the copy has lost, which end within 22 pages.
+fn Damage.spans(self, page_size: Size) -> (Span, Span) {
+  first = Span { start: page_size, end: (1 + @first) * page_size }
+  start = first.end + @between * page_size
+  second = Span { start, end: start + @second * page_size }
+  if @is_text_first { (first, second) } else { (second, first) }
+}
+
+test "just the lost pages are missing, however many the text lacks, and with or without pins" (
+  seed: u64,
+  damage: Damage,
+  has_pins: Bool,
+) {
+  set_time_limit(120s)
+  original = samples.rare_words(22 * 200, seed)
+  written = List.filled_by(original.size, at => {
+    if has_pins or at % 3 > 0 { original[at] } else { "{original[at]}e" }
+  })
+
+  (lacked, lost) = damage.spans(page_size: 200)
+  expect_placed(original, written, lacked, lost)
+}
