@@ -59,3 +59,11 @@ test "copies that make the same skip are grouped, though one has a variant furth
     "so they said. The well is shutt to us",
   ]) == ["1 mill … the ] om. (B,C)", "1 shut ] shutt (C)"]
 }
+
+test "a page that the text lacks isn't a variant of a lost page that has some of its words" {
+  page = samples.rare_words(90, 1).chunks(30).map(words => words.join(" "))
+  notes = printed("so then the poor went away home", [
+    "so then {page[0]} the {page[1]} poor {page[2]} [missing] home",
+  ])
+  expect notes.size == 2 and notes[1] == "1 the … away ] ed. | [missing] (A)"
+}
