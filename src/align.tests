@@ -238,3 +238,34 @@ test "just the lost pages are missing, however many the text lacks, and with or 
   (lacked, lost) = damage.spans(page_size: 200)
   expect_placed(original, written, lacked, lost)
 }
+
+// The copy has `extra`, which the text lacks, and on one side of that it has lost `lost`.
+fn expect_kept_apart(lost: [Text], extra: [Text]) {
+  around = samples.rare_words(120, 3)
+  (before, after) = (around[..60], around[60..])
+  is_gap_first = each(false, true)
+  middle = if is_gap_first { "[missing] {extra.join(" ")}" } else { "{extra.join(" ")} [missing]" }
+  alignment = aligned(before + lost + after, "{before.join(" ")} {middle} {after.join(" ")}")
+
+  end = before.size + lost.size
+  expect omitted_and_missing(alignment) == ([], positions(before.size, end))
+  space = 2 * if is_gap_first { end } else { before.size }
+  expect alignment.words_in(space, space + 1) == extra
+}
+
+type PageSize = Int where 100 <= it <= 400
+type Places = List<u8> where it.size <= 8
+
+test "single words in common don't tie a lost page to one that the text lacks" (
+  size: PageSize,
+  places: Places,
+) {
+  lost = samples.rare_words(size, 1)
+  shared = each(lost.first_items(places.size), lost.last_items(places.size))
+  var extra = samples.rare_words(size, 2)
+  for index, place in places.sorted() {
+    extra[10 + 10 * index + (size - 90) * Int(place) / 256] = shared[index]
+  }
+
+  expect_kept_apart(lost, extra)
+}
