@@ -260,9 +260,11 @@ test "single words in common don't tie a lost page to one that the text lacks" (
   size: PageSize,
   places: Places,
 ) {
-  lost = samples.rare_words(size, 1)
+  (lost, page) = (samples.rare_words(400, 1), samples.rare_words(400, 2))
   shared = each(lost.first_items(places.size), lost.last_items(places.size))
-  var extra = samples.rare_words(size, 2)
+
+  // The edges stay the same, since a word there that's like its neighbor is taken for a respelling.
+  var extra = page[..50] + page.last_items(size - 50)
   for index, place in places.sorted() {
     extra[10 + 10 * index + (size - 90) * Int(place) / 256] = shared[index]
   }

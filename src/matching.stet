@@ -18,6 +18,13 @@ const transposed_cost = 3
 const replaced_cost = 6
 const unreachable = 1 << 60
 
+// Beside a gap, a long addition may be a page that the text lacks, and some of its words will match
+// those of the lost page by chance. So the longer that an addition could be, beyond a short one,
+// the more it costs to begin one, and it isn't broken up for those words.
+const short_addition = 16
+const words_per_extra_cost = 8
+const max_extra_cost = 16
+
 // Words are alike if they're at most this far apart, so that pairing them is as good as adding one.
 pub const like_distance = unpaired_cost
 
@@ -75,6 +82,13 @@ fn Costs.best(self, text_extra: Int = 0, copy_extra: Int = 0) -> (Int, Step) {
   best
 }
 
+fn extra_addition_cost(gaps: [Bool]) -> Int {
+  if not gaps.has(true) { return 0 }
+  longest = gaps.split_where(is_gap => is_gap).map(piece => piece.size).max()
+    else panic("there's always a piece")
+  ((longest - short_addition) / words_per_extra_cost).clamp(0, max_extra_cost)
+}
+
 // Returns the cheapest steps through both lists, by Gotoh's method, whose time and memory grow with
 // the product of their sizes. `gaps` is as in a Transcription.
 //
@@ -82,6 +96,10 @@ fn Costs.best(self, text_extra: Int = 0, copy_extra: Int = 0) -> (Int, Step) {
 // paired with a chance match in the missing page, which would turn part of that into an omission.
 pub fn cheapest_steps(text: [Token], other: [Token], gaps: [Bool]) -> List<Step> {
   require gaps.size == other.size + 1
+
+  // A word at the edge of a gap is likelier to be a variant of the text's than a short addition.
+  extra = extra_addition_cost(gaps)
+  (addition_cost, edge_cost) = (run_cost + extra, max(run_cost - extra, 0))
 
   // For each point and each kind of last step, the step before it.
   columns = other.size + 1
@@ -104,9 +122,8 @@ pub fn cheapest_steps(text: [Token], other: [Token], gaps: [Bool]) -> List<Step>
       }
 
       if j > 0 {
-        // A word at the edge of a gap is likelier to be a variant of the text's than an addition.
-        (cost, step) = row[j - 1].best(copy_extra: run_cost)
-        costs.copy_only = cost + unpaired_cost + if gaps[j - 1] or gaps[j] { run_cost } else { 0 }
+        (cost, step) = row[j - 1].best(copy_extra: addition_cost)
+        costs.copy_only = cost + unpaired_cost + if gaps[j - 1] or gaps[j] { edge_cost } else { 0 }
         before[Int(Step.copy_only)] = step
       }
 
