@@ -67,3 +67,11 @@ test "a page that the text lacks isn't a variant of a lost page that has some of
   ])
   expect notes.size == 2 and notes[1] == "1 the … away ] ed. | [missing] (A)"
 }
+
+test "a phrase in common doesn't turn a lost page into an omission" {
+  (first, second) = (samples.rare_words(100, 1), samples.rare_words(100, 2))
+  extra = "{first[..30].join(" ")} of the common people {first[30..].join(" ")}"
+  lost = "then {second[..70].join(" ")} of the common people {second[70..].join(" ")} again"
+  notes = printed("and so {lost} home", ["and so {extra} [missing] home"])
+  expect notes.size == 2 and notes[1].ends_with("then … again ] ed. | [missing] (A)")
+}
