@@ -271,3 +271,18 @@ test "single words in common don't tie a lost page to one that the text lacks" (
 
   expect_kept_apart(lost, extra)
 }
+
+type Formula { size: FormulaSize, lost_at: u8, extra_at: u8 }
+type FormulaSize = Int where 4 <= it <= 15
+type Formulas = List<Formula> where it.size <= 3
+
+test "phrases in common don't tie a lost page to one that the text lacks" (formulas: Formulas) {
+  lost = samples.rare_words(1000, 1)
+  var extra = samples.rare_words(1000, 2)
+  for index, formula in formulas {
+    (from, to) = (40 + 300 * index + Int(formula.lost_at), 40 + 300 * index + Int(formula.extra_at))
+    for at in 0..formula.size { extra[to + at] = lost[from + at] }
+  }
+
+  expect_kept_apart(lost, extra)
+}
