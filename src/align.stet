@@ -7,10 +7,8 @@ import ./stretches
 import ./transcription { Transcription }
 
 // A pin is doubtful this near to a gap, in words, since its phrase may come again in the missing
-// page.
+// page. But in a copy that's all gaps, a pin is accepted after `max_unpinned` words.
 const gap_margin = 12
-
-// In a copy where every pin is doubtful, one is accepted after this many words.
 const max_unpinned = 200
 
 fn is_near_gap(pin: Pin, gaps: [Bool]) -> Bool {
@@ -27,8 +25,8 @@ fn follows_shift(found: [Pin], index: Size) -> Bool {
 fn firm_pins(found: [Pin], gaps: [Bool]) -> List<Pin> {
   var firm = List<Pin>(), unpinned_from = 0
   for index, pin in found {
-    is_doubtful = is_near_gap(pin, gaps) or follows_shift(found, index)
-    if is_doubtful and pin.other - unpinned_from < max_unpinned { continue }
+    if follows_shift(found, index) { continue }
+    if is_near_gap(pin, gaps) and pin.other - unpinned_from < max_unpinned { continue }
     firm.push(pin)
     unpinned_from = pin.other + 1
   }
@@ -36,27 +34,12 @@ fn firm_pins(found: [Pin], gaps: [Bool]) -> List<Pin> {
   firm
 }
 
-// For each of the copy's words, whether it's paired with one that's like it.
-fn matched_words(text: [Token], other: [Token], steps: [Step]) -> List<Bool> {
-  var matched = List<Bool>(), at = 0
-  for step in steps {
-    if step != :text_only {
-      word = other[matched.size]
-      matched.push(step == :pair and text[at].distance(word) <= matching.like_distance)
-    }
-
-    if step != :copy_only { at += 1 }
-  }
-
-  matched
-}
-
 // A doubtful pin is used after all if the search finds no other place for most of its phrase.
 // Otherwise the words between a long omission and a gap would be taken for an addition.
 fn steps_for(text: [Token], other: [Token], gaps: [Bool], found: [Pin]) -> List<Step> {
   firm = firm_pins(found, gaps)
   steps = stretches.steps_through(text, other, gaps, firm)
-  matched = matched_words(text, other, steps)
+  matched = matching.matched_words(text, other, steps)
   unplaced = found.filter(pin => {
     2 * matched[pin.other..pin.other + phrase_size].count(is_matched => is_matched) < phrase_size
   })
@@ -84,7 +67,8 @@ pub fn align_all(text: [Text], witnesses: [Frozen<Transcription>]) -> List<Align
   text_phrases = pins.phrases(tokens)
   witnesses.map(witness => {
     other = witness.prose.words.map(word => Token.of(word))
-    found = pins.shared_phrases(text_phrases, other)
+    in_common = pins.shared_phrases(text_phrases, other)
+    found = pins.without_coincidences(tokens, other, witness.gaps, in_common)
     Alignment { witness, cuts: cuts_of(steps_for(tokens, other, witness.gaps, found)) }
   })
 }

@@ -112,6 +112,13 @@ test "respellings beside lost pages don't turn them into omissions" (seed: u64, 
   expect omitted_and_missing(aligned(text, without_pages(respelled, edges))).0.is_empty()
 }
 
+test "a word before a gap isn't pinned to the same word at the end of the lost page" {
+  text = samples.rare_words(400, 1)
+  respelled = text[..250].map(word => "{word}e")
+  source = "{respelled.join(" ")} {text[299]} [missing] {text[300..].join(" ")}"
+  expect omitted_and_missing(aligned(text, source)).0.is_empty()
+}
+
 test "a scrap is found between two long losses" {
   set_time_limit(120s)
   text = positions(0, 24_000).map(n => "w{n}")
@@ -285,4 +292,24 @@ test "phrases in common don't tie a lost page to one that the text lacks" (formu
   }
 
   expect_kept_apart(lost, extra)
+}
+
+test "a copy that's much revised, and has lost a page, is still paired with the text" (seed: u64) {
+  set_time_limit(120s)
+  (text, others) = (samples.rare_words(2000, seed), samples.rare_words(2000, seed +% 1))
+  var rng = random.new(seed +% 2), unchanged = List<Int>()
+  written = List.filled_by(text.size, at => match rng.below(20) {
+    0 => ""
+    1 => "{others[at]} {text[at]}"
+    2..=7 => others[at]
+    else => {
+      if not 1000 <= at < 1300 { unchanged.push(at) }
+      text[at]
+    }
+  })
+
+  // A few words at the edges of the gap may be taken for a fragment.
+  alignment = aligned(text, without_page(written, 1000, 1300))
+  paired = unchanged.count(at => alignment.words_in(2 * at + 1, 2 * at + 2) == text[at..at + 1])
+  expect 10 * paired > 9 * unchanged.size
 }

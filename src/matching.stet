@@ -150,3 +150,18 @@ pub fn cheapest_steps(text: [Token], other: [Token], gaps: [Bool]) -> List<Step>
   steps.reverse()
   steps
 }
+
+// For each of the copy's words, whether it's paired with one that's like it.
+pub fn matched_words(text: [Token], other: [Token], steps: [Step]) -> List<Bool> {
+  var matched = List<Bool>(), at = 0
+  for step in steps {
+    if step != :text_only {
+      word = other[matched.size]
+      matched.push(step == :pair and text[at].distance(word) <= like_distance)
+    }
+
+    if step != :copy_only { at += 1 }
+  }
+
+  matched
+}
