@@ -15,18 +15,28 @@ fn is_near_gap(pin: Pin, gaps: [Bool]) -> Bool {
   gaps[max(pin.other - gap_margin, 0)..min(pin.other + gap_margin, gaps.size)].has(true)
 }
 
-// Phrases are found without their capitals and punctuation. So after a skip from "The" to "the",
-// the first few pins may be on the wrong one of the two, and only the search can tell.
-fn follows_shift(found: [Pin], index: Size) -> Bool {
-  earlier = found.get(index - (phrase_size - 1)) else return true
-  found[index].text - earlier.text != found[index].other - earlier.other
+// How many words the copy has skipped over the last few pins. It's negative after an addition.
+fn shift_before(found: [Pin], index: Size) -> Int {
+  earlier = found.get(index - (phrase_size - 1)) else Pin { text: 0, other: 0 }
+  (found[index].text - earlier.text) - (found[index].other - earlier.other)
 }
 
-fn firm_pins(found: [Pin], gaps: [Bool]) -> List<Pin> {
+// A pin is also doubtful if its word would fit before the shift, as when a copyist skips from "The"
+// to "the". Only the search can tell which is meant.
+fn fits_earlier(text: [Token], other: [Token], pin: Pin, shift: Int) -> Bool {
+  if shift > 0 { return text[pin.text - shift].is_like(other[pin.other]) }
+  shift < 0 and text[pin.text].is_like(other[pin.other + shift])
+}
+
+fn firm_pins(text: [Token], other: [Token], gaps: [Bool], found: [Pin]) -> List<Pin> {
   var firm = List<Pin>(), unpinned_from = 0
   for index, pin in found {
-    if follows_shift(found, index) { continue }
-    if is_near_gap(pin, gaps) and pin.other - unpinned_from < max_unpinned { continue }
+    shift = shift_before(found, index)
+    is_overdue = shift == 0 and pin.other - unpinned_from >= max_unpinned
+    if not is_overdue and (is_near_gap(pin, gaps) or fits_earlier(text, other, pin, shift)) {
+      continue
+    }
+
     firm.push(pin)
     unpinned_from = pin.other + 1
   }
@@ -37,7 +47,7 @@ fn firm_pins(found: [Pin], gaps: [Bool]) -> List<Pin> {
 // A doubtful pin is used after all if the search finds no other place for most of its phrase.
 // Otherwise the words between a long omission and a gap would be taken for an addition.
 fn steps_for(text: [Token], other: [Token], gaps: [Bool], found: [Pin]) -> List<Step> {
-  firm = firm_pins(found, gaps)
+  firm = firm_pins(text, other, gaps, found)
   steps = stretches.steps_through(text, other, gaps, firm)
   matched = matching.matched_words(text, other, steps)
   unplaced = found.filter(pin => {

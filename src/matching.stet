@@ -65,6 +65,8 @@ pub fn Token.distance(self, other: Token) -> Int {
   respelled_cost + (replaced_cost - respelled_cost) * unshared / (a.count_ones() + b.count_ones())
 }
 
+pub fn Token.is_like(self, other: Token) -> Bool { @distance(other) <= like_distance }
+
 fn pair_cost(text: [Token], other: [Token], i: Size, j: Size) -> Int {
   if text[i] != other[j] and is_transposed(text, other, i, j) { return transposed_cost }
   text[i].distance(other[j])
@@ -156,8 +158,7 @@ pub fn matched_words(text: [Token], other: [Token], steps: [Step]) -> List<Bool>
   var matched = List<Bool>(), at = 0
   for step in steps {
     if step != :text_only {
-      word = other[matched.size]
-      matched.push(step == :pair and text[at].distance(word) <= like_distance)
+      matched.push(step == :pair and text[at].is_like(other[matched.size]))
     }
 
     if step != :copy_only { at += 1 }
