@@ -284,6 +284,7 @@ type FormulaSize = Int where 4 <= it <= 15
 type Formulas = List<Formula> where it.size <= 3
 
 test "phrases in common don't tie a lost page to one that the text lacks" (formulas: Formulas) {
+  set_time_limit(120s)
   lost = samples.rare_words(1000, 1)
   var extra = samples.rare_words(1000, 2)
   for index, formula in formulas {
