@@ -4,6 +4,14 @@
 - **How is a missing page told from an omission?** The words alone can't show it, so the
   transcription has to mark it, with `[missing]` or a remark such as `[page 3 missing]`. A copy
   that just stops, with no mark, is taken to omit the rest.
+- **How should the pamphlet's own brackets be written, if they have the word "missing"?** There's no
+  way yet, except with other brackets. `[found missing]` is taken for a mark, and its words are
+  dropped. `[the missing link]` is refused, and so is a stray bracket within 20 words of "missing".
+  An escape, such as `\[`, would allow all three.
+- **Is a copy's last word before a gap a variant, or does it follow an omission?** If the text has
+  "want cheap bread" and a copy has `want bread [missing]`, the copy may be taken to read "bread"
+  for "cheap", and to have lost the text's "bread". It takes four matching words to be sure of an
+  omission there. Trusting fewer would sometimes turn part of a lost page into an omission.
 - **What makes two words the same?** Every character: spelling, capitals and attached punctuation
   all count, since a copy couldn't otherwise be rebuilt exactly. Spacing, line breaks and paragraphs
   aren't compared.
@@ -34,6 +42,7 @@
 - `[missing]` is an ordinary word if the editor types it into the text.
 - A copy is known by its file's name, without the folder, so two can't have the same name. One can
   be removed only by editing work.json, which moves the later copies' letters up.
+- The panels take up to 14 rows, and the text gets what's left, so a very short terminal shows none.
 - An edition can be open in one terminal at a time. Its undo history lasts until it's closed.
 - A failed save is shown in the title bar and tried again. If it still fails at the end, the text is
   printed, and the program exits with 1.
