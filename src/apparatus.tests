@@ -75,3 +75,14 @@ test "a phrase in common doesn't turn a lost page into an omission" {
   notes = printed("and so {lost} home", ["and so {extra} [missing] home"])
   expect notes.size == 2 and notes[1].ends_with("then … again ] ed. | [missing] (A)")
 }
+
+test "the pamphlet's own brackets are noted as words, and a mark beside them as a gap" {
+  expect printed("The ledger was [found missing] at the audit.", [
+    `The ledger was \[found missing\] at the audit.`,
+    "The ledger was lost at the audit.",
+  ]) == ["1 [found missing] ] lost (B)"]
+  expect printed("He sought [the missing link] in vain for many years and found it at last.", [
+    `He sought \[the missing link\] in vain for many years and found it at last.`,
+    `He sought \[the missing link\] in vain [page 2 missing] found it at last.`,
+  ]) == ["1 for … and ] [missing] (B)"]
+}

@@ -148,6 +148,7 @@ test "bad input is refused, and changes nothing" with scenarios {
     expect_refused("a.txt b.txt", "a.txt")
     expect_refused("ed a.txt nowhere.txt", "nowhere.txt")
     expect_refused("ed a.txt broken.txt", "line 2")
+    expect_refused("ed a.txt broken.txt", ` \[ `)
     expect_refused("ed latin1.txt", "UTF-8")
     expect_refused("ed a.txt other/a.txt", "two copies are named")
     expect read_file("ed/work.json") is none
@@ -191,5 +192,36 @@ test "an edition that was saved with half a mark is kept, and --update mends it"
     program = opened("ed")
     press(program, "", "cake ] ed. | [missing] (A)")
     quit(program)
+  })
+}
+
+test "the pamphlet's own [missing] is adopted, saved and exported as a word" with scenarios {
+  scenarios.run(main, autostart: false, () => {
+    write_file("a.txt", "He sought it in vain.")
+    write_file("b.txt", `He sought \[missing\] in vain.`)
+    first = opened("ed a.txt b.txt")
+    press(first, "n", `it ] \[missing] (B)`)
+    press(first, "2", `\[missing] ] it (A)`)
+    quit(first)
+
+    second = opened("ed")
+    press(second, "x", "Exported")
+    expect screen(second).contains("1  He sought [missing] in vain.")
+    expect read_file("ed/export.txt")?.contains("NOTES\n\n1     \\[missing] ] it (A)\n\n") == true
+    quit(second)
+  })
+}
+
+test "what the editor types has no escapes, even when it's opened again" with scenarios {
+  scenarios.run(main, autostart: false, () => {
+    write_file("a.txt", `this and\or \\[that\]`)
+    first = opened("ed a.txt")
+    press(first, "Ga\\[sic\\]\r", `\\[sic\] ] ed. | om. (A)`)
+    quit(first)
+
+    second = opened("ed")
+    expect screen(second).contains(`1  this and\or \[that] \[sic\]`)
+    expect screen(second).contains("1 note on this line")
+    quit(second)
   })
 }

@@ -48,6 +48,18 @@ test "other brackets are words, even where the text says missing" {
   expect marked(source) == source.replace("\n", " ")
 }
 
+test "a backslash makes a bracket the pamphlet's own, and is an ordinary character elsewhere" {
+  expect marked(`was \[found missing\] at`) == "was [found missing] at"
+  expect marked(`\[the missing link\] in [page \[2\] missing] it`) == "[the missing link] in # it"
+  expect marked(`this and\or \\[that\] \`) == `this and\or \[that] \`
+  expect marked("was [found missing] at") == "was # at"
+}
+
+test "a faulty mark is refused, with a word on how to write the pamphlet's own brackets" {
+  remark = each("[the missing link]", `\[page 2 missing]`, `[page 2 missing\]`)
+  expect marked("He sought {remark} in vain.") fails BrokenMark(mark) and "{mark}".contains(`\[`)
+}
+
 test "a stray bracket reaches for 20 words" {
   (near, far) = ("word ".repeat(19), "word ".repeat(20))
   expect marked(each("[{near}missing", "missing {near}]")) fails BrokenMark { line_number: 1 }

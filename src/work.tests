@@ -17,3 +17,11 @@ test "a copy is added once, and replaced only if that's asked for" {
   expect work.witnesses.map(witness => witness.source).join(" ") == "two one"
   expect work.text.words == ["one"]
 }
+
+test "a saved copy's escapes are read, and the saved text is kept as it was" {
+  work = Work.from_json(
+    `{"paragraphs":["a \\[sic\\]"],"copies":[{"name":"a.txt","transcription":"a \\[missing\\]"}]}`
+  )
+  expect work.text.words == ["a", `\[sic\]`]
+  expect work.witnesses[0].prose.words == ["a", "[missing]"]
+}
