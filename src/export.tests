@@ -62,6 +62,8 @@ const awkward_words: List<Text> = [
   "#",
   "\\",
   "\\]",
+  `\\]`,
+  `\[missing\]`,
   "(A)",
   "NOTES",
   "1",

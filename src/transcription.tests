@@ -122,6 +122,30 @@ test "the words and the gaps are just those that were written" (items: List<Item
   expect marked(source) == expected.join(" ")
 }
 
+const bits: List<Text> = ["[", "]", "missing", "[missing]", `\`, " ", "\n", "page", "w ".repeat(19)]
+
+test "any wording can be transcribed, and keeps just the gaps that are marked" (
+  pages: List<List<u8>>,
+) {
+  printed = pages.map(picks => "x{picks.map(pick => bits[pick % bits.size]).join("")}")
+  written = printed.map(page => page.replace("[", `\[`).replace("]", `\]`))
+  expect marked(written.join(" [missing] ")) == printed.join(" # ").words().list().join(" ")
+}
+
+// Returns the line of a faulty mark in place of the words.
+fn outcome(source: Str) -> Text {
+  marked(source) catch BrokenMark(mark) { "{mark.line_number}" }
+}
+
+test "the pamphlet's own brackets have no more effect on a mark than parentheses" (
+  picks: List<u8>,
+) {
+  choices = bits.filter(bit => bit != `\`) + ["(", ")", `\(`, `\)`]
+  source = picks.map(pick => choices[pick % choices.size]).join("")
+  expect outcome(source.replace("(", `\[`).replace(")", `\]`))
+    == outcome(source).replace("(", "[").replace(")", "]")
+}
+
 test "a mark on a line of its own doesn't end the paragraph" {
   expect Transcription.parse("a.txt", "a\n[missing]\nb\n\nc").prose.paragraphs() == ["a b", "c"]
 }
