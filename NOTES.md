@@ -1,32 +1,25 @@
 # Notes
 
 ## Open questions about the spec
-- **How is a missing page told from an omission?** The words alone can't show it, so the
-  transcription has to mark it, with `[missing]` or a remark such as `[page 3 missing]`. A copy
-  that just stops, with no mark, is taken to omit the rest.
-- **How should the pamphlet's own brackets be written, if they have the word "missing"?** There's no
-  way yet, except with other brackets. `[found missing]` is taken for a mark, and its words are
-  dropped. `[the missing link]` is refused, and so is a stray bracket within 20 words of "missing".
-  An escape, such as `\[`, would allow all three.
-- **Is a copy's last word before a gap a variant, or does it follow an omission?** If the text has
-  "want cheap bread" and a copy has `want bread [missing]`, the copy may be taken to read "bread"
-  for "cheap", and to have lost the text's "bread". It takes four matching words to be sure of an
-  omission there. Trusting fewer would sometimes turn part of a lost page into an omission.
-- **What makes two words the same?** Every character: spelling, capitals and attached punctuation
-  all count, since a copy couldn't otherwise be rebuilt exactly. Spacing, line breaks and paragraphs
-  aren't compared.
-- **Is "found in no copy" about the whole copy, or that place in it?** That place. A word that the
-  editor moves, or types where no copy has it, is hers, even if the copies use it elsewhere.
+None.
 
 ## Rules that must always hold
-1. Each copy's words can be rebuilt exactly from the edited text and its notes.
+1. Each copy's words, its own brackets included, can be rebuilt exactly from the edited text and its notes.
 2. Copies with the same reading are grouped, and each copy is in just one group.
 3. A missing page is never treated as an omission, or as support for the text.
 4. Wording found in no copy is labeled as the editor's, and wording that a copy has is not.
 5. The notes always describe the text as it is now.
 6. The editor's work is never lost: a change can be undone, and it's saved or she is told that it isn't.
+7. The pamphlet's own brackets never make a gap, and never hide one.
 
 ## Other rules
+- A copy that just stops, with no mark, is taken to omit the rest.
+- It takes four matching words to be sure of an omission beside a gap. If the text has "want cheap
+  bread" and a copy has `want bread [missing]`, the copy may be taken to read "bread" for "cheap".
+- Every character of a word counts: spelling, capitals and attached punctuation. Spacing, line
+  breaks and paragraphs aren't compared.
+- "Found in no copy" is about that place. A word that the editor moves, or types where no copy has
+  it, is hers, even if the copies use it elsewhere.
 - Lines are wrapped at 64 columns, so they have the same numbers on every screen and in the export.
   A transcription's own line breaks aren't kept.
 - Neighboring words share a note if they divide the copies in the same way, or if a copy only spaces
@@ -34,10 +27,11 @@
 - A passage that a copy has in another place is noted as an omission and an addition.
 - Words that a copy lacks right beside its gap count as missing, since nothing could tell them apart.
 - A missing page can't be adopted. The words that survive beside it can.
-- A transcription with a faulty mark is refused. That's a bracket that isn't part of a mark, with
-  the word "missing" inside it and within 20 words, as in `[page 2 missing`, `missing.]` or
-  `[page 2 is missing here]`. An edition that was saved with one doesn't open until that copy is
-  corrected and loaded by `--update`.
+- A transcription with a faulty mark is refused. That's a bracket with no backslash that isn't part
+  of a mark, with the word "missing" inside it and within 20 words, as in `[page 2 missing`,
+  `\[page 2 missing]` or `[page 2 is missing here]`. An edition that was saved with one doesn't open
+  until that copy is corrected and loaded by `--update`.
+- Escapes are read in a saved edition's copies, but not in its text.
 - A mark may have brackets inside it, as in `[page [2] missing]`.
 - `[missing]` is an ordinary word if the editor types it into the text.
 - A copy is known by its file's name, without the folder, so two can't have the same name. One can

@@ -63,7 +63,6 @@ const awkward_words: List<Text> = [
   "\\",
   "\\]",
   `\\]`,
-  `\[missing\]`,
   "(A)",
   "NOTES",
   "1",
@@ -82,6 +81,12 @@ test "words that look like signs are rebuilt too" (
   })
 
   expect_rebuilt(sources[0], sources[1..])
+}
+
+test "the pamphlet's own brackets are rebuilt too" (text: List<u8>, picks: List<u8>) {
+  words = awkward_words + ["[", "[found", "missing]", `\[that]`]
+  wordings = [text, picks].map(list => list.map(pick => words[pick % words.size]).join(" "))
+  expect_rebuilt(wordings[0], [wordings[1].replace("[", `\[`).replace("]", `\]`)])
 }
 
 test "any text is rebuilt" (text: Text, source: Text) {

@@ -15,7 +15,7 @@ pub data BrokenMark { line_number: Size }
 
 pub BrokenMark is Shown {
   fn text(self) -> LogLine {
-    "line {@line_number}: a [missing] mark needs both of its brackets on one line, and that word first or last"
+    "line {@line_number}: a [missing] mark needs both of its brackets on one line, and that word first or last. Write the pamphlet's own brackets as \\[ and \\]"
   }
 }
 
@@ -23,6 +23,11 @@ const mark_word = "missing"
 
 // A bracket that isn't part of a mark is taken to reach for this many words.
 const max_remark_words = 20
+
+// A bracket with a backslash directly before it is the pamphlet's own, and so part of a word.
+fn with_own_brackets_as(source: Str, opening: Str, closing: Str) -> Text {
+  source.replace(`\[`, opening).replace(`\]`, closing)
+}
 
 // A word in small letters, or a bracket.
 type Term { text: Text, line_number: Size }
@@ -41,6 +46,8 @@ fn marks_gap(remark: Str) -> Bool {
 fn split_at_marks(line: Str) -> List<Str> {
   var pieces = List<Str>(), start = 0, opened_at = List<Size>()
   for at, byte in line.bytes {
+    is_escaped = line.get(at - 1) == '\\'
+    if is_escaped { continue }
     if byte == '[' { opened_at.push(at) }
     if byte == ']' and opened_at.pop() is some(open) and marks_gap(line[open + 1..at]) {
       pieces.push(line[start..open])
@@ -53,9 +60,11 @@ fn split_at_marks(line: Str) -> List<Str> {
   pieces
 }
 
-// Leaves out the remarks that have both of their brackets, and don't say "missing".
+// Leaves out the pamphlet's own brackets, and the remarks that have both of theirs and don't say
+// "missing".
 fn loose_terms(piece: Str, line_number: Size) -> List<Term> {
-  spaced = piece.lower_ascii().replace("[", " [ ").replace("]", " ] ")
+  spaced =
+    with_own_brackets_as(piece, " ", " ").lower_ascii().replace("[", " [ ").replace("]", " ] ")
   var terms = List<Term>(), opened_at = List<Size>()
   for text in unicode.split_where(spaced, c => not unicode.is_letter(c) and c is not '[' | ']') {
     if text == "[" { opened_at.push(terms.size) }
@@ -94,7 +103,7 @@ pub fn Transcription.parse(name: Str, source: Str) -> Transcription {
     }
 
     // A line that has only a mark mustn't become a blank one, which would end the paragraph.
-    rest = pieces.join(" ")
+    rest = with_own_brackets_as(pieces.join(" "), "[", "]")
     if pieces.size == 1 or not unicode.trim(rest).is_empty() { unmarked.add("{rest}\n") }
   }
 
