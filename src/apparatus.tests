@@ -86,3 +86,17 @@ test "the pamphlet's own brackets are noted as words, and a mark beside them as 
     `He sought \[the missing link\] in vain [page 2 missing] found it at last.`,
   ]) == ["1 for … and ] [missing] (B)"]
 }
+
+test "copies that move a word past its like are grouped, though one has a variant further on" {
+  text = "Give us water, good clean water for our children and our cattle before the harvest."
+  moved = "Give us good clean water water, for our children and our cattle before the harvest."
+  notes = printed(text, [text, moved, moved.replace("children", "sheep")])
+  expect notes.filter(note => not note.ends_with("(B,C)")) == ["1 children ] sheep (C)"]
+}
+
+test "copies that move a phrase are grouped, though one has a variant further on" {
+  text = "I say that it is so. A friend of a poor man will not lock up his water."
+  moved = "I say that it friend of a is so. A poor man will not lock up his water."
+  notes = printed(text, [text, moved, moved.replace("will", "shall")])
+  expect notes.filter(note => not note.ends_with("(B,C)")) == ["1 will ] shall (C)"]
+}
