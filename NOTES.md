@@ -25,6 +25,8 @@ None.
 - Neighboring words share a note if they divide the copies in the same way, or if a copy only spaces
   them differently ("to day" and "today"). Adopting a reading replaces all the words of its note.
 - A passage that a copy has in another place is noted as an omission and an addition.
+- Copies that make the same move, skip or addition have it cut in one way, and are named together
+  in its notes. So loading another copy can change how an earlier one's notes are cut.
 - Words that a copy lacks right beside its gap count as missing, since nothing could tell them apart.
 - A missing page can't be adopted. The words that survive beside it can.
 - A transcription with a faulty mark is refused. That's a bracket with no backslash that isn't part

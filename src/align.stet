@@ -1,8 +1,9 @@
 // Aligns a whole copy with the text. Phrases that occur once in each are pinned together, which
-// leaves short stretches for the slower search in matching.stet.
-import ./alignment { Alignment }
+// leaves short stretches for the slower search in matching.stet. Then the copies are reconciled.
+import ./alignment { Alignment, cuts_of }
 import ./matching { Step, Token }
 import ./pins { Pin, phrase_size }
+import ./reconcile { Draft }
 import ./stretches
 import ./transcription { Transcription }
 
@@ -60,25 +61,17 @@ fn steps_for(text: [Token], other: [Token], gaps: [Bool], found: [Pin]) -> List<
   stretches.steps_through(text, other, gaps, pinned)
 }
 
-fn cuts_of(steps: [Step]) -> List<Size> {
-  var cuts: List<Size> = [0], used = 0
-  for step in steps {
-    if step != :copy_only { cuts.push(used) }
-    if step != :text_only { used += 1 }
-    if step != :copy_only { cuts.push(used) }
-  }
-
-  cuts.push(used)
-  cuts
-}
-
 pub fn align_all(text: [Text], witnesses: [Frozen<Transcription>]) -> List<Alignment> {
   tokens = text.map(word => Token.of(word))
   text_phrases = pins.phrases(tokens)
-  witnesses.map(witness => {
+  var drafts = witnesses.map(witness => {
     other = witness.prose.words.map(word => Token.of(word))
     in_common = pins.shared_phrases(text_phrases, other)
     found = pins.without_coincidences(tokens, other, witness.gaps, in_common)
-    Alignment { witness, cuts: cuts_of(steps_for(tokens, other, witness.gaps, found)) }
+    cuts = cuts_of(steps_for(tokens, other, witness.gaps, found))
+    Draft { words: other, gaps: witness.gaps, cuts }
   })
+
+  reconcile.reconcile(tokens, edit drafts)
+  List.filled_by(witnesses.size, at => Alignment { witness: witnesses[at], cuts: drafts[at].cuts })
 }

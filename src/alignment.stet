@@ -3,6 +3,7 @@
 // A text of n words has 2n + 1 *slots*. The odd ones are its words, and the even ones are the
 // spaces around them, where a copy may have words that the text lacks. So the slots from `start` up
 // to `end` hold the text's words from `start / 2` up to `end / 2`.
+import ./matching { Step }
 import ./transcription { Transcription }
 
 pub fn is_space(slot: Size) -> Bool { slot % 2 == 0 }
@@ -17,6 +18,18 @@ pub data Alignment { witness: Frozen<Transcription>, cuts: List<Size> }
     cuts[0] == 0,
     cuts[cuts.size - 1] == witness.prose.words.size,
     every slot in 0..cuts.size - 1 { is_space(slot) or cuts[slot + 1] - cuts[slot] <= 1 }
+
+pub fn cuts_of(steps: [Step]) -> List<Size> {
+  var cuts: List<Size> = [0], used = 0
+  for step in steps {
+    if step != :copy_only { cuts.push(used) }
+    if step != :text_only { used += 1 }
+    if step != :copy_only { cuts.push(used) }
+  }
+
+  cuts.push(used)
+  cuts
+}
 
 pub fn Alignment.slot_count(self) -> Size { @cuts.size - 1 }
 

@@ -115,7 +115,7 @@ fn miscopied(words: [Text], seed: u64) -> Text {
     .join(" ")
 }
 
-test "adopting all of one copy's readings gives that copy" (seed: u64) {
+fn expect_adoption_gives_copy(seed: u64) {
   original = samples.prose_words(40, seed)
   (first, second, third) =
     (miscopied(original, seed +% 1), miscopied(original, seed +% 2), miscopied(original, seed +% 3))
@@ -132,4 +132,12 @@ test "adopting all of one copy's readings gives that copy" (seed: u64) {
   }
 
   expect editor.edition.text.words == Prose.parse(third).words
+}
+
+test "adopting all of one copy's readings gives that copy" (seed: u64) {
+  expect_adoption_gives_copy(seed)
+}
+
+test "grouping a stray word with another copy's doesn't send adoption round in a circle" {
+  expect_adoption_gives_copy(each(516375019678300635, 1019844))
 }

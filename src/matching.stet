@@ -11,8 +11,8 @@ pub type Step = pair | text_only | copy_only
 
 // Replacing a word never costs more than dropping it and adding another, so a rewritten phrase is
 // paired word by word. The cost of starting a run keeps a long omission in one piece.
-const run_cost = 2
-const unpaired_cost = 3
+pub const run_cost = 2
+pub const unpaired_cost = 3
 const respelled_cost = 2
 const transposed_cost = 3
 const replaced_cost = 6
@@ -67,7 +67,7 @@ pub fn Token.distance(self, other: Token) -> Int {
 
 pub fn Token.is_like(self, other: Token) -> Bool { @distance(other) <= like_distance }
 
-fn pair_cost(text: [Token], other: [Token], i: Size, j: Size) -> Int {
+pub fn pair_cost(text: [Token], other: [Token], i: Size, j: Size) -> Int {
   if text[i] != other[j] and is_transposed(text, other, i, j) { return transposed_cost }
   text[i].distance(other[j])
 }
