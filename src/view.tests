@@ -133,3 +133,23 @@ test "a long reading is shortened, and can be viewed in full" {
   expect opened.contains("B (copy2.txt)") and opened.contains("w100 ")
   expect render(edit app, "\x1b[6~".repeat(4)).text().contains("w590 ")
 }
+
+const sample_copies = embed "../sample/"
+
+fn sample_edition() -> App {
+  sources = sample_copies.map(file => file.1.utf8_lossy())
+  App(Editor(samples.edition(sources[0], sources.map(source => source[..]))))
+}
+
+test "a short screen shows the title, the caret's line, the selected reading and the bottom row" {
+  (keys, reading, bottom) = each(
+    ("n", "1  A    yeares", "n next note"),
+    ("n\t", "2  B C  years", "n next note"),
+    ("n\te", "2  B C  years", "Correct to: yeares"),
+  )
+  var app = sample_edition()
+  rows = each(8, 12)
+  screen = render(edit app, keys, (80, rows)).text()
+  expect screen.starts_with(" Line 2 of") and screen.contains("2  Neighbours, it is now seven")
+  expect screen.contains(reading) and screen.lines().get(rows - 1)?.starts_with(bottom) == true
+}
