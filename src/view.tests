@@ -153,3 +153,47 @@ test "a short screen shows the title, the caret's line, the selected reading and
   expect screen.starts_with(" Line 2 of") and screen.contains("2  Neighbours, it is now seven")
   expect screen.contains(reading) and screen.lines().get(rows - 1)?.starts_with(bottom) == true
 }
+
+type Rows = Int where 8 <= it <= 30
+type CopyCount = Int where 1 <= it <= 60
+
+// The caret is in the middle of a long text, at a word that the copies read in `readings` ways.
+fn disputed(copies: CopyCount, readings: CopyCount, is_editors: Bool) -> App {
+  around = List.filled(15, "Amen.\n\n").join("")
+  sources = List.filled_by(copies, index => "{around}we want loaf{index % readings}s\n\n{around}")
+  text = if is_editors { sources[0].replace("loaf0s", "cake") } else { sources[0] }
+  App(Editor(samples.edition(text, sources.map(source => source[..]))))
+}
+
+test "8 rows or more show all that's needed to edit, however many copies there are" (
+  rows: Rows,
+  copies: CopyCount,
+  readings: CopyCount,
+  is_editors: Bool,
+  tabs: u8,
+) {
+  (keys, bottom) = each(("", "n next note"), ("u", "There's nothing"), ("e\x1b[6~", "Correct to:"))
+  var app = disputed(copies, readings, is_editors)
+  screen = render(edit app, ":16\rll{"\t".repeat(tabs % 64)}{keys}", (80, rows)).text().lines()
+  selected = tabs % 64 % min(copies, readings)
+  expect screen[0].starts_with(" Line 16 of 31") and screen.any(row => row.contains("16  we want"))
+  expect screen.any(
+    row => row.starts_with("│ {selected + 1}  ") and row.contains("loaf{selected}s")
+  )
+  expect screen.size == rows and screen[rows - 1].starts_with(bottom)
+}
+
+// The number of rows inside the panel, or none if it isn't shown.
+fn panel_rows(screen: [Str], title: Str) -> Size? {
+  top = try screen.find_where(row => row.contains(title))
+  screen[top + 1..].find_where(row => row.starts_with("╰"))
+}
+
+test "the notes give way before the readings shrink, and only for the caret's line" {
+  (copies, rows) = (each(1, 3, 9), each(8..=24))
+  var app = disputed(copies, readings: copies, is_editors: false)
+  screen = render(edit app, "n", (80, rows)).text().lines()
+  in_full = min(copies + 1, 5)
+  expect panel_rows(screen, "Readings at the caret") == min(in_full, rows - 5)
+  expect panel_rows(screen, "on this line") == if rows >= in_full + 10 { 3 } else { none }
+}
