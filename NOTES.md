@@ -38,7 +38,9 @@ None.
 - `[missing]` is an ordinary word if the editor types it into the text.
 - A copy is known by its file's name, without the folder, so two can't have the same name. One can
   be removed only by editing work.json, which moves the later copies' letters up.
-- The panels take up to 14 rows, and the text gets what's left, so a very short terminal shows none.
+- On 8 rows or more, the screen has the title bar, the caret's line, the selected reading and the
+  bottom row. To keep a row for the text, the panel of notes goes first, and then the panel of
+  readings shrinks. The help and the readings in full may cover them while they're open.
 - An edition can be open in one terminal at a time. Its undo history lasts until it's closed.
 - A failed save is shown in the title bar and tried again. If it still fails at the end, the text is
   printed, and the program exits with 1.

@@ -9,6 +9,7 @@ import ./transcription { siglum }
 
 const max_reading_rows = 5
 const note_rows = 3
+const border_rows = 2
 
 // A longer reading is shown by its first and last words.
 const max_shown_words = 8
@@ -43,14 +44,22 @@ pub fn show(edit app: App) {
   if app.has_quit { ui.quit() }
 
   title_bar(app)
-  ui.canvas((edit frame) => text_pane.draw(edit frame, app.editor))
-  readings_panel(app)
-  notes_panel(app)
+  ui.with_size((_, rows) => text_and_panels(app, rows))
   bottom_row(edit app)
   if app.mode is :viewing_readings { readings_dialog(app) }
   if app.mode is :viewing_help {
     ui.dialog("help", "Keys", width: :fixed(72), () => ui.text(help))
   }
+}
+
+// The text always has a row, for the caret's line. To leave it one, the notes go first, and then
+// the readings shrink. Neither height depends on the caret, so the text doesn't jump about.
+fn text_and_panels(app: App, rows: Size) {
+  spare = max(rows - 1, 0)
+  readings_height = min(app.editor.edition.witnesses.size + 1, max_reading_rows) + border_rows
+  ui.canvas((edit frame) => text_pane.draw(edit frame, app.editor))
+  readings_panel(app, min(readings_height, spare))
+  if readings_height + note_rows + border_rows <= spare { notes_panel(app) }
 }
 
 table prompt_for(placement: Placement) -> Str {
@@ -127,13 +136,11 @@ fn reading_runs(note: Note, index: Size, lemma: [Text], wording: Str) -> List<Ru
   ]
 }
 
-// Its height doesn't depend on the caret, so the text doesn't jump about.
-fn readings_panel(app: App) {
+fn readings_panel(app: App, height: Size) {
   edition = app.editor.edition
   note = app.editor.alternatives()
   lemma = note.lemma(edition.text.words)
-  rows = min(edition.witnesses.size + 1, max_reading_rows)
-  ui.panel("Readings at the caret", height: :fixed(rows + 2), () => {
+  ui.panel("Readings at the caret", height: :fixed(height), () => {
     if note.is_editors {
       wording = if lemma.is_empty() { "Leaving this out" } else { "“{shortened(lemma)}”" }
       ui.label(" ed. {wording} is the editor's, found in no copy", style: Style {
@@ -174,7 +181,7 @@ fn notes_panel(app: App) {
   passed = on_line.count(index => 2 * app.entries[index].start + 1 < app.editor.caret)
   first = max(min(passed - 1, on_line.size - note_rows), 0)
   title = "{on_line.size.with_noun("note", "notes")} on this line"
-  ui.panel(title, height: :fixed(note_rows + 2), () => {
+  ui.panel(title, height: :fixed(note_rows + border_rows), () => {
     for index in on_line[first..].first_items(note_rows) {
       entry = app.entries[index]
       ui.label(" {entry.label()}  {entry.parts.join(" ")}")
