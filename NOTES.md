@@ -1,7 +1,9 @@
 # Notes
 
 ## Open questions about the spec
-None.
+- **May a screen of 24 rows change, to show the selected reading?** It's meant to stay as it is, but
+  the reading has to show however many copies there are. On 80 columns, the letters of about 31
+  copies that agree would hide it. So there, and only there, the letters are cut short.
 
 ## Rules that must always hold
 1. Each copy's words, its own brackets included, can be rebuilt exactly from the edited text and its notes.
@@ -41,6 +43,8 @@ None.
 - On 8 rows or more, the screen has the title bar, the caret's line, the selected reading and the
   bottom row. To keep a row for the text, the panel of notes goes first, and then the panel of
   readings shrinks. The help and the readings in full may cover them while they're open.
+- If a group's letters would push its reading's first word off the screen, they're cut short. `v`
+  lists them all.
 - An edition can be open in one terminal at a time. Its undo history lasts until it's closed.
 - A failed save is shown in the title bar and tried again. If it still fails at the end, the text is
   printed, and the program exits with 1.

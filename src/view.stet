@@ -1,4 +1,5 @@
 // What the screen shows: the text, the alternatives at the caret, and the notes on its line.
+import unicode
 import extra/term_ui as ui
 import extra/tui { Run, Style }
 import ./app { App }
@@ -13,6 +14,9 @@ const border_rows = 2
 
 // A longer reading is shown by its first and last words.
 const max_shown_words = 8
+
+// The copies' letters are lined up in a column, if they're no wider than this.
+const sigla_width = 20
 
 const remark_style = Style { dim: true, italic: true }
 
@@ -44,7 +48,7 @@ pub fn show(edit app: App) {
   if app.has_quit { ui.quit() }
 
   title_bar(app)
-  ui.with_size((_, rows) => text_and_panels(app, rows))
+  ui.with_size((columns, rows) => text_and_panels(app, columns, rows))
   bottom_row(edit app)
   if app.mode is :viewing_readings { readings_dialog(app) }
   if app.mode is :viewing_help {
@@ -54,11 +58,11 @@ pub fn show(edit app: App) {
 
 // The text always has a row, for the caret's line. To leave it one, the notes go first, and then
 // the readings shrink. Neither height depends on the caret, so the text doesn't jump about.
-fn text_and_panels(app: App, rows: Size) {
+fn text_and_panels(app: App, columns: Size, rows: Size) {
   spare = max(rows - 1, 0)
   readings_height = min(app.editor.edition.witnesses.size + 1, max_reading_rows) + border_rows
   ui.canvas((edit frame) => text_pane.draw(edit frame, app.editor))
-  readings_panel(app, min(readings_height, spare))
+  readings_panel(app, columns, min(readings_height, spare))
   if readings_height + note_rows + border_rows <= spare { notes_panel(app) }
 }
 
@@ -125,18 +129,28 @@ fn remark(group: Group, lemma: [Text]) -> Str {
   }
 }
 
-fn reading_runs(note: Note, index: Size, lemma: [Text], wording: Str) -> List<Run> {
+// A long list of letters is cut short if it would leave no room for the reading's first word.
+fn sigla_within(group: Group, room: Int) -> Text {
+  letters = sigla(group)
+  if letters.size <= max(room, sigla_width) { return letters }
+  "{letters[..sigla_width - 1].cut_last(' ').0} …"
+}
+
+fn reading_runs(note: Note, index: Size, lemma: [Text], wording: Str, columns: Size) -> List<Run> {
   group = note.groups[index]
   width = note.groups.map(other => sigla(other).size).max() else panic("there's a group")
+  number = " {index + 1}  "
+  first_word = (if wording.is_empty() { remark(group, lemma) } else { wording }).cut(' ').0
+  letters = sigla_within(group, room: columns - unicode.display_width("│{number}  {first_word}…│"))
   [
-    Run { text: " {index + 1}  ", style: muted_style },
-    Run { text: "{sigla(group).pad_end(min(width, 20))}  ", style: Style { color: :cyan } },
+    Run { text: number, style: muted_style },
+    Run { text: "{letters.pad_end(min(width, sigla_width))}  ", style: Style { color: :cyan } },
     Run { text: if wording.is_empty() { "" } else { "{wording}  " } },
     Run { text: remark(group, lemma), style: remark_style },
   ]
 }
 
-fn readings_panel(app: App, height: Size) {
+fn readings_panel(app: App, columns: Size, height: Size) {
   edition = app.editor.edition
   note = app.editor.alternatives()
   lemma = note.lemma(edition.text.words)
@@ -150,7 +164,7 @@ fn readings_panel(app: App, height: Size) {
 
     _ = ui.list("readings", note.groups.size, app.selected, takes_focus: false, index => {
       wording = shortened(note.groups[index].reading.words)
-      ui.styled_text(reading_runs(note, index, lemma, wording), wraps: false)
+      ui.styled_text(reading_runs(note, index, lemma, wording, columns), wraps: false)
     })
   })
 }

@@ -197,3 +197,9 @@ test "the notes give way before the readings shrink, and only for the caret's li
   expect panel_rows(screen, "Readings at the caret") == min(in_full, rows - 5)
   expect panel_rows(screen, "on this line") == if rows >= in_full + 10 { 3 } else { none }
 }
+
+test "the letters of many copies give way to their reading, but only if they have to" {
+  (copies, row) = each((30, "Z AA AB AC AD  loaf0s"), (60, " 1  A B C D E F G H I …   loaf0s"))
+  var app = disputed(copies, readings: 1, is_editors: false)
+  expect render(edit app, ":16\rll").text().contains(row)
+}
