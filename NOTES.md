@@ -4,6 +4,9 @@
 - **May a screen of 24 rows change, to show the selected reading?** It's meant to stay as it is, but
   the reading has to show however many copies there are. On 80 columns, the letters of about 31
   copies that agree would hide it. So there, and only there, the letters are cut short.
+- **Should a saved edition open if the new escapes make one of its marks faulty?** That's a copy with
+  `\[page 2 missing]` or `[page 2 missing\]`. It's refused like any saved copy with a faulty mark,
+  and its text is kept, since reading it as words could turn a missing page into an omission.
 
 ## Rules that must always hold
 1. Each copy's words, its own brackets included, can be rebuilt exactly from the edited text and its notes.
