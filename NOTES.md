@@ -9,7 +9,8 @@
   and its text is kept, since reading it as words could turn a missing page into an omission.
 
 ## Rules that must always hold
-1. Each copy's words, its own brackets included, can be rebuilt exactly from the edited text and its notes.
+1. Each copy's words, its own brackets included, can be rebuilt exactly from the edited text and its
+   notes.
 2. Copies with the same reading are grouped, and each copy is in just one group.
 3. A missing page is never treated as an omission, or as support for the text.
 4. Wording found in no copy is labeled as the editor's, and wording that a copy has is not.

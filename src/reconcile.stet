@@ -29,6 +29,11 @@ fn Draft.touches_gap(self, start: Size, end: Size) -> Bool {
   @gaps[@cuts[start]..@cuts[end] + 1].has(true)
 }
 
+fn Draft.is_cut_as(self, other: Draft, span: Span) -> Bool {
+  offset = @cuts[span.start] - other.cuts[span.start]
+  every at in span.start..span.end + 1 { @cuts[at] - other.cuts[at] == offset }
+}
+
 // Returns none at a gap, so that nothing here can change where a copy is missing.
 fn Draft.part(self, span: Span) -> Part? {
   if @touches_gap(span.start, span.end) { return none }
@@ -198,7 +203,6 @@ fn allowance(before: Comparison, after: Comparison) -> Int {
 // Cuts one of the two like the other, if that groups more words and costs little more. Returns that
 // one's position in `parts`, and its new cuts.
 fn best_recut(text: [Token], parts: [Part; 2]) -> (Size, List<Size>)? {
-  if parts[0].cuts == parts[1].cuts { return none }
   before = compare(text, parts[0], parts[1])
   var best: (Size, List<Size>)? = none, least = (before.apart, Int.min_value())
   for follower in [1, 0] {
@@ -216,6 +220,7 @@ fn best_recut(text: [Token], parts: [Part; 2]) -> (Size, List<Size>)? {
 }
 
 fn reconcile_span(text: [Token], edit drafts: [Draft], first: Size, second: Size, span: Span) {
+  if drafts[first].is_cut_as(drafts[second], span) { return }
   parts = [drafts[first].part(span) else return, drafts[second].part(span) else return]
   (follower, cuts) = best_recut(text[span.start / 2..span.end / 2], parts) else return
 
