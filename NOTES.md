@@ -1,29 +1,37 @@
 # Notes
 
 ## Open questions about the spec
-- **May a screen of 24 rows change, to show the selected reading?** It's meant to stay as it is, but
-  the reading has to show however many copies there are. On 80 columns, the letters of about 31
-  copies that agree would hide it. So there, and only there, the letters are cut short.
-- **Should a saved edition open if the new escapes make one of its marks faulty?** That's a copy with
-  `\[page 2 missing]` or `[page 2 missing\]`. It's refused like any saved copy with a faulty mark,
-  and its text is kept, since reading it as words could turn a missing page into an omission.
+- **Should pairs chain through two phrases that overlap?** With `to day = today` and
+  `day light = daylight`, "today light" and "to daylight" are each a spelling of "to day light". No
+  search can follow every chain of that kind, so such a reading stays in NOTES until it's paired too.
 
 ## Rules that must always hold
-1. Each copy's words, its own brackets included, can be rebuilt exactly from the edited text and its
-   notes.
+1. Each copy's words, its own brackets included, can be rebuilt exactly from the edited text and the
+   two lists together, and no reading is in both.
 2. Copies with the same reading are grouped, and each copy is in just one group.
 3. A missing page is never treated as an omission, or as support for the text.
 4. Wording found in no copy is labeled as the editor's, and wording that a copy has is not.
-5. The notes always describe the text as it is now.
-6. The editor's work is never lost: a change can be undone, and it's saved or she is told that it isn't.
+5. The notes always describe the text and the paired spellings as they are now.
+6. The editor's work is never lost: a change to the text or the pairs can be undone, and it's saved
+   or she is told that it isn't.
 7. The pamphlet's own brackets never make a gap, and never hide one.
+8. Nothing but accidentals is kept out of NOTES: from the text and NOTES alone, a reader gets each
+   copy's wording and its missing stretches.
+9. Pairing or removing a spelling never changes the text, or what any copy is said to read.
 
 ## Other rules
 - A copy that just stops, with no mark, is taken to omit the rest.
 - It takes four matching words to be sure of an omission beside a gap. If the text has "want cheap
   bread" and a copy has `want bread [missing]`, the copy may be taken to read "bread" for "cheap".
-- Every character of a word counts: spelling, capitals and attached punctuation. Spacing, line
-  breaks and paragraphs aren't compared.
+- Notes are cut and copies grouped by their exact words, accidentals included. Spacing, line breaks
+  and paragraphs aren't compared.
+- A reading is accidental only as a whole. One difference of wording puts all of it in NOTES.
+- `s` takes a reading that's only punctuation for an omission, and a reading in the place of only
+  punctuation for an addition. So no pair has an empty side.
+- A pair of phrases holds with any paired spelling of their words. With `to day = today` and
+  `day = daye`, "to daye" is a spelling of "today".
+- Pairing, removing a pair, and undoing either leave the caret where it is.
+- In SPELLINGS, a word that is `=` or begins with a backslash has a backslash before it.
 - "Found in no copy" is about that place. A word that the editor moves, or types where no copy has
   it, is hers, even if the copies use it elsewhere.
 - Lines are wrapped at 64 columns, so they have the same numbers on every screen and in the export.
@@ -46,11 +54,12 @@
   be removed only by editing work.json, which moves the later copies' letters up.
 - On 8 rows or more, the screen has the title bar, the caret's line, the selected reading and the
   bottom row. To keep a row for the text, the panel of notes goes first, and then the panel of
-  readings shrinks. The help and the readings in full may cover them while they're open.
-- If a group's letters would push its reading's first word off the screen, they're cut short. `v`
-  lists them all.
+  readings shrinks. The help, the readings in full and the list of pairs may cover them while
+  they're open.
+- If a group's letters would push its reading's first word off the screen, they're cut short, on a
+  screen of any height. `v` lists them all.
 - An edition can be open in one terminal at a time. Its undo history lasts until it's closed.
-- A failed save is shown in the title bar and tried again. If it still fails at the end, the text is
-  printed, and the program exits with 1.
+- A failed save is shown in the title bar and tried again. If it still fails at the end, the text and
+  the pairs are printed, and the program exits with 1.
 - export.txt is replaced each time that `x` is pressed, and at no other time. If the export fails its
   check, which would be a bug, the old file is kept and she is told.
