@@ -9,6 +9,7 @@ pub table Fault | message: LogLine {
   wrong_text    | "its text isn't the editor's"
   wrong_sources | "it doesn't list each copy under a letter of its own"
   not_grouped   | "its readings aren't grouped"
+  wrong_list    | "it doesn't keep its two lists apart"
   wrong_words   | "it doesn't give back a copy's words"
   wrong_gaps    | "it doesn't show just where a copy is missing"
   wrong_label   | "it doesn't label just the editor's wording as hers"
@@ -18,6 +19,38 @@ pub table Fault | message: LogLine {
 type Witness { siglum: Str, printed: Rebuilt, gaps: [Bool] }
 
 fn has_repeats<T: Key + Copy>(items: [T]) -> Bool { Set.of(items).size < items.size }
+
+fn missing_in(note: Footnote) -> List<Text> {
+  note.variants.filter(variant => variant.content is :missing).flat_map(variant => variant.sigla)
+}
+
+// An entry in ACCIDENTALS has a reading of its own, and never a fragment.
+fn can_be_accidental(note: Footnote) -> Bool {
+  note.variants.any(variant => variant.content is not :missing)
+    and not note.variants.any(variant => variant.content is :fragment(_))
+}
+
+// Makes one note of two entries on the same words. Returns none if `ed.` is in NOTES, or if they
+// don't name the same copies as missing. An entry for a missing stretch names only its own.
+fn joined(note: Footnote, accidental: Footnote) -> Footnote? {
+  readings = note.variants.filter(variant => variant.content is not :missing)
+  (here, there) = (missing_in(note), missing_in(accidental))
+  agree = if readings.is_empty() { here.all(siglum => there.has(siglum)) } else { here == there }
+  if note.is_editors or not agree { return none }
+  Footnote { ..accidental, variants: readings + accidental.variants }
+}
+
+// The notes of both lists, as they'd be in one.
+fn whole_notes(export: Export) -> List<Footnote>? {
+  var notes = Map.of(export.notes, note => ((note.start, note.end), note))
+  for entry in export.accidentals {
+    if not can_be_accidental(entry) { return none }
+    place = (entry.start, entry.end)
+    notes[place] = if notes.get(place) is some(note) { try joined(note, entry) } else { entry }
+  }
+
+  notes.values()
+}
 
 // No reading or copy comes twice, and no copy is named for agreeing with the text.
 fn is_grouped(note: Footnote, text: [Text], sigla: [Text]) -> Bool {
@@ -69,9 +102,9 @@ fn Witness.has_nothing_at(self, note: Footnote) -> Bool {
 
 // A word, or leaving words out, is labeled as the editor's exactly when no copy agrees, and
 // only once.
-fn has_true_labels(export: Export, witnesses: [Witness]) -> Bool {
-  var is_labeled = List.filled(export.words.size, false)
-  for note in export.notes {
+fn has_true_labels(notes: [Footnote], word_count: Size, witnesses: [Witness]) -> Bool {
+  var is_labeled = List.filled(word_count, false)
+  for note in notes {
     if note.start == note.end {
       is_her_choice = note.variants.any(variant => variant.content is not :missing)
         and not witnesses.any(witness => witness.has_nothing_at(note))
@@ -97,8 +130,13 @@ pub fn first_fault(document: Str, text: [Text], copies: [Frozen<Transcription>])
     return :wrong_sources
   }
 
-  if has_repeats(export.notes.map(note => (note.start, note.end))) { return :not_grouped }
-  if not export.notes.all(note => is_grouped(note, text, sigla)) { return :not_grouped }
+  for list in [export.notes[..], export.accidentals[..]] {
+    if has_repeats(list.map(note => (note.start, note.end))) { return :not_grouped }
+    if not list.all(note => is_grouped(note, text, sigla)) { return :not_grouped }
+  }
+
+  notes = whole_notes(export) else return :wrong_list
+  if not notes.all(note => is_grouped(note, text, sigla)) { return :not_grouped }
 
   var witnesses = List<Witness>()
   for index, source in copies {
@@ -109,9 +147,12 @@ pub fn first_fault(document: Str, text: [Text], copies: [Frozen<Transcription>])
     }
 
     if witness.printed.words != source.prose.words { return :wrong_words }
+    if not witness.has_true_signs(notes) { return :wrong_gaps }
+
+    // A reader of NOTES alone has to be told of every gap too.
     if not witness.has_true_signs(export.notes) { return :wrong_gaps }
     witnesses.push(witness)
   }
 
-  if has_true_labels(export, witnesses) { none } else { :wrong_label }
+  if has_true_labels(notes, text.size, witnesses) { none } else { :wrong_label }
 }

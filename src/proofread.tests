@@ -86,3 +86,50 @@ test "a stray ed. on a missing page is noticed, even if all of its words are the
   document = "TEXT\n1 a b\nNOTES\n{notes}\nCOPIES\nA copy1.txt\nKEY"
   expect first_fault(document, ["a", "b"], samples.witnesses(["[missing]"])) == :wrong_label
 }
+
+const two_lists = """
+  TEXT
+     1  The poor want cheap bread now
+  NOTES
+  1     poor ] rich (B) | [missing] (C)
+  1     cheap ] [missing] (C)
+  1     now ^ ] then frag. (C)
+  ACCIDENTALS
+  1     poor ] ed. | Poor (A) | [missing] (C)
+  1     cheap ] cheap, (B) | [missing] (C)
+  1     now ^ ] ! (B)
+  COPIES
+  A     copy1.txt
+  B     copy2.txt
+  C     copy3.txt
+  KEY
+  """
+
+fn fault_in_lists(document: Str) -> Fault? {
+  text = "The poor want cheap bread now".words().map(word => "{word}")
+  first_fault(document, text, samples.witnesses([
+    "The Poor want cheap bread now",
+    "The rich want cheap, bread now !",
+    "The [missing] want [missing] bread now then [missing]",
+  ]))
+}
+
+expect fault_in_lists(two_lists) is none
+
+test "a slip in sharing a note between the two lists is noticed" {
+  (right, wrong, fault) = each(
+    ("] rich (B)", "] Poor (A) | rich (B)", Fault.not_grouped),
+    ("] rich (B)", "] ed. | rich (B)", Fault.wrong_list),
+    ("ed. | Poor", "Poor", Fault.wrong_label),
+    ("] ! (B)", "] ed. | ! (B)", Fault.wrong_label),
+    ("rich (B) | [missing] (C)", "rich (B)", Fault.wrong_list),
+    ("Poor (A) | [missing] (C)", "Poor (A)", Fault.wrong_list),
+    ("cheap, (B) | [missing] (C)", "cheap, (B)", Fault.wrong_list),
+    ("cheap, (B) | [missing] (C)", "[missing] (C)", Fault.wrong_list),
+    ("1     cheap ] [missing] (C)\n", "", Fault.wrong_gaps),
+    ("1     now ^ ] ! (B)\n", "", Fault.wrong_words),
+    ("! (B)", "! (B) | then frag. (C)", Fault.wrong_list),
+  )
+  expect two_lists.count(right) == 1
+  expect fault_in_lists(two_lists.replace(right, wrong)) == fault
+}

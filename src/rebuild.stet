@@ -17,7 +17,13 @@ pub data Variant { content: Content, sigla: List<Text> }
 pub data Footnote { start: Size, end: Size, is_editors: Bool, variants: List<Variant> }
 
 pub data Source { siglum: Text, name: Text }
-pub data Export { words: List<Text>, notes: List<Footnote>, sources: List<Source> }
+
+pub data Export {
+  words: List<Text>,
+  notes: List<Footnote>,
+  accidentals: List<Footnote>,
+  sources: List<Source>,
+}
 
 // A copy as the export gives it. For each of the text's words, `is_kept` says whether the copy is
 // left with it, and `places` says how many of the copy's words come before it, or before what
@@ -27,14 +33,21 @@ pub data Rebuilt { words: List<Text>, is_kept: List<Bool>, places: List<Size> }
 // The text's words, and the position of the first word of each line.
 type Printed { words: List<Str>, line_starts: List<Size> }
 
-// The rows from this heading up to that one, without the blank ones.
-fn section(document: Str, heading: Str, next_heading: Str) -> List<Str>? {
+fn is_heading(row: Str) -> Bool { row is "TEXT" | "NOTES" | "ACCIDENTALS" | "COPIES" | "KEY" }
+
+fn has_headings_in_order(document: Str) -> Bool {
+  document.lines().filter(row => is_heading(row)).join(" ") is "TEXT NOTES COPIES KEY"
+    | "TEXT NOTES ACCIDENTALS COPIES KEY"
+}
+
+// The rows from this heading up to the next, without the blank ones. A list that's left out has
+// no rows.
+fn section(document: Str, heading: Str) -> List<Str> {
   from document
 
   rows = document.lines()
-  (start, end) = (try rows.find(heading), try rows.find(next_heading))
-  if end < start { return none }
-  rows[start + 1..end].filter(row => not row.is_empty())
+  below = rows[(rows.find(heading) else return []) + 1..]
+  below[..below.find_where(row => is_heading(row)) else below.size].filter(row => row != "")
 }
 
 fn parts_of(row: Str) -> List<Str> { row.split(' ').filter(part => not part.is_empty()) }
@@ -133,6 +146,12 @@ fn Printed.read_note(self, parts: [Str]) -> Footnote? {
   note
 }
 
+fn Printed.read_list(self, rows: [Str]) -> List<Footnote>? {
+  var notes = List<Footnote>()
+  for parts in try read_notes(rows) { notes.push(try @read_note(parts)) }
+  notes
+}
+
 fn read_source(row: Str) -> Source {
   (siglum, name) = row.cut(' ')
   Source { siglum, name: (name else "").trim() }
@@ -140,14 +159,14 @@ fn read_source(row: Str) -> Source {
 
 // Returns none if the lines are misnumbered, or a note is malformed or can't be placed in the text.
 pub fn read_export(document: Str) -> Export? {
-  printed = try read_text(try section(document, "TEXT", "NOTES"))
-  var notes = List<Footnote>()
-  for parts in try read_notes(try section(document, "NOTES", "COPIES")) {
-    notes.push(try printed.read_note(parts))
+  if not has_headings_in_order(document) { return none }
+  printed = try read_text(section(document, "TEXT"))
+  Export {
+    words: printed.words.map(word => "{word}"),
+    notes: try printed.read_list(section(document, "NOTES")),
+    accidentals: try printed.read_list(section(document, "ACCIDENTALS")),
+    sources: section(document, "COPIES").map(row => read_source(row)),
   }
-
-  sources = (try section(document, "COPIES", "KEY")).map(row => read_source(row))
-  Export { words: printed.words.map(word => "{word}"), notes, sources }
 }
 
 // Returns none if the copy isn't named.
@@ -159,11 +178,13 @@ pub fn Export.rebuilt(self, siglum: Str) -> Rebuilt {
   size = @words.size
   var is_kept = List.filled(size, true)
   var added = List.filled(size + 1, List<Text>()), replacing = List.filled(size + 1, List<Text>())
-  for note in @notes {
-    content = note.content_for(siglum) else continue
-    for at in note.start..note.end { is_kept[at] = false }
-    edit place = if note.start == note.end { added[note.start] } else { replacing[note.start] }
-    place.append(content.wording())
+  for list in [@notes[..], @accidentals[..]] {
+    for note in list {
+      content = note.content_for(siglum) else continue
+      for at in note.start..note.end { is_kept[at] = false }
+      edit place = if note.start == note.end { added[note.start] } else { replacing[note.start] }
+      place.append(content.wording())
+    }
   }
 
   var words = List<Text>(), places = List<Size>()

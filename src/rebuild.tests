@@ -38,3 +38,12 @@ test "a malformed note isn't read" {
 expect read_export("TEXT\n1  a\n3  b\nNOTES\nCOPIES\nKEY\n") is none
 expect with_notes(each("]", "  x (A)")) is none
 expect read_export("NOTES\nTEXT\nCOPIES\nKEY\n") is none
+
+test "a copy is rebuilt from both lists" {
+  lists = "1 cat ] rat (A)\nACCIDENTALS\n1 cat ] Cat (B)\n1 dog ] dog, (A)"
+  expect rebuilt(lists, "A") == "the rat and the dog, ran # away"
+  expect rebuilt(lists, "B") == "the Cat and the dog ran # away"
+  expect with_notes(lists)?.accidentals.size == 2
+}
+
+expect read_export("TEXT\nACCIDENTALS\nNOTES\nCOPIES\nKEY\n") is none
