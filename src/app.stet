@@ -1,6 +1,6 @@
 // The state of the screen, and what each key does to it.
 import extra/tui { Key }
-import ./apparatus { Entry }
+import ./apparatus { Apparatus }
 import ./caret { Motion }
 import ./editor { Editor, Placement }
 
@@ -19,7 +19,7 @@ pub type Saving = saved | pending | failed(Text)
 
 pub type App {
   pub readonly editor: Editor,
-  pub readonly entries: Frozen<List<Entry>>,
+  pub readonly entries: Frozen<Apparatus>,
   // The highlighted one of the alternatives at the caret.
   pub readonly selected: Size = 0,
   pub readonly mode: Mode = :browsing,
@@ -43,8 +43,8 @@ pub type App {
     }
   }
 
-spec fn are_current(entries: Frozen<List<Entry>>, editor: Editor) -> Bool {
-  entries.value == apparatus.entries(editor.edition)
+spec fn are_current(entries: Frozen<Apparatus>, editor: Editor) -> Bool {
+  entries.value == Apparatus(editor.edition)
 }
 
 type Command =
@@ -100,7 +100,7 @@ fn adoption_for(key: Key) -> Command? {
 pub fn App.new(take editor: Editor) -> App {
   claim are_current(result.entries, result.editor)
 
-  entries = Frozen.of(apparatus.entries(editor.edition))
+  entries = Frozen.of(Apparatus(editor.edition))
   App { editor, entries }
 }
 
@@ -109,7 +109,7 @@ pub fn App.mark_unsaved(edit self, reason: Str) { @saving = :failed(reason) }
 
 // Brings the notes up to date after a change to the text.
 fn App.refresh(edit self) {
-  @entries = Frozen.of(apparatus.entries(@editor.edition))
+  @entries = Frozen.of(Apparatus(@editor.edition))
   @selected = 0
   if @saving is :saved { @saving = :pending }
 }

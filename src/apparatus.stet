@@ -1,5 +1,6 @@
 // The notes in their printed form.
 import ./edition { Edition }
+import ./lists { Listing }
 import ./notes { Group, Note }
 import ./selection
 import ./transcription { siglum }
@@ -142,10 +143,18 @@ fn entry(edition: Edition, note: Note) -> Entry {
   Entry { start, end, first_line, last_line, parts }
 }
 
-pub fn entries(edition: Edition) -> List<Entry> {
+pub fn entries(edition: Edition, listing: Listing) -> List<Entry> {
   // There's an entry for each of the chosen notes, and no other.
-  claim result.size == selection.printed_notes(edition).size
-  claim every at, note in selection.printed_notes(edition) { result[at] == entry(edition, note) }
+  claim result.size == selection.printed_notes(edition, listing).size
+  claim every at, note in selection.printed_notes(edition, listing) {
+    result[at] == entry(edition, note)
+  }
 
-  selection.printed_notes(edition).map(note => entry(edition, note))
+  selection.printed_notes(edition, listing).map(note => entry(edition, note))
+}
+
+pub data Apparatus { notes: List<Entry>, accidentals: List<Entry> }
+
+pub fn Apparatus.new(edition: Edition) -> Apparatus {
+  Apparatus { notes: entries(edition, :wording), accidentals: entries(edition, :accidentals) }
 }

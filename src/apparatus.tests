@@ -1,7 +1,9 @@
 import ./samples
 
+// The entries of NOTES, and then those of ACCIDENTALS.
 fn printed(text: Str, sources: [Str]) -> List<Text> {
-  entries(samples.edition(text, sources)).map(item => { "{item.label()} {item.parts.join(" ")}" })
+  both = Apparatus(samples.edition(text, sources))
+  (both.notes + both.accidentals).map(item => "{item.label()} {item.parts.join(" ")}")
 }
 
 test "a note names the copies that differ, in groups" {

@@ -1,7 +1,7 @@
 // The published edition: numbered lines, notes, and a key to the copies and the signs.
 import printf
 import unicode
-import ./apparatus { Entry }
+import ./apparatus { Apparatus, Entry }
 import ./edition { Edition }
 import ./proofread
 import ./transcription { siglum }
@@ -11,7 +11,10 @@ const margin = 6
 
 const key = """
   A note gives a line number, the text's words, ] and what other copies read.
-  A copy that isn't named agrees with the text, unless it's missing there.
+  Differences of wording, and all that's missing from a copy, are in NOTES.
+  Readings that differ only in capitals, ſ and s, v and u, j and i, or the
+  punctuation around words are in ACCIDENTALS. A note can be in both lists.
+  A copy that neither names agrees with the text, unless it's missing there.
   |          separates the readings
   om.        the copy omits these words
   [missing]  the copy's page is missing or damaged, so its reading is unknown
@@ -48,8 +51,12 @@ fn format(edition: Edition) -> Text {
     document.add("{"{index + 1}".pad_start(margin - 2)}  {words.join(" ")}\n")
   }
 
+  entries = Apparatus(edition)
   document.add("\nNOTES\n\n")
-  for entry in apparatus.entries(edition) { add_entry(edit document, entry) }
+  for entry in entries.notes { add_entry(edit document, entry) }
+
+  if not entries.accidentals.is_empty() { document.add("\nACCIDENTALS\n\n") }
+  for entry in entries.accidentals { add_entry(edit document, entry) }
 
   document.add("\nCOPIES\n\n")
   for index, witness in edition.witnesses {

@@ -151,3 +151,8 @@ test "an export of many lines, from worn copies, has no fault" (seed: u64) {
   sources = List.filled_by(4, index => worn(original, seed +% u64(index + 1)))
   expect_rebuilt(worn(original, seed +% 9).replace("[missing]", ""), sources)
 }
+
+test "ACCIDENTALS follows NOTES, which is there even if it's empty" {
+  written = document(samples.edition("The poor", ["The poor", "the poor"]))
+  expect written.contains("\nNOTES\n\n\nACCIDENTALS\n\n1     The ] the (B)\n\nCOPIES\n")
+}

@@ -1,6 +1,8 @@
 // Texts for the other tests.
 import random
+import ./apparatus
 import ./edition { Edition }
+import ./lists { Listing }
 import ./prose { Prose }
 import ./transcription { Transcription }
 
@@ -55,4 +57,9 @@ pub fn source(pieces: [Piece]) -> Text {
 
 pub fn edition(text: Str, sources: [Str]) -> Edition {
   Edition(Prose.parse(text), witnesses(sources))
+}
+
+// The entries of one list, without their line numbers.
+pub fn listed(from: Edition, listing: Listing) -> List<Text> {
+  apparatus.entries(from, listing).map(entry => entry.parts.join(" "))
 }

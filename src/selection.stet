@@ -1,5 +1,7 @@
-// Chooses the notes that are printed: the disputes, and one for each missing stretch.
+// Chooses the notes that are printed in each list: its share of the disputes, and in NOTES one for
+// each missing stretch.
 import ./edition { Edition }
+import ./lists { Listing }
 import ./losses { Loss }
 import ./notes { Group, Note, Reading }
 
@@ -24,12 +26,14 @@ pub spec fn reports(note: Note, text: [Text], loss: Loss) -> Bool {
 fn is_reported_by_a_dispute(edition: Edition, loss: Loss) -> Bool {
   claim if result {
     any note in edition.notes {
-      note.is_disputed(edition.text.words) and reports(note, edition.text.words, loss)
+      lists.has_entry(edition, note, :wording)
+        and reports(lists.share(edition, note, :wording), edition.text.words, loss)
     }
   }
 
   text = edition.text.words
-  note = edition.note_covering((loss.start + loss.end) / 2) else return false
+  whole = edition.note_covering((loss.start + loss.end) / 2) else return false
+  note = lists.share(edition, whole, :wording)
   named = note.dissenters(text)
   note.is_disputed(text)
     and (note.start / 2, note.end / 2) == (loss.start / 2, loss.end / 2)
@@ -39,30 +43,38 @@ fn is_reported_by_a_dispute(edition: Edition, loss: Loss) -> Bool {
 }
 
 // They're in the order of the text, with a long note before those that it encloses.
-pub fn printed_notes(edition: Edition) -> List<Note> {
+pub fn printed_notes(edition: Edition, listing: Listing) -> List<Note> {
   // Every dispute and every loss is printed.
   claim every note in edition.notes {
-    if note.is_disputed(edition.text.words) { result.has(note) }
+    if lists.has_entry(edition, note, listing) { result.has(lists.share(edition, note, listing)) }
   }
 
-  claim every loss in edition.losses {
-    any note in result { reports(note, edition.text.words, loss) }
+  claim if listing is :wording {
+    every loss in edition.losses {
+      any note in result { reports(note, edition.text.words, loss) }
+    }
   }
 
   // Nothing else is.
   claim every note in result {
-    (edition.notes.has(note) and note.is_disputed(edition.text.words))
-      or any loss in edition.losses { note == note_of(loss) }
+    (note.is_disputed(edition.text.words)
+        and any whole in edition.notes { note == lists.share(edition, whole, listing) })
+      or (listing is :wording and any loss in edition.losses { note == note_of(loss) })
   }
 
-  disputes = edition.notes.filter(note => note.is_disputed(edition.text.words))
-  unreported = edition.losses.filter(loss => not is_reported_by_a_dispute(edition, loss))
+  shares = edition.notes.map(note => lists.share(edition, note, listing))
+  disputes = shares.filter(note => note.is_disputed(edition.text.words))
+  unreported = edition.losses.filter(
+    loss => listing is :wording and not is_reported_by_a_dispute(edition, loss)
+  )
   gaps = unreported.map(loss => note_of(loss))
   prove every loss in unreported { gaps.has(note_of(loss)) }
   prove every loss in edition.losses { reports(note_of(loss), edition.text.words, loss) }
   var found = disputes + gaps
-  prove every loss in edition.losses {
-    any note in found { reports(note, edition.text.words, loss) }
+  prove if listing is :wording {
+    every loss in edition.losses {
+      any note in found { reports(note, edition.text.words, loss) }
+    }
   }
 
   found.sort_by(note => (note.start / 2, note.start / 2 < note.end / 2, -(note.end / 2)))
@@ -73,15 +85,19 @@ pub fn printed_notes(edition: Edition) -> List<Note> {
 pub proof fn own_words_are_labeled(edition: Edition, at: Size) {
   require at < edition.text.words.size, edition.witnesses.size > 0
   require every witness in edition.witnesses { not witness.prose.words.has(edition.text.words[at]) }
-  claim if printed_notes(edition) returns printed {
-    any note in printed { note.is_editors and note.start / 2 <= at < note.end / 2 }
+  claim if printed_notes(edition, :wording) returns printed {
+    if printed_notes(edition, :accidentals) returns accidentals {
+      (any note in printed { note.is_editors and note.start / 2 <= at < note.end / 2 })
+        or any note in accidentals { note.is_editors and note.start / 2 <= at < note.end / 2 }
+    }
   }
 }
 
-// A reader is told of every gap that a transcription marks, at the words where it's been placed.
+// A reader of NOTES is told of every gap that a transcription marks, at the words where it's been
+// placed.
 pub proof fn gaps_are_printed(edition: Edition, index: Size, gap: Size) {
   require index < edition.witnesses.size, edition.witnesses[index].gaps.get(gap) == true
-  claim if printed_notes(edition) returns printed {
+  claim if printed_notes(edition, :wording) returns printed {
     any loss in edition.losses {
       loss.copies.has(index)
         and edition.alignments[index].cuts[loss.start]

@@ -3,7 +3,7 @@ import ./samples
 // Returns the words of each printed note, with ! after what's the editor's.
 fn lemmas(text: Str, sources: [Str]) -> List<Text> {
   edition = samples.edition(text, sources)
-  printed_notes(edition).map(note => {
+  printed_notes(edition, :wording).map(note => {
     "{note.lemma(edition.text.words).join(" ")}{if note.is_editors { "!" } else { "" }}"
   })
 }

@@ -3,6 +3,7 @@ import unicode
 import extra/term_ui as ui
 import extra/tui { Run, Style }
 import ./app { App }
+import ./apparatus { Apparatus, Entry }
 import ./editor { Placement }
 import ./notes { Group, Note }
 import ./text_pane { editors_style, muted_style }
@@ -97,7 +98,8 @@ fn title_bar(app: App) {
   ui.row(gap: 3, padding: (1, 0), style: Style { bold: true }, () => {
     ui.label("Line {edition.line_of(app.editor.caret) + 1} of {edition.lines.size}")
     ui.label(edition.witnesses.size.with_noun("copy", "copies"))
-    ui.label(app.entries.size.with_noun("note", "notes"))
+    ui.label(app.entries.notes.size.with_noun("note", "notes"))
+    ui.label(app.entries.accidentals.size.with_noun("accidental", "accidentals"))
     match app.saving {
       :saved => ui.label("Saved", style: muted_style)
       :pending => ui.label("Saving", style: muted_style)
@@ -184,21 +186,40 @@ fn readings_dialog(app: App) {
   })
 }
 
-// If the line's notes don't all fit, those before the caret give way.
-fn notes_panel(app: App) {
-  line = app.editor.edition.line_of(app.editor.caret)
-  var on_line = List<Size>()
-  for index, entry in app.entries.value {
-    if entry.first_line <= line <= entry.last_line { on_line.push(index) }
+data ListedEntry { entry: read Entry, is_accidental: Bool }
+
+// The entries of both lists, in the order of the text.
+fn entries_on(line: Size, entries: Apparatus) -> List<ListedEntry> {
+  var found = List<ListedEntry>()
+  for (list, is_accidental) in [(entries.notes[..], false), (entries.accidentals[..], true)] {
+    for entry in list {
+      if entry.first_line <= line <= entry.last_line {
+        found.push(ListedEntry { entry, is_accidental })
+      }
+    }
   }
 
-  passed = on_line.count(index => 2 * app.entries[index].start + 1 < app.editor.caret)
+  found.sort_by(item => (item.entry.start, item.entry.start < item.entry.end, -item.entry.end))
+  found
+}
+
+// If the line's notes don't all fit, those before the caret give way.
+fn notes_panel(app: App) {
+  on_line = entries_on(app.editor.edition.line_of(app.editor.caret), app.entries)
+  passed = on_line.count(item => 2 * item.entry.start + 1 < app.editor.caret)
   first = max(min(passed - 1, on_line.size - note_rows), 0)
-  title = "{on_line.size.with_noun("note", "notes")} on this line"
-  ui.panel(title, height: :fixed(note_rows + border_rows), () => {
-    for index in on_line[first..].first_items(note_rows) {
-      entry = app.entries[index]
-      ui.label(" {entry.label()}  {entry.parts.join(" ")}")
+  accidentals = on_line.count(item => item.is_accidental)
+  var title = (on_line.size - accidentals).with_noun("note", "notes")
+  if accidentals > 0 {
+    title.add(" and {accidentals.with_noun("accidental", "accidentals")}")
+  }
+
+  ui.panel("{title} on this line", height: :fixed(note_rows + border_rows), () => {
+    for item in on_line[first..].first_items(note_rows) {
+      ui.row(() => {
+        ui.label(" {item.entry.label()}  {item.entry.parts.join(" ")}", width: :fill)
+        if item.is_accidental { ui.label(" accidental ", style: remark_style) }
+      })
     }
   })
 }

@@ -1,5 +1,4 @@
 // A Session runs the view with no terminal.
-import ./apparatus
 import ./edition { Edition }
 import ./editor { Editor }
 import ./samples
@@ -101,7 +100,7 @@ test "any keys, on any screen, leave notes that fit the text" (
   _ = render(edit app, typed, (columns % 100, rows % 30))
   edition = app.editor.edition
   afresh = Edition(edition.text, edition.witnesses)
-  expect app.entries.value == apparatus.entries(afresh)
+  expect app.entries.value == Apparatus(afresh)
 }
 
 test "the whole text can be deleted, and adopted again" {
@@ -202,4 +201,22 @@ test "the letters of many copies give way to their reading, but only if they hav
   (copies, row) = each((30, "Z AA AB AC AD  loaf0s"), (60, " 1  A B C D E F G H I …   loaf0s"))
   var app = disputed(copies, readings: 1, is_editors: false)
   expect render(edit app, ":16\rll").text().contains(row)
+}
+
+fn well() -> App {
+  text = "The poore walk to the Well, and pay a penny."
+  App(Editor(samples.edition(text, [text, "The poor walk to the well and pay a shilling."])))
+}
+
+test "the title and the notes panel keep the two lists apart" {
+  var app = well()
+  screen = render(edit app, "").text().lines()
+  expect screen[0].contains("2 notes   1 accidental")
+  top = screen.find_where(row => row.contains("2 notes and 1 accidental on this line"))
+    else panic("the panel isn't shown")
+  expect screen[top + 1..top + 4].map(row => row.words().list().join(" ")) == [
+    "│ 1 poore ] poor (B) │",
+    "│ 1 Well, ] well (B) accidental │",
+    "│ 1 penny. ] shilling. (B) │",
+  ]
 }
