@@ -76,6 +76,8 @@ table command_for(key: Key) -> Command? {
   :char('G')            => :move(:text_end)
   :char('n')            => :move(:next_note)
   :char('N')            => :move(:previous_note)
+  :char('w')            => :move(:next_wording)
+  :char('W')            => :move(:previous_wording)
   :tab                  => :select_next
   :enter                => :adopt_selected
   :char('e')            => :start_typing(:instead)

@@ -3,6 +3,8 @@ import text_search
 import unicode
 import ./alignment { is_space }
 import ./edition { Edition }
+import ./lists
+import ./notes { Note }
 
 // What's shown for a space at which the caret can rest.
 const space_mark = "^"
@@ -20,6 +22,8 @@ pub type Motion =
   | text_end
   | next_note
   | previous_note
+  | next_wording
+  | previous_wording
 
 // The caret rests on words, and on the spaces that have a note or a gap of their own.
 pub fn is_stop(edition: Edition, slot: Size) -> Bool {
@@ -74,10 +78,17 @@ pub fn stop_at(edition: Edition, slot: Size) -> Stop {
     else panic("the caret is always at a stop")
 }
 
+fn stops_for(edition: Edition, note: Note, motion: Motion) -> Bool {
+  if motion is :next_wording | :previous_wording {
+    lists.has_entry(edition, note, :wording)
+  } else {
+    note.is_disputed(edition.text.words)
+  }
+}
+
 // A motion that has nowhere to go leaves the caret where it is.
 pub fn moved(edition: Edition, slot: Size, motion: Motion) -> Size {
   line = edition.line_of(slot)
-  words = edition.text.words
   match motion {
     :left => beside(edition, slot, -1)
     :right => beside(edition, slot, 1)
@@ -89,12 +100,13 @@ pub fn moved(edition: Edition, slot: Size, motion: Motion) -> Size {
     :line_end => under_column(edition, line, Size.largest())
     :text_start => settled(edition, 0)
     :text_end => settled(edition, edition.last_slot())
-    :next_note => {
-      note = edition.notes.first_where(note => note.start > slot and note.is_disputed(words))
+    :next_note | :next_wording => {
+      note =
+        edition.notes.first_where(note => note.start > slot and stops_for(edition, note, motion))
       settled(edition, note?.start else slot)
     }
-    :previous_note => {
-      note = edition.notes.last_where(note => note.end <= slot and note.is_disputed(words))
+    :previous_note | :previous_wording => {
+      note = edition.notes.last_where(note => note.end <= slot and stops_for(edition, note, motion))
       settled(edition, note?.start else slot)
     }
   }

@@ -36,7 +36,24 @@ test "the caret jumps between disputes, and past what's only missing" {
     == "b h h b b"
 }
 
-type Key = Int where 0 <= it <= 9
+test "a jump to wording passes over accidentals" {
+  text = "The poore walk to the Well, and pay a penny."
+  edition = samples.edition(text, [text, "The poor walk to the well and pay a shilling."])
+  expect path(edition, [:next_wording, :next_wording, :next_wording, :previous_wording])
+    == "poore penny. penny. poore"
+  expect path(edition, [:next_note, :next_note, :next_note]) == "poore Well, penny."
+}
+
+test "a jump to wording passes over what's missing, and stops for ed. only if that's in NOTES" {
+  edition = samples.edition("So the poore walk; two far miles", [
+    "So the poore walk two [missing] miles",
+    "So the Poore walk two [missing] miles",
+    "So the [missing] walk two [missing] miles",
+  ])
+  expect path(edition, [:next_wording, :previous_wording]) == "far far"
+}
+
+type Key = Int where 0 <= it <= 11
 
 test "the caret is always at a stop" (
   text: List<samples.Piece>,
@@ -45,7 +62,7 @@ test "the caret is always at a stop" (
 ) {
   sources = copies.map(pieces => samples.source(pieces))
   edition = samples.edition(samples.source(text), sources.map(source => source[..]))
-  motions: [Motion; 10] = [
+  motions: [Motion; 12] = [
     :left,
     :right,
     :lines(1),
@@ -56,6 +73,8 @@ test "the caret is always at a stop" (
     :text_end,
     :next_note,
     :previous_note,
+    :next_wording,
+    :previous_wording,
   ]
   var slot = settled(edition, 0)
   for key in keys {

@@ -4,11 +4,13 @@ import extra/tui { Frame, Style }
 import ./caret
 import ./edition { Edition }
 import ./editor { Editor }
+import ./lists
 
 const margin = 7
 const gap_mark = "░"
 
 pub const disputed_style = Style { color: :yellow, underline: true }
+pub const accidental_style = Style { color: :yellow, dim: true }
 pub const editors_style = Style { color: :magenta, underline: true, italic: true }
 pub const muted_style = Style { dim: true }
 
@@ -16,8 +18,10 @@ fn style_at(edition: Edition, slot: Size) -> Style {
   note = edition.note_covering(slot) else return Style {}
   if note.is_editors {
     editors_style
-  } else if note.is_disputed(edition.text.words) {
+  } else if lists.has_entry(edition, note, :wording) {
     disputed_style
+  } else if note.is_disputed(edition.text.words) {
+    accidental_style
   } else {
     Style {}
   }

@@ -4,7 +4,9 @@ import extra/term_ui as ui
 import extra/tui { Run, Style }
 import ./app { App }
 import ./apparatus { Apparatus, Entry }
+import ./edition { Edition }
 import ./editor { Placement }
+import ./lists
 import ./notes { Group, Note }
 import ./text_pane { editors_style, muted_style }
 import ./transcription { siglum }
@@ -27,6 +29,7 @@ const help = """
   Arrows, h j k l   move by words and lines, or further by PgUp PgDn
   Home End, g G     go to the ends of the line, or of the text
   n N               go to the next note, or the previous one
+  w W               do the same, but pass over accidentals
   / :               find words, or go to a line
   1-9               adopt that reading, or choose by Tab and Enter
   v                 view the readings in full, with the copies' names
@@ -39,6 +42,7 @@ const help = """
   q                 quit. Every change is saved as it's made
 
   Yellow words are disputed, and magenta italics are the editor's own.
+  Dim yellow words are disputed only in accidentals.
   ^ is a place where a copy has more words, or a gap.
   ░ is beside the lines that a copy is missing.
   """
@@ -116,12 +120,15 @@ fn shortened(words: [Text]) -> Text {
 fn sigla(group: Group) -> Text { group.copies.map(index => siglum(index)).join(" ") }
 
 // What has to be said of a reading besides its words.
-fn remark(group: Group, lemma: [Text]) -> Str {
+fn remark(edition: Edition, note: Note, group: Group) -> Str {
+  lemma = note.lemma(edition.text.words)
   reading = group.reading
   if reading.is_missing() {
     "missing, so its reading is unknown"
   } else if reading.supports(lemma) {
     if lemma.is_empty() { "nothing, as in the text" } else { "in the text" }
+  } else if lists.is_accidental(edition, note, reading) {
+    if reading.is_omission() { "omitted, accidental" } else { "accidental" }
   } else if reading.is_omission() {
     "omitted"
   } else if reading.is_incomplete {
@@ -138,17 +145,19 @@ fn sigla_within(group: Group, room: Int) -> Text {
   "{letters[..sigla_width - 1].cut_last(' ').0} …"
 }
 
-fn reading_runs(note: Note, index: Size, lemma: [Text], wording: Str, columns: Size) -> List<Run> {
+fn reading_runs(edition: Edition, note: Note, index: Size, columns: Size) -> List<Run> {
   group = note.groups[index]
+  wording = shortened(group.reading.words)
+  said = remark(edition, note, group)
   width = note.groups.map(other => sigla(other).size).max() else panic("there's a group")
   number = " {index + 1}  "
-  first_word = (if wording.is_empty() { remark(group, lemma) } else { wording }).cut(' ').0
+  first_word = (if wording.is_empty() { said } else { wording[..] }).cut(' ').0
   letters = sigla_within(group, room: columns - unicode.display_width("│{number}  {first_word}…│"))
   [
     Run { text: number, style: muted_style },
     Run { text: "{letters.pad_end(min(width, sigla_width))}  ", style: Style { color: :cyan } },
     Run { text: if wording.is_empty() { "" } else { "{wording}  " } },
-    Run { text: remark(group, lemma), style: remark_style },
+    Run { text: said, style: remark_style },
   ]
 }
 
@@ -165,8 +174,7 @@ fn readings_panel(app: App, columns: Size, height: Size) {
     }
 
     _ = ui.list("readings", note.groups.size, app.selected, takes_focus: false, index => {
-      wording = shortened(note.groups[index].reading.words)
-      ui.styled_text(reading_runs(note, index, lemma, wording, columns), wraps: false)
+      ui.styled_text(reading_runs(edition, note, index, columns), wraps: false)
     })
   })
 }
@@ -179,7 +187,7 @@ fn readings_dialog(app: App) {
       names = group.copies.map(at => "{siglum(at)} ({edition.witnesses[at].name})").join(", ")
       ui.styled_text([
         Run { text: "{index + 1}  {names}  ", style: Style { color: :cyan } },
-        Run { text: remark(group, note.lemma(edition.text.words)), style: remark_style },
+        Run { text: remark(edition, note, group), style: remark_style },
         Run { text: "\n{group.reading.words.join(" ")}" },
       ])
     }

@@ -85,7 +85,7 @@ test "undo and redo bring back the notes too" {
 
 const useful_keys: List<Text> = [
   "h", "l", "j", "k", "G", "n", "N", "\t", "\r", "1", "2", "3", "e", "i", "a", "d", "d", "p", "u",
-  "r",
+  "r", "w", "W",
 ]
 
 type Presses = List<u8> where it.size <= 25
@@ -219,4 +219,29 @@ test "the title and the notes panel keep the two lists apart" {
     "│ 1 Well, ] well (B) accidental │",
     "│ 1 penny. ] shilling. (B) │",
   ]
+}
+
+test "w and W stop only for wording" {
+  (keys, word) = each(("w", "poore"), ("ww", "penny."), ("wwW", "poore"), ("wwN", "Well,"))
+  var app = well()
+  expect ui.highlighted_text(render(edit app, keys)).lines()[0] == word
+}
+
+test "an accidental reading is said to be one, and can be adopted" {
+  var app = well()
+  expect not render(edit app, "n").text().contains("poor  accidental")
+  expect render(edit app, "n").text().contains("2  B  well  accidental")
+  expect render(edit app, "v").text().contains("B (copy2.txt)  accidental")
+  _ = render(edit app, "\x1b")
+  expect render(edit app, "2").text().contains("well ] Well, (A)")
+}
+
+test "an omission of punctuation is said to be both" {
+  var app = App(Editor(samples.edition("you — no", ["you — no", "you no"])))
+  expect render(edit app, "n").text().contains("2  B  omitted, accidental")
+}
+
+test "the whole help fits on 24 rows" {
+  screen = screen_after("?")
+  expect help.lines().all(row => screen.contains(row))
 }
