@@ -7,6 +7,7 @@ import ./losses { Loss }
 import ./notes { Note }
 import ./passages
 import ./prose { Prose }
+import ./spelling { Spellings }
 import ./transcription { Transcription }
 
 pub type Edition {
@@ -16,6 +17,7 @@ pub type Edition {
   pub readonly notes: List<Note>,
   pub readonly losses: List<Loss>,
   pub readonly lines: List<Line>,
+  pub readonly spellings: Frozen<Spellings>,
 }
   // Each copy's words can be rebuilt from this text and these notes.
   claim every index, witness in @witnesses {
@@ -45,14 +47,19 @@ pub type Edition {
   claim losses.are_complete(@losses, @alignments)
   claim losses.are_grouped(@losses)
 
-pub fn Edition.new(take text: Prose, take witnesses: List<Frozen<Transcription>>) -> Edition {
+pub fn Edition.new(
+  take text: Prose,
+  take witnesses: List<Frozen<Transcription>>,
+  take spellings: Frozen<Spellings>,
+) -> Edition {
   claim result.text == old text and result.witnesses == old witnesses
+  claim result.spellings.pairs == (old spellings).pairs
 
   alignments = align.align_all(text.words, witnesses)
   found = notes.collate(text.words, alignments, passages.ends(text.words, alignments))
   lost = losses.find(alignments)
   wrapped = lines.wrap(text)
-  Edition { text, witnesses, alignments, notes: found, losses: lost, lines: wrapped }
+  Edition { text, witnesses, alignments, notes: found, losses: lost, lines: wrapped, spellings }
 }
 
 // The index of the line that has this slot. A space goes with the word before it.

@@ -83,7 +83,7 @@ fn Editor.apply(edit self, change: Change) -> Frozen<Change> {
   claim turns(result, @edition.text, old @edition.text)
 
   (text, inverse) = change.applied_to(@edition.text)
-  @edition = Frozen.of(Edition(text, copy @edition.witnesses))
+  @edition = Frozen.of(Edition(text, copy @edition.witnesses, @edition.spellings))
   first_slot = 2 * change.start + if change.wording.words.is_empty() { 0 } else { 1 }
   @caret = caret.settled(@edition, first_slot)
   Frozen.of(inverse)

@@ -1,7 +1,6 @@
 // Shares a note's readings between the two printed lists.
 import ./edition { Edition }
 import ./notes { Note, Reading }
-import ./spelling
 
 pub type Listing = wording | accidentals
 
@@ -10,7 +9,7 @@ pub fn is_accidental(edition: Edition, note: Note, reading: Reading) -> Bool {
   lemma = note.lemma(edition.text.words)
   not reading.is_incomplete
     and reading.words != lemma
-    and spelling.is_same_wording(lemma, reading.words)
+    and edition.spellings.is_same_wording(lemma, reading.words)
 }
 
 // What one list has of the note. It gets an entry there if that's still a dispute.

@@ -57,3 +57,15 @@ test "a fragment is of wording, even if it's only punctuation" {
   expect listed(edition, :wording) == ["a ^ ] ; frag. (C)"]
   expect listed(edition, :accidentals) == ["a ^ ] ; (B)"]
 }
+
+test "a paired spelling is accidental throughout the edition" {
+  text = "The poore walk far, and the Poore, we know, pay."
+  sources: [Str; 3] = [
+    text,
+    "The poor walk far, and the poor we know, pay.",
+    "The pore walk far, and the Poore, we know, pay.",
+  ]
+  edition = samples.edition(text, sources, ["poore = poor"])
+  expect listed(edition, :wording) == ["poore ] pore (C)"]
+  expect listed(edition, :accidentals) == ["poore ] poor (B)", "Poore, ] poor (B)"]
+}

@@ -11,6 +11,7 @@ import ./app { App }
 import ./edition { Edition }
 import ./editor { Editor }
 import ./folder { Failure }
+import ./spelling { Spellings }
 import ./transcription { Transcription }
 import ./view
 import ./work { Work }
@@ -89,7 +90,7 @@ fn run(options: Options) -> ui.Ending {
   copies = read_copies(options.copies, home)
   _lock = folder.lock(home, may_create: not copies.is_empty())
   work = folder.open(home, copies, options.update)
-  var app = App(Editor(Edition(work.text, work.witnesses)))
+  var app = App(Editor(Edition(work.text, work.witnesses, Frozen.of(Spellings([])))))
 
   ending = run_on_screen(home, edit app) catch e {
     save_before_exit(home, edit app)

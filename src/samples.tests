@@ -4,6 +4,7 @@ import ./apparatus
 import ./edition { Edition }
 import ./lists { Listing }
 import ./prose { Prose }
+import ./spelling as spelled { Pair, Spellings }
 import ./transcription { Transcription }
 
 pub fn witnesses(sources: [Str]) -> List<Frozen<Transcription>> {
@@ -55,11 +56,21 @@ pub fn source(pieces: [Piece]) -> Text {
     .join(" ")
 }
 
-pub fn edition(text: Str, sources: [Str]) -> Edition {
-  Edition(Prose.parse(text), witnesses(sources))
+pub fn edition(text: Str, sources: [Str], pairs: [Str] = []) -> Edition {
+  Edition(Prose.parse(text), witnesses(sources), Frozen.of(spellings(pairs)))
 }
 
 // The entries of one list, without their line numbers.
 pub fn listed(from: Edition, listing: Listing) -> List<Text> {
   apparatus.entries(from, listing).map(entry => entry.parts.join(" "))
+}
+
+pub fn split(phrase: Str) -> List<Text> { phrase.words().map(word => "{word}") }
+
+// Each pair is written as "poore = poor".
+pub fn spellings(pairs: [Str]) -> Spellings {
+  Spellings(pairs.map(pair => {
+    (ours, some(theirs)) = pair.cut('=') else panic("a pair has two sides")
+    Pair { ours: split(ours), theirs: split(theirs) }
+  }))
 }

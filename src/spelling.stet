@@ -1,4 +1,4 @@
-// Tells a difference of wording from one of capitals, old letters or punctuation.
+// Tells a difference of wording from one of capitals, old letters, punctuation or paired spellings.
 import unicode
 
 fn is_punctuation(c: Char) -> Bool {
@@ -19,4 +19,95 @@ fn leveled(words: [Text]) -> List<Text> {
   plain(words).map(word => word.replace("ſ", "s").replace("v", "u").replace("j", "i"))
 }
 
-pub fn is_same_wording(ours: [Text], theirs: [Text]) -> Bool { leveled(ours) == leveled(theirs) }
+// Two spellings of a word or a phrase, in plain words. `ours` is the one that the text had.
+pub data Pair { ours: List<Text>, theirs: List<Text> } where ours.size > 0, theirs.size > 0
+
+// The pairs that the editor has made, oldest first.
+//
+// `stand_ins` leads from a leveled phrase to another spelling of it, which is shorter or else
+// earlier in the alphabet, so following them always ends. `sizes` has the numbers of words in all
+// those phrases and in the pairs, in order.
+pub type Spellings {
+  pub readonly pairs: List<Pair>,
+  stand_ins: Map<List<Text>, List<Text>> = Map(),
+  sizes: List<Size> = [1],
+}
+
+pub fn Spellings.new(take pairs: List<Pair>) -> Spellings {
+  claim result.pairs == old pairs
+
+  // A later pair can respell a word inside an earlier one, which then has to be linked again.
+  var spellings = Spellings { pairs }, is_settled = false
+  while not is_settled {
+    is_settled = true
+    for pair in pairs {
+      if spellings.link(pair) { is_settled = false }
+    }
+  }
+
+  spellings
+}
+
+// Returns false if both sides already lead to the same spelling.
+fn Spellings.link(edit self, pair: Pair) -> Bool {
+  (ours, theirs) = (@reduced(leveled(pair.ours)), @reduced(leveled(pair.theirs)))
+  for size in [pair.ours.size, pair.theirs.size, ours.size, theirs.size] {
+    @sizes.push_unique(size)
+  }
+
+  @sizes.sort()
+  if ours == theirs { return false }
+  if (ours.size, ours[..]) < (theirs.size, theirs[..]) {
+    @stand_ins[theirs] = ours
+  } else {
+    @stand_ins[ours] = theirs
+  }
+
+  true
+}
+
+// Puts in stand-ins from left to right, for single words before phrases, until none is left to put.
+fn Spellings.reduced(self, words: [Text]) -> List<Text> {
+  var done = List<Text>(), to_do = words.reversed()
+  while to_do.pop() is some(word) {
+    done.push(word)
+    for size in @sizes {
+      if size > done.size { break }
+      stand_in = @stand_ins.get(done.last_items(size)) else continue
+      done.truncate(done.size - size)
+      to_do.append(stand_in.reversed())
+      break
+    }
+  }
+
+  done
+}
+
+// The size and the reduced spelling of each part that these words could begin with.
+fn Spellings.first_parts(self, words: [Text]) -> List<(Size, List<Text>)> {
+  @sizes.filter(size => size <= words.size).map(size => (size, @reduced(words[..size])))
+}
+
+// Whether both can be cut into parts that are spellings of each other, one for one.
+fn Spellings.match_in_parts(self, ours: [Text], theirs: [Text]) -> Bool {
+  var to_try: List<(Size, Size)> = [(0, 0)], reached = Set.of(to_try)
+  while to_try.pop() is some((our_start, their_start)) {
+    their_parts = @first_parts(theirs[their_start..])
+    for (our_size, our_part) in @first_parts(ours[our_start..]) {
+      for (their_size, their_part) in their_parts {
+        next: (Size, Size) = (our_start + our_size, their_start + their_size)
+        if our_part == their_part and reached.add(next) { to_try.push(next) }
+      }
+    }
+  }
+
+  reached.has((ours.size, theirs.size))
+}
+
+pub fn Spellings.is_same_wording(self, ours: [Text], theirs: [Text]) -> Bool {
+  (first, second) = (leveled(ours), leveled(theirs))
+  if first == second or @pairs.is_empty() { return first == second }
+
+  // Where two paired phrases overlap, reducing the whole can take the wrong one.
+  @reduced(first) == @reduced(second) or @match_in_parts(first, second)
+}

@@ -2,6 +2,7 @@
 import ./edition { Edition }
 import ./editor { Editor }
 import ./samples
+import ./spelling { Spellings }
 
 fn pamphlet() -> App {
   text = "Of Bread\n\nThe poore want bread and the rich want nothing at all"
@@ -99,7 +100,7 @@ test "any keys, on any screen, leave notes that fit the text" (
   typed = presses.map(press => useful_keys[press % useful_keys.size]).join("")
   _ = render(edit app, typed, (columns % 100, rows % 30))
   edition = app.editor.edition
-  afresh = Edition(edition.text, edition.witnesses)
+  afresh = Edition(edition.text, edition.witnesses, Frozen.of(Spellings(edition.spellings.pairs)))
   expect app.entries.value == Apparatus(afresh)
 }
 
