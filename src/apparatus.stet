@@ -3,6 +3,7 @@ import ./edition { Edition }
 import ./lists { Listing }
 import ./notes { Group, Note }
 import ./selection
+import ./spelling { Pair }
 import ./transcription { siglum }
 
 pub table Sign | mark: Str {
@@ -158,3 +159,17 @@ pub data Apparatus { notes: List<Entry>, accidentals: List<Entry> }
 pub fn Apparatus.new(edition: Edition) -> Apparatus {
   Apparatus { notes: entries(edition, :wording), accidentals: entries(edition, :accidentals) }
 }
+
+const pair_mark = "="
+
+fn side(words: [Text]) -> Text {
+  words
+    .map(word => if word == pair_mark or word.starts_with(escape_mark) {
+      "{escape_mark}{word}"
+    } else {
+      word
+    })
+    .join(" ")
+}
+
+pub fn pair_row(pair: Pair) -> Text { "{side(pair.ours)} {pair_mark} {side(pair.theirs)}" }

@@ -12,8 +12,9 @@ const margin = 6
 const key = """
   A note gives a line number, the text's words, ] and what other copies read.
   Differences of wording, and all that's missing from a copy, are in NOTES.
-  Readings that differ only in capitals, ſ and s, v and u, j and i, or the
-  punctuation around words are in ACCIDENTALS. A note can be in both lists.
+  Readings that differ only in capitals, ſ and s, v and u, j and i, the
+  punctuation around words or paired spellings are in ACCIDENTALS, and those
+  pairs are in SPELLINGS. A note can be in both NOTES and ACCIDENTALS.
   A copy that neither names agrees with the text, unless it's missing there.
   |          separates the readings
   om.        the copy omits these words
@@ -23,6 +24,7 @@ const key = """
   ^          the place beside this word, where the text has nothing
   …          and all the words between
   #2         the second time that these words begin in the line
+  =          the editor takes these for two spellings of the same words
   \\          what follows is a word, and not one of these signs
   """
 
@@ -57,6 +59,9 @@ fn format(edition: Edition) -> Text {
 
   if not entries.accidentals.is_empty() { document.add("\nACCIDENTALS\n\n") }
   for entry in entries.accidentals { add_entry(edit document, entry) }
+
+  if not edition.spellings.pairs.is_empty() { document.add("\nSPELLINGS\n\n") }
+  for pair in edition.spellings.pairs { document.add("{apparatus.pair_row(pair)}\n") }
 
   document.add("\nCOPIES\n\n")
   for index, witness in edition.witnesses {

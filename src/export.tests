@@ -156,3 +156,62 @@ test "ACCIDENTALS follows NOTES, which is there even if it's empty" {
   written = document(samples.edition("The poor", ["The poor", "the poor"]))
   expect written.contains("\nNOTES\n\n\nACCIDENTALS\n\n1     The ] the (B)\n\nCOPIES\n")
 }
+
+test "SPELLINGS has every pair, oldest first, even if no copy uses it" {
+  pairs: [Str; 3] = ["to day = today", "poore = poor", `= = \is`]
+  spellings = "\n\nSPELLINGS\n\nto day = today\npoore = poor\n\\= = \\\\is\n\nCOPIES\n"
+  expect document(samples.edition("poore", ["poore", "poor"], pairs))
+    .contains("\nACCIDENTALS\n\n1     poore ] poor (B){spellings}")
+  expect document(samples.edition("rich", ["rich", "poor"], pairs))
+    .contains("\nNOTES\n\n1     rich ] poor (B){spellings}")
+}
+
+type Pairings = List<(samples.Word, samples.Word)> where it.size <= 3
+
+// What's left of generated words if their accidentals are set aside. Paired words get one name.
+fn wording_of(words: [Text], pairings: [(samples.Word, samples.Word)]) -> List<Text> {
+  var names = words.map(word => word.lower_ascii().replace(",", ""))
+  var sides = pairings.flat_map(pair => [pair.0, pair.1]).map(word => small(word))
+  for at in 0..pairings.size {
+    (kept, dropped) = (copy sides[2 * at], copy sides[2 * at + 1])
+    names = names.map(name => if name == dropped { kept } else { name })
+    sides = sides.map(name => if name == dropped { kept } else { name })
+  }
+
+  names
+}
+
+fn small(word: samples.Word) -> Text { samples.spelling(word).lower_ascii().replace(",", "") }
+
+test "NOTES alone gives each copy's wording and missing stretches, whatever is paired" (
+  text: List<samples.Word>,
+  copies: samples.Copies,
+  pairings: Pairings,
+) {
+  sources = copies.map(pieces => samples.source(pieces))
+  pairs = pairings.map(pair => "{small(pair.0)} = {small(pair.1)}")
+  edition = samples.edition(
+    text.map(word => samples.spelling(word)).join(" "),
+    sources.map(source => source[..]),
+    pairs.map(pair => pair[..]),
+  )
+  export = rebuild.read_export(document(edition)) else panic("it can't be read")
+  alone = rebuild.Export { ..export, accidentals: [] }
+  for index, witness in edition.witnesses {
+    read = alone.rebuilt(siglum(index)).words
+    expect wording_of(read, pairings) == wording_of(witness.prose.words, pairings)
+    for at in 0..text.size {
+      expect edition.alignments[index].is_missing_at(2 * at + 1) == alone.notes.any(
+        note => note.start <= at < note.end and note.content_for(siglum(index)) == :missing
+      )
+    }
+  }
+
+  // Nor is any accidental left in it.
+  for note in alone.notes {
+    lemma = wording_of(export.words[note.start..note.end], pairings)
+    for variant in note.variants {
+      if variant.content is :words(words) { expect wording_of(words, pairings) != lemma }
+    }
+  }
+}

@@ -33,11 +33,14 @@ pub data Rebuilt { words: List<Text>, is_kept: List<Bool>, places: List<Size> }
 // The text's words, and the position of the first word of each line.
 type Printed { words: List<Str>, line_starts: List<Size> }
 
-fn is_heading(row: Str) -> Bool { row is "TEXT" | "NOTES" | "ACCIDENTALS" | "COPIES" | "KEY" }
+fn is_heading(row: Str) -> Bool {
+  row is "TEXT" | "NOTES" | "ACCIDENTALS" | "SPELLINGS" | "COPIES" | "KEY"
+}
 
 fn has_headings_in_order(document: Str) -> Bool {
-  document.lines().filter(row => is_heading(row)).join(" ") is "TEXT NOTES COPIES KEY"
-    | "TEXT NOTES ACCIDENTALS COPIES KEY"
+  headings = document.lines().filter(row => is_heading(row)).join(" ")
+  headings.strip_prefix("TEXT NOTES")?.strip_suffix(" COPIES KEY")
+    is some("" | " ACCIDENTALS" | " SPELLINGS" | " ACCIDENTALS SPELLINGS")
 }
 
 // The rows from this heading up to the next, without the blank ones. A list that's left out has

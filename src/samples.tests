@@ -70,7 +70,7 @@ pub fn split(phrase: Str) -> List<Text> { phrase.words().map(word => "{word}") }
 // Each pair is written as "poore = poor".
 pub fn spellings(pairs: [Str]) -> Spellings {
   Spellings(pairs.map(pair => {
-    (ours, some(theirs)) = pair.cut('=') else panic("a pair has two sides")
+    (ours, some(theirs)) = pair.cut_text(" = ") else panic("a pair has two sides")
     Pair { ours: split(ours), theirs: split(theirs) }
   }))
 }
