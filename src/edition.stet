@@ -7,7 +7,7 @@ import ./losses { Loss }
 import ./notes { Note }
 import ./passages
 import ./prose { Prose }
-import ./spelling { Spellings }
+import ./spelling { Pair, Spellings }
 import ./transcription { Transcription }
 
 pub type Edition {
@@ -60,6 +60,15 @@ pub fn Edition.new(
   lost = losses.find(alignments)
   wrapped = lines.wrap(text)
   Edition { text, witnesses, alignments, notes: found, losses: lost, lines: wrapped, spellings }
+}
+
+// The pairs only decide which list a reading is in, so nothing is aligned again.
+pub fn Edition.with_pairs(self, take pairs: List<Pair>) -> Edition {
+  claim result.spellings.pairs == old pairs
+  claim result.text == @text and result.witnesses == @witnesses and result.notes == @notes
+  claim result.losses == @losses
+
+  Edition { ..copy self, spellings: Frozen.of(Spellings(pairs)) }
 }
 
 // The index of the line that has this slot. A space goes with the word before it.

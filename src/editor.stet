@@ -2,30 +2,46 @@
 import ./alignment { is_space }
 import ./caret { Motion }
 import ./edition { Edition }
+import ./lists
 import ./notes { Note }
 import ./prose { Prose }
+import ./spelling { Pair }
 
 // Puts `wording` in the place of the words from `start` up to `end`.
 type Change { start: Size, end: Size, wording: Prose }
+
+// Puts `pairs` in the place of the paired spellings from `start` up to `end`.
+type PairChange { start: Size, end: Size, pairs: List<Pair> }
+
+type Step = text(Change) | pairs(PairChange)
 
 // Where typed words go, in relation to the word at the caret.
 pub type Placement = instead | before | after
 
 pub type Adoption = adopted | already_in_text | is_missing | no_such_reading
 
+pub type Pairing =
+  | paired(List<Pair>)
+  | is_missing
+  | is_fragment
+  | is_omission
+  | is_addition
+  | already_in_text
+  | already_accidental
+
 // The large parts are Frozen, because the screen's library copies this for every key.
 pub type Editor {
   pub readonly edition: Frozen<Edition>,
   pub readonly caret: Size,
-  undoable: List<Frozen<Change>> = [],
-  redoable: List<Frozen<Change>> = [],
+  undoable: List<Frozen<Step>> = [],
+  redoable: List<Frozen<Step>> = [],
 }
-  // Whatever changes the text adds a step that undoes it, and keeps the earlier steps.
-  claim every method except [apply, undo] {
-    (@edition.text == old @edition.text and @undoable == old @undoable)
+  // Whatever changes the text or the pairs adds a step that undoes it, and keeps the earlier steps.
+  claim every method except [apply, change_text, change_pairs, undo] {
+    (is_same_work(@edition, old @edition) and @undoable == old @undoable)
       or (@undoable.last() is some(step)
         and @undoable == old @undoable + [step]
-        and turns(step, @edition.text, old @edition.text))
+        and leads(step, @edition, old @edition))
   }
 
   // No editing touches the transcriptions.
@@ -38,6 +54,21 @@ spec fn turns(change: Change, before: Prose, after: Prose) -> Bool {
       == before.words[..change.start] + change.wording.words + before.words[change.end..]
     and after.breaks
       == before.breaks[..change.start] + change.wording.breaks + before.breaks[change.end + 1..]
+}
+
+pub spec fn is_same_work(one: Edition, other: Edition) -> Bool {
+  one.text == other.text and one.spellings.pairs == other.spellings.pairs
+}
+
+// Whether the step turns one edition's text and pairs into the other's.
+spec fn leads(step: Step, before: Edition, after: Edition) -> Bool {
+  pairs = before.spellings.pairs
+  match step {
+    :text(change) => turns(change, before.text, after.text) and after.spellings.pairs == pairs
+    :pairs(change) => change.start <= change.end <= pairs.size
+      and after.spellings.pairs == pairs[..change.start] + change.pairs + pairs[change.end..]
+      and after.text == before.text
+  }
 }
 
 pub fn Editor.new(take edition: Edition) -> Editor {
@@ -78,22 +109,48 @@ pub proof fn is_undone_exactly(text: Prose, change: Change) {
 }
 
 // Rebuilds the notes for the changed text, and returns the change that undoes this one.
-fn Editor.apply(edit self, change: Change) -> Frozen<Change> {
-  claim turns(change, old @edition.text, @edition.text)
-  claim turns(result, @edition.text, old @edition.text)
-
+fn Editor.change_text(edit self, change: Change) -> Change {
   (text, inverse) = change.applied_to(@edition.text)
   @edition = Frozen.of(Edition(text, copy @edition.witnesses, @edition.spellings))
   first_slot = 2 * change.start + if change.wording.words.is_empty() { 0 } else { 1 }
   @caret = caret.settled(@edition, first_slot)
+  inverse
+}
+
+// Returns the change that undoes this one.
+fn Editor.change_pairs(edit self, change: PairChange) -> PairChange {
+  pairs = @edition.spellings.pairs
+  inverse = PairChange {
+    start: change.start,
+    end: change.start + change.pairs.size,
+    pairs: copy pairs[change.start..change.end],
+  }
+
+  @edition =
+    Frozen.of(@edition.with_pairs(pairs[..change.start] + change.pairs + pairs[change.end..]))
+  inverse
+}
+
+fn Editor.apply(edit self, step: Step) -> Frozen<Step> {
+  claim leads(step, old @edition, @edition)
+  claim leads(result, @edition, old @edition)
+
+  inverse: Step = match step {
+    :text(change) => :text(@change_text(change))
+    :pairs(change) => :pairs(@change_pairs(change))
+  }
+
   Frozen.of(inverse)
 }
 
-fn Editor.make(edit self, change: Change) {
-  if change.wording == @edition.text.part(change.start, change.end) { return }
-  undoing = @apply(change)
+fn Editor.record(edit self, step: Step) {
+  undoing = @apply(step)
   @undoable.push(undoing)
   @redoable.clear()
+}
+
+fn Editor.make(edit self, change: Change) {
+  if change.wording != @edition.text.part(change.start, change.end) { @record(:text(change)) }
 }
 
 // Keeps the paragraph breaks on either side.
@@ -147,25 +204,58 @@ pub fn Editor.toggle_paragraph(edit self) {
   @make(Change { start: at, end: at + 1, wording })
 }
 
+// Whether the two have the same text, and say the same of what each copy reads and is missing.
+spec fn reads_alike(one: Edition, other: Edition) -> Bool {
+  one.text == other.text and one.notes == other.notes and one.losses == other.losses
+}
+
+// Takes one of the groups of `alternatives()` for another spelling of the text's words.
+pub fn Editor.pair(edit self, index: Size) -> Pairing {
+  claim reads_alike(@edition, old @edition)
+  claim result is :paired(_) or is_same_work(@edition, old @edition)
+
+  note = @alternatives()
+  (lemma, reading) = (note.lemma(@edition.text.words), note.groups[index].reading)
+  if reading.is_missing() { return :is_missing }
+  if reading.is_incomplete { return :is_fragment }
+  if reading.words == lemma { return :already_in_text }
+  if lists.is_accidental(@edition, note, reading) { return :already_accidental }
+
+  // A pair with an empty side would make it an accidental to leave those words out anywhere.
+  if not spelling.has_wording(reading.words) { return :is_omission }
+  if not spelling.has_wording(lemma) { return :is_addition }
+
+  pairs = @edition.spellings.pairs_for(lemma, reading.words)
+  end = @edition.spellings.pairs.size
+  @record(:pairs(PairChange { start: end, end, pairs }))
+  :paired(pairs)
+}
+
+pub fn Editor.remove_pair(edit self, index: Size) {
+  claim reads_alike(@edition, old @edition)
+
+  @record(:pairs(PairChange { start: index, end: index + 1, pairs: [] }))
+}
+
 // Returns false if there's nothing to undo.
 pub fn Editor.undo(edit self) -> Bool {
   // It takes the latest step, and only that one.
   claim result == (old @undoable.size > 0)
   claim if (old @undoable).last() is some(step) {
-    turns(step, old @edition.text, @edition.text) and old @undoable == @undoable + [step]
+    leads(step, old @edition, @edition) and old @undoable == @undoable + [step]
   } else {
-    @edition.text == old @edition.text
+    is_same_work(@edition, old @edition)
   }
 
-  change = @undoable.pop() else return false
-  redoing = @apply(change)
+  step = @undoable.pop() else return false
+  redoing = @apply(step)
   @redoable.push(redoing)
   true
 }
 
 pub fn Editor.redo(edit self) -> Bool {
-  change = @redoable.pop() else return false
-  undoing = @apply(change)
+  step = @redoable.pop() else return false
+  undoing = @apply(step)
   @undoable.push(undoing)
   true
 }

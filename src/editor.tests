@@ -1,8 +1,16 @@
 import random
+import ./apparatus
+import ./lists { Listing }
 import ./samples
 
 fn editing(text: Str, sources: [Str]) -> Editor { Editor(samples.edition(text, sources)) }
 fn Editor.shown(self) -> Text { @edition.text.paragraphs().join(" / ") }
+fn Editor.listed(self, listing: Listing) -> List<Text> { samples.listed(@edition, listing) }
+fn Editor.version(self) -> (Prose, List<Text>) { (@edition.text, @pairs()) }
+
+fn Editor.pairs(self) -> List<Text> {
+  @edition.spellings.pairs.map(pair => apparatus.pair_row(pair))
+}
 
 test "adopting a reading changes the text, and its note" {
   var editor = editing("the colour red", ["the colour red", "the color red"])
@@ -74,13 +82,22 @@ test "a new change ends what can be redone" {
 }
 
 type Choice = Int where 0 <= it <= 3
-type Action = right | next_note | adopt(Choice) | enter(List<samples.Word>, Placement) | paragraph
+
+type Action =
+  | right
+  | next_note
+  | adopt(Choice)
+  | enter(List<samples.Word>, Placement)
+  | paragraph
+  | pair(Choice)
+  | remove_pair(Choice)
+
 type Actions = List<Action> where it.size <= 12
 
 test "every change can be undone and redone" (copies: samples.Copies, actions: Actions) {
   sources = copies.map(pieces => samples.source(pieces))
   var editor = editing("to day\n\nthe bread,", sources.map(source => source[..]))
-  var versions: List<Prose> = [editor.edition.text]
+  var versions: List<(Prose, List<Text>)> = [editor.version()]
   for action in actions {
     match action {
       :right => editor.move(:right)
@@ -89,17 +106,19 @@ test "every change can be undone and redone" (copies: samples.Copies, actions: A
       :enter(words, placement) =>
         editor.enter(words.map(word => samples.spelling(word)).join(" "), placement)
       :paragraph => editor.toggle_paragraph()
+      :pair(index) => _ = editor.pair(index % editor.alternatives().groups.size)
+      :remove_pair(index) => if index < editor.pairs().size { editor.remove_pair(index) }
     }
 
-    if versions.last() != editor.edition.text { versions.push(editor.edition.text) }
+    if versions.last() != editor.version() { versions.push(editor.version()) }
   }
 
   for version in reverse versions[..versions.size - 1] {
-    expect editor.undo() and editor.edition.text == version
+    expect editor.undo() and editor.version() == version
   }
 
   expect not editor.undo()
-  for version in versions[1..] { expect editor.redo() and editor.edition.text == version }
+  for version in versions[1..] { expect editor.redo() and editor.version() == version }
 }
 
 // Returns the words with about one in eight changed, dropped or added to.
@@ -141,3 +160,93 @@ test "adopting all of one copy's readings gives that copy" (seed: u64) {
 test "grouping a stray word with another copy's doesn't send adoption round in a circle" {
   expect_adoption_gives_copy(each(516375019678300635, 1019844))
 }
+
+fn collating(sources: [Str]) -> Editor { editing(sources[0], sources) }
+
+fn Editor.pair_next(edit self, index: Size) -> Pairing {
+  @move(:next_note)
+  @pair(index)
+}
+
+test "pairs chain, and a removed one comes back in its place" {
+  var editor = collating([
+    "The poore man and the poor dog and the pore cat.",
+    "The poor man and the pore dog and the poore cat.",
+  ])
+  expect editor.pair_next(1) is :paired(_) and editor.pair_next(1) is :paired(_)
+  expect editor.listed(:wording).is_empty() and editor.listed(:accidentals).size == 3
+  expect editor.pair_next(1) == :already_accidental
+
+  editor.remove_pair(0)
+  expect editor.listed(:wording) == ["poore ] poor (B)", "pore ] poore (B)"]
+  expect editor.listed(:accidentals) == ["poor ] pore (B)"]
+  expect editor.undo() and editor.pairs() == ["poore = poor", "poor = pore"]
+  expect editor.word() == "pore"
+}
+
+test "a phrase is paired word by word, in one step" {
+  var editor = collating([
+    "The poore olde man and the olde dog walk home.",
+    "The poor old man and the ould dog walk home.",
+    "The poore olde man and the old dog walk slowly home.",
+  ])
+  expect editor.pair_next(1) is :paired(_) and editor.pairs() == ["poore = poor", "olde = old"]
+  expect editor.listed(:wording) == ["olde #2 ] ould (B)", "walk ^ ] slowly (C)"]
+  expect editor.listed(:accidentals) == ["poore olde ] poor old (B)", "olde #2 ] old (C)"]
+
+  editor.move(:next_note)
+  expect editor.pair_next(1) == :is_addition
+  expect editor.undo() and editor.pairs().is_empty() and not editor.undo()
+}
+
+test "only what still differs in wording is paired, in small letters and without punctuation" {
+  (ours, theirs, expected) = each(
+    ("Poore, Olde", "poor olde", "poore = poor"),
+    ("poore poore", "poor poor", "poore = poor"),
+    ("poore — olde", "poor old", "poore = poor; olde = old"),
+    ("To Day,", "today", "to day = today"),
+    ("Vertue", "virtue", "vertue = virtue"),
+    ("“Heav'n”", "heaven", "heav'n = heaven"),
+  )
+  var editor = collating(["we say {ours} and go", "we say {theirs} and go"])
+  expect editor.pair_next(1) is :paired(_) and editor.pairs().join("; ") == expected
+  expect editor.listed(:wording).is_empty()
+}
+
+test "what isn't another spelling can't be paired" {
+  (ours, theirs, index, expected) = each(
+    ("poore", "[missing]", 1, Pairing.is_missing),
+    ("", "poor [missing]", 1, Pairing.is_fragment),
+    ("poore", "", 1, Pairing.is_omission),
+    ("poore", "—", 1, Pairing.is_omission),
+    ("", "poor", 1, Pairing.is_addition),
+    ("—", "poor", 1, Pairing.is_addition),
+    ("poore", "poor", 0, Pairing.already_in_text),
+    ("", "poor", 0, Pairing.already_in_text),
+    ("poore", "Poore,", 1, Pairing.already_accidental),
+  )
+  var editor = collating(["we say {ours} and go", "we say {theirs} and go"])
+  editor.move(:right)
+  editor.move(:right)
+  expect editor.pair(index) == expected and editor.pairs().is_empty() and not editor.undo()
+}
+
+test "a paired reading is accidental from then on" (copies: samples.Copies, choices: Choices) {
+  sources = copies.map(pieces => samples.source(pieces))
+  var editor = collating(sources.map(source => source[..])), paired = List<(Note, Size)>()
+  for choice in choices {
+    editor.move(:next_note)
+    note = editor.alternatives()
+    index = choice % note.groups.size
+    if editor.pair(index) is :paired(pairs) {
+      expect not pairs.is_empty()
+      paired.push((note, index))
+    }
+
+    for (earlier, at) in paired {
+      expect lists.is_accidental(editor.edition, earlier, earlier.groups[at].reading)
+    }
+  }
+}
+
+type Choices = List<Choice> where it.size <= 12

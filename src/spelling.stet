@@ -14,6 +14,8 @@ fn plain(words: [Text]) -> List<Text> {
   })
 }
 
+pub fn has_wording(words: [Text]) -> Bool { not plain(words).is_empty() }
+
 // The plain words, with one letter for each two that old printers used alike.
 fn leveled(words: [Text]) -> List<Text> {
   plain(words).map(word => word.replace("ſ", "s").replace("v", "u").replace("j", "i"))
@@ -110,4 +112,21 @@ pub fn Spellings.is_same_wording(self, ours: [Text], theirs: [Text]) -> Bool {
 
   // Where two paired phrases overlap, reducing the whole can take the wrong one.
   @reduced(first) == @reduced(second) or @match_in_parts(first, second)
+}
+
+// The new pairs that would make these two readings the same wording.
+pub fn Spellings.pairs_for(self, ours: [Text], theirs: [Text]) -> List<Pair> {
+  require has_wording(ours), has_wording(theirs)
+
+  whole = Pair { ours: plain(ours), theirs: plain(theirs) }
+  if whole.ours.size != whole.theirs.size { return [whole] }
+
+  // Each pair counts for the words after it, so none is made twice.
+  var so_far = copy self, found = List<Pair>()
+  for at, word in whole.ours {
+    pair = Pair { ours: [word], theirs: [whole.theirs[at]] }
+    if so_far.link(pair) { found.push(pair) }
+  }
+
+  found
 }
