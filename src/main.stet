@@ -8,6 +8,7 @@ import screen_io { ScreenIo }
 import terminal
 import extra/term_ui as ui
 import ./app { App }
+import ./apparatus
 import ./edition { Edition }
 import ./editor { Editor }
 import ./folder { Failure }
@@ -60,16 +61,24 @@ fn read_copies(files: [cli.File], home: Path) -> List<Transcription> {
   copies
 }
 
-// The text is only called saved once that very text has been written.
+// The work is only called saved once that very text and those very pairs have been written.
 claim never uses App.mark_saved except [save]
 
 fn save(home: Path, edit app: App) {
   claim before App.mark_saved(marked) {
-    any folder.save(_, work) returned _ { work.text == marked.editor.edition.text }
+    any folder.save(_, work) returned _ {
+      work.text == marked.editor.edition.text
+        and work.pairs == marked.editor.edition.spellings.pairs
+    }
   }
 
   edition = app.editor.edition
-  folder.save(home, Work { text: edition.text, witnesses: edition.witnesses })
+  folder.save(home, Work {
+    text: edition.text,
+    witnesses: edition.witnesses,
+    pairs: edition.spellings.pairs,
+  })
+
   app.mark_saved()
 }
 
@@ -90,7 +99,7 @@ fn run(options: Options) -> ui.Ending {
   copies = read_copies(options.copies, home)
   _lock = folder.lock(home, may_create: not copies.is_empty())
   work = folder.open(home, copies, options.update)
-  var app = App(Editor(Edition(work.text, work.witnesses, Frozen.of(Spellings([])))))
+  var app = App(Editor(Edition(work.text, work.witnesses, Frozen.of(Spellings(work.pairs)))))
 
   ending = run_on_screen(home, edit app) catch e {
     save_before_exit(home, edit app)
@@ -125,6 +134,10 @@ fn save_before_exit(home: Path, edit app: App) {
   save(home, edit app) catch e {
     for paragraph in app.editor.edition.text.paragraphs() {
       Console.print("{printf.replace_control_chars(paragraph)}\n")
+    }
+
+    for pair in app.editor.edition.spellings.pairs {
+      Console.print("{printf.replace_control_chars(apparatus.pair_row(pair))}")
     }
 
     fail Failure { message: "can't save the text, so it's printed above: {e}" }

@@ -1,13 +1,15 @@
-// What's kept between sittings: the working text and the transcriptions. The notes are rebuilt.
+// What's kept between sittings: the working text, the transcriptions and the paired spellings. The
+// notes are rebuilt.
 import json { Json }
 import ./prose { Prose }
+import ./spelling { Pair }
 import ./transcription { BrokenMark, Transcription }
 
-pub data Work { text: Prose, witnesses: List<Frozen<Transcription>> }
+pub data Work { text: Prose, witnesses: List<Frozen<Transcription>>, pairs: List<Pair> = [] }
 
 data SavedCopy { name: Text, transcription: Text }
 
-data Saved { paragraphs: List<Text>, copies: List<SavedCopy> }
+data Saved { paragraphs: List<Text>, copies: List<SavedCopy>, spellings: List<Pair> = [] }
   where copies.size > 0, "has no copies"
 
 Saved is Json { is_saved = true }
@@ -49,7 +51,8 @@ pub fn Work.add(edit self, take witness: Transcription, may_replace: Bool) {
 pub fn Work.to_json(self) -> Text {
   copies =
     @witnesses.map(witness => SavedCopy { name: witness.name, transcription: witness.source })
-  "{json.pretty(json.encode(Saved { paragraphs: @text.paragraphs(), copies }))}\n"
+  saved = Saved { paragraphs: @text.paragraphs(), copies, spellings: @pairs }
+  "{json.pretty(json.encode(saved))}\n"
 }
 
 fn SavedCopy.parsed(self, updates: [Transcription]) -> Transcription {
@@ -65,5 +68,6 @@ pub fn Work.from_json(source: [u8], updates: [Transcription] = []) -> Work {
   Work {
     text: Prose.parse(saved.paragraphs.join("\n\n")),
     witnesses: saved.copies.map(item => Frozen.of(item.parsed(updates))),
+    pairs: saved.spellings,
   }
 }

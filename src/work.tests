@@ -25,3 +25,17 @@ test "a saved copy's escapes are read, and the saved text is kept as it was" {
   expect work.text.words == ["a", `\[sic\]`]
   expect work.witnesses[0].prose.words == ["a", "[missing]"]
 }
+
+test "pairs read back as they were saved, in order" (pairs: List<Pair>) {
+  work = Work { ..Work(Transcription.parse("a.txt", "one")), pairs }
+  expect Work.from_json(work.to_json()) == work
+}
+
+const older_edition = `{"paragraphs":["a"],"copies":[{"name":"a.txt","transcription":"a"}]}`
+
+expect Work.from_json(older_edition).pairs.is_empty()
+
+test "a saved pair with an empty side is refused" {
+  damaged = older_edition.replace("]}", `],"spellings":[{"ours":["a"],"theirs":[]}]}`)
+  expect Work.from_json(damaged) fails json.Error { .. }
+}
