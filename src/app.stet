@@ -2,7 +2,7 @@
 import extra/tui { Key }
 import ./apparatus { Apparatus }
 import ./caret { Motion }
-import ./editor { Editor, Placement }
+import ./editor { Editor, Placement, is_same_work }
 
 const lines_per_page = 10
 
@@ -13,8 +13,9 @@ pub type Mode =
   | choosing_line
   | viewing_readings
   | viewing_help
+  | listing_pairs(Size)  // with the index of the highlighted one
 
-// Whether the text is on the disk. `failed` has the reason.
+// Whether the text and the pairs are on the disk. `failed` has the reason.
 pub type Saving = saved | pending | failed(Text)
 
 pub type App {
@@ -36,10 +37,11 @@ pub type App {
     if are_current(old @entries, old @editor) { are_current(@entries, @editor) }
   }
 
-  // Nor does one change the text and leave it shown as saved, or call an unsaved text saved.
+  // Nor does one change the text or the pairs and leave them shown as saved, or call unsaved work
+  // saved.
   claim every method except [mark_saved] {
     if @saving is :saved {
-      old @saving is :saved and @editor.edition.text == old @editor.edition.text
+      old @saving is :saved and is_same_work(@editor.edition, old @editor.edition)
     }
   }
 
@@ -55,6 +57,8 @@ type Command =
   | start_typing(Placement)
   | delete
   | toggle_paragraph
+  | pair
+  | list_pairs
   | undo
   | redo
   | search
@@ -85,6 +89,8 @@ table command_for(key: Key) -> Command? {
   :char('a')            => :start_typing(:after)
   :delete or :char('d') => :delete
   :char('p')            => :toggle_paragraph
+  :char('s')            => :pair
+  :char('S')            => :list_pairs
   :char('u')            => :undo
   :char('r')            => :redo
   :char('/')            => :search
@@ -109,11 +115,16 @@ pub fn App.new(take editor: Editor) -> App {
 pub fn App.mark_saved(edit self) { @saving = :saved }
 pub fn App.mark_unsaved(edit self, reason: Str) { @saving = :failed(reason) }
 
-// Brings the notes up to date after a change to the text.
-fn App.refresh(edit self) {
+// Brings the notes up to date after a change to the pairs, which leaves the readings as they were.
+fn App.refresh_lists(edit self) {
   @entries = Frozen.of(Apparatus(@editor.edition))
-  @selected = 0
   if @saving is :saved { @saving = :pending }
+}
+
+// Brings the notes up to date after a change that may be to the text.
+fn App.refresh(edit self) {
+  @refresh_lists()
+  @selected = 0
 }
 
 fn App.adopt(edit self, index: Size) {
@@ -123,6 +134,42 @@ fn App.adopt(edit self, index: Size) {
     :is_missing => @message = "That page is missing, so it has no reading to adopt."
     :no_such_reading => @message = "There's no reading {index + 1} here."
   }
+}
+
+fn App.pair(edit self) {
+  @message = match @editor.pair(@selected) {
+    :paired(pairs) => {
+      @refresh_lists()
+      "Paired {pairs.map(pair => apparatus.pair_row(pair)).join(", ")}"
+    }
+    :is_missing => "That page is missing, so it has no spelling to pair."
+    :is_fragment => "That's a fragment beside a gap, so it can't be paired."
+    :is_omission => "That's an omission, so it has no spelling to pair."
+    :is_addition => "That's an addition, so the text has no spelling to pair with it."
+    :already_in_text => "That reading agrees with the text. Choose another with Tab."
+    :already_accidental => "That reading is already accidental."
+  }
+}
+
+// The list moves by the same keys as the text.
+fn App.press_in_pairs(edit self, key: Key, index: Size) -> Bool {
+  count = @editor.edition.spellings.pairs.size
+  if count == 0 { return false }
+  wanted = match command_for(key) {
+    some(:move(:lines(distance))) => index + distance
+    some(:move(:line_start | :text_start)) => 0
+    some(:move(:line_end | :text_end)) => count - 1
+    some(:select_next) => (index + 1) % count
+    some(:delete) => {
+      @editor.remove_pair(index)
+      @refresh_lists()
+      index
+    }
+    else => return false
+  }
+
+  @mode = :listing_pairs(max(min(wanted, @editor.edition.spellings.pairs.size - 1), 0))
+  true
 }
 
 fn App.enter(edit self, typed: Str, placement: Placement) {
@@ -147,6 +194,7 @@ fn App.go_to_line(edit self, typed: Str) {
 
 // Returns false if the key means nothing, or is for the open prompt or dialog.
 pub fn App.press(edit self, key: Key) -> Bool {
+  if @mode is :listing_pairs(index) and key is not :escape { return @press_in_pairs(key, index) }
   if @mode is not :browsing {
     if key is :escape { @mode = :browsing }
     return key is :escape
@@ -171,6 +219,8 @@ pub fn App.press(edit self, key: Key) -> Bool {
       @editor.toggle_paragraph()
       @refresh()
     }
+    :pair => @pair()
+    :list_pairs => @mode = :listing_pairs(0)
     :undo => if @editor.undo() { @refresh() } else { @message = "There's nothing to undo." }
     :redo => if @editor.redo() { @refresh() } else { @message = "There's nothing to redo." }
     :search => (@mode, @typed) = (:searching, @last_query)
@@ -189,7 +239,7 @@ pub fn App.submit(edit self) {
     :typing(placement) => @enter(@typed, placement)
     :searching => @search(@typed)
     :choosing_line => @go_to_line(@typed)
-    :browsing | :viewing_readings | :viewing_help => {}
+    :browsing | :viewing_readings | :viewing_help | :listing_pairs(_) => {}
   }
 
   @selected = 0

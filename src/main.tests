@@ -225,3 +225,67 @@ test "what the editor types has no escapes, even when it's opened again" with sc
     quit(second)
   })
 }
+
+fn exported(program: HostProcess) -> Text {
+  press(program, "x", "Exported")
+  read_file("ed/export.txt") else panic("it wasn't exported")
+}
+
+test "pairs are undone, redone and saved, and hold for a copy that's loaded later" with scenarios {
+  scenarios.run(main, autostart: false, () => {
+    text = "The poore walk far, and the Poore, we know, pay to day."
+    write_file("a.txt", text)
+    write_file("b.txt", "The poor walk far, and the poor we know, pay today.")
+    write_file("c.txt", text.replace("poore", "pore"))
+    first = opened("ed a.txt b.txt c.txt")
+    press(first, "w\tsw\ts", "Paired to day = today")
+    both = exported(first)
+    expect both.contains("""
+      NOTES
+
+      1     poore ] pore (C)
+
+      ACCIDENTALS
+
+      1     poore ] poor (B)
+      1     Poore, ] poor (B)
+      1     to day. ] today. (B)
+
+      SPELLINGS
+
+      poore = poor
+      to day = today
+
+      COPIES
+      """)
+
+    press(first, "u", "2 notes   2 accidentals")
+    undone = exported(first)
+    expect undone.contains("to day. ] today. (B)\n\nACCIDENTALS")
+      and undone.contains("SPELLINGS\n\npoore = poor\n\n")
+    press(first, "r", "1 note   3 accidentals")
+    quit(first)
+
+    second = opened("ed")
+    expect exported(second) == both
+    quit(second)
+
+    write_file("d.txt", text.replace("to day", "Today"))
+    third = opened("ed d.txt")
+    press(third, "", "4 copies   1 note   3 accidentals")
+    press(third, "SGd", "2 notes   2 accidentals   Saved")
+    power_loss()
+    press(opened("ed"), "", "4 copies   2 notes   2 accidentals")
+  })
+}
+
+test "pairs that can't be saved are printed at the end" with scenarios {
+  scenarios.run(main, autostart: false, () => {
+    write_copies()
+    program = opened("ed a.txt b.txt")
+    set_disk_fault(:full)
+    press(program, "w\ts", "NOT SAVED")
+    program.type_text("q")
+    expect program.wait_for_exit(2s) == 1 and screen(program).contains("poore = poor")
+  })
+}

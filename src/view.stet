@@ -37,6 +37,7 @@ const help = """
   i a               insert words before it, or add them after it
   d                 delete it
   p                 start a paragraph at it, or join two
+  s S               pair the chosen spelling, or list the pairs
   u r               undo, or redo
   x                 export the numbered lines and the notes
   q                 quit. Every change is saved as it's made
@@ -53,7 +54,12 @@ pub fn show(edit app: App) {
   if app.has_quit { ui.quit() }
 
   title_bar(app)
-  ui.with_size((columns, rows) => text_and_panels(app, columns, rows))
+  if app.mode is :listing_pairs(index) {
+    pairs_panel(app, index)
+  } else {
+    ui.with_size((columns, rows) => text_and_panels(app, columns, rows))
+  }
+
   bottom_row(edit app)
   if app.mode is :viewing_readings { readings_dialog(app) }
   if app.mode is :viewing_help {
@@ -92,6 +98,7 @@ fn bottom_row(edit app: App) {
     :choosing_line => prompt(edit app, "Go to line:")
     :viewing_readings | :viewing_help =>
       ui.label("Esc closes  PgUp and PgDn scroll", style: muted_style)
+    :listing_pairs(_) => ui.label("Esc closes  Up and Down choose  d removes", style: muted_style)
     :browsing if app.message.is_empty() => ui.label(hints, style: muted_style)
     :browsing => ui.label(app.message, style: Style { bold: true })
   }
@@ -191,6 +198,16 @@ fn readings_dialog(app: App) {
         Run { text: "\n{group.reading.words.join(" ")}" },
       ])
     }
+  })
+}
+
+fn pairs_panel(app: App, selected: Size) {
+  pairs = app.editor.edition.spellings.pairs
+  ui.panel("Spellings", height: :fill, () => {
+    if pairs.is_empty() { ui.label(" No spellings are paired.", style: muted_style) }
+    _ = ui.list("pairs", pairs.size, selected, takes_focus: false, index => {
+      ui.text(" {apparatus.pair_row(pairs[index])}")
+    })
   })
 }
 

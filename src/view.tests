@@ -1,4 +1,5 @@
 // A Session runs the view with no terminal.
+import ./apparatus
 import ./edition { Edition }
 import ./editor { Editor }
 import ./samples
@@ -86,7 +87,7 @@ test "undo and redo bring back the notes too" {
 
 const useful_keys: List<Text> = [
   "h", "l", "j", "k", "G", "n", "N", "\t", "\r", "1", "2", "3", "e", "i", "a", "d", "d", "p", "u",
-  "r", "w", "W",
+  "r", "w", "W", "s", "\ts", "S", "\x1b[B",
 ]
 
 type Presses = List<u8> where it.size <= 25
@@ -245,4 +246,74 @@ test "an omission of punctuation is said to be both" {
 test "the whole help fits on 24 rows" {
   screen = screen_after("?")
   expect help.lines().all(row => screen.contains(row))
+}
+
+test "s says what it paired, and leaves the reading selected" {
+  var app = well()
+  screen = render(edit app, "w\ts")
+  expect screen.text().contains("Paired poore = poor")
+    and screen.text().contains("1 note   2 accidentals")
+  expect ui.highlighted_text(screen).contains("2  B  poor  accidental")
+}
+
+test "s says why it changes nothing" {
+  (keys, reason) = each(
+    ("ns", "agrees with the text"),
+    ("nn\ts", "an addition"),
+    ("nnn\ts", "an omission"),
+    ("nnn\t\ts", "page is missing"),
+  )
+  screen = screen_after(keys)
+  expect screen.contains(reason) and screen.contains("Saved")
+  expect screen_after("n\tss").contains("already accidental")
+}
+
+// Pairs B's readings at four of the sample's words.
+const sample_pairings = "/yeares\r\ts/\x15poore\r\ts/\x15aske\r\ts/\x15to day\r\ts"
+const sample_pairs: List<Text> = ["yeares = years", "poore = poor", "aske = ask", "to day = today"]
+
+test "the sample's spellings leave six notes as they were" {
+  var app = sample_edition()
+  before = samples.listed(app.editor.edition, :wording)
+  _ = render(edit app, sample_pairings)
+  expect samples.listed(app.editor.edition, :accidentals) == [
+    "yeares ] years (B,C)",
+    "poore ] poor (B) | [missing] (C)",
+    "aske ] ask (B,C)",
+    "to day, ] today, (B)",
+  ]
+
+  others =
+    before.filter(note => not sample_pairs.any(pair => note.starts_with(pair.cut('=').0.trim())))
+  expect others.size == 6 and samples.listed(app.editor.edition, :wording) == others
+}
+
+fn App.pair_rows(self) -> List<Text> {
+  @editor.edition.spellings.pairs.map(pair => apparatus.pair_row(pair))
+}
+
+test "any pair can be reached and removed on 8 rows" {
+  (index, down) = (each(0..4), each("j", "\x1b[B", "\t"))
+  var app = sample_edition()
+  text = app.editor.edition.text
+  listing = render(edit app, "{sample_pairings}S{down.repeat(index)}", (80, 8))
+  expect ui.highlighted_text(listing).trim() == sample_pairs[index]
+  expect not render(edit app, "d", (80, 8)).text().contains(sample_pairs[index])
+  expect app.pair_rows() == sample_pairs[..index] + sample_pairs[index + 1..]
+  expect render(edit app, "\x1b", (80, 8)).text().contains("Readings at the caret")
+  _ = render(edit app, "u")
+  expect app.pair_rows() == sample_pairs and app.editor.edition.text == text
+}
+
+test "a long list of pairs scrolls" (rows: Rows, presses: u8) {
+  pairs = List.filled_by(100, index => "old{index} = new{index}")
+  var app = App(Editor(samples.edition("a", ["a"], pairs.map(pair => pair[..]))))
+  (keys, index) = each(("j".repeat(presses), min(presses, 99)), ("Gk", 98), ("G\x1b[5~dg", 0))
+  expect ui.highlighted_text(render(edit app, "S{keys}", (80, rows))).trim() == pairs[index]
+}
+
+test "the list stays open when it's empty, so d never reaches the text" {
+  var app = well()
+  expect render(edit app, "w\tsSdddu").text().contains("No spellings are paired")
+  expect app.editor.edition.text == well().editor.edition.text
 }
