@@ -59,7 +59,8 @@
 - If a group's letters would push its reading's first word off the screen, they're cut short, on a
   screen of any height. `v` lists them all.
 - An edition can be open in one terminal at a time. Its undo history lasts until it's closed.
-- A failed save is shown in the title bar and tried again. If it still fails at the end, the text and
-  the pairs are printed, and the program exits with 1.
+- A failed save is shown in the title bar, in the place of the line and the number of copies, and
+  tried again. If it still fails at the end, the text and the pairs are printed, and the program
+  exits with 1.
 - export.txt is replaced each time that `x` is pressed, and at no other time. If the export fails its
   check, which would be a bug, the old file is kept and she is told.

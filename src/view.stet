@@ -107,8 +107,12 @@ fn bottom_row(edit app: App) {
 fn title_bar(app: App) {
   edition = app.editor.edition
   ui.row(gap: 3, padding: (1, 0), style: Style { bold: true }, () => {
-    ui.label("Line {edition.line_of(app.editor.caret) + 1} of {edition.lines.size}")
-    ui.label(edition.witnesses.size.with_noun("copy", "copies"))
+    // These give way to the reason for a failed save.
+    if app.saving is not :failed(_) {
+      ui.label("Line {edition.line_of(app.editor.caret) + 1} of {edition.lines.size}")
+      ui.label(edition.witnesses.size.with_noun("copy", "copies"))
+    }
+
     ui.label(app.entries.notes.size.with_noun("note", "notes"))
     ui.label(app.entries.accidentals.size.with_noun("accidental", "accidentals"))
     match app.saving {

@@ -317,3 +317,10 @@ test "the list stays open when it's empty, so d never reaches the text" {
   expect render(edit app, "w\tsSdddu").text().contains("No spellings are paired")
   expect app.editor.edition.text == well().editor.edition.text
 }
+
+test "both counts leave room for why a save failed" {
+  var app = well()
+  app.mark_unsaved(`"ed/work.json": the disk is full`)
+  title = render(edit app, "").text().lines()[0]
+  expect title.contains("2 notes   1 accidental") and title.contains("the disk is full")
+}
