@@ -1,6 +1,7 @@
 #!/usr/bin/env python3
 """Edits a long pamphlet in the built program, $PROGRAM, on a pseudo-terminal, and then rebuilds
-every copy from the export by following its key. Usage: run.py [WORDS [COPIES]]"""
+every copy from the export by following its key, and its wording from NOTES alone.
+Usage: run.py [WORDS [COPIES]]"""
 import fcntl
 import os
 import pty
@@ -17,6 +18,7 @@ WORDS = int(sys.argv[1]) if len(sys.argv) > 1 else 20_000
 COPIES = int(sys.argv[2]) if len(sys.argv) > 2 else 12
 PAGE = 300
 EDITS = 20
+PAIRINGS = 40
 
 rng = random.Random(1)
 vocabulary = ["".join(rng.choices("etaoinshrdlu", k=rng.randint(2, 9))) for _ in range(3000)]
@@ -24,8 +26,10 @@ original = rng.choices(vocabulary, [1 / (rank + 1) for rank in range(3000)], k=W
 
 
 def miscopied(words):
-    """Changes about one word in 30. Nothing is omitted, so any om. in the export is a mistake."""
-    return [word + "e" if rng.randrange(30) == 0 else word for word in words]
+    """Respells about one word in 30, and gives as many a capital, an old letter or a comma. Nothing
+    is omitted, so any om. in the export is a mistake."""
+    slips = [lambda word: word + "e"] * 3 + [str.title, lambda word: word.replace("s", "ſ"), "{},".format]
+    return [slips[slip](word) if (slip := rng.randrange(90)) < 6 else word for word in words]
 
 
 def write_copies():
@@ -36,7 +40,7 @@ def write_copies():
         start = rng.randrange(WORDS - PAGE)
         pieces = [words[:start], words[start + PAGE:]] if index else [words]
         name = f"copy{index}.txt"
-        with open(name, "w") as file:
+        with open(name, "w", encoding="utf-8") as file:
             file.write("\n[missing]\n".join(" ".join(piece) for piece in pieces))
         copies[name] = sum(pieces, [])
     return copies
@@ -60,6 +64,10 @@ def edit(names):
         os.write(keyboard, b"nnn2" * (EDITS - 1) + b"ne!\r:0\r")
         wait_for(keyboard, b"numbered")
         print(f"{(time.monotonic() - started) / EDITS * 1000:.0f} ms for each change")
+        started = time.monotonic()
+        os.write(keyboard, b"w\ts" * PAIRINGS + b"/zzz\r")
+        wait_for(keyboard, b"doesn't")
+        print(f"{(time.monotonic() - started) / PAIRINGS * 1000:.0f} ms for each pairing")
         os.write(keyboard, b"xq")
         try:
             wait_for(keyboard, b"\0")
@@ -103,17 +111,38 @@ def rebuilt(text_rows, notes, siglum):
     return [word for place in words for word in place]
 
 
+def wording(words, pairs):
+    """Sets the accidentals aside. Every pair is of single words, since no copy divides one."""
+    def leveled(word):
+        return word.lower().strip(",!").replace("ſ", "s")
+
+    families = {}
+    for pair in pairs:
+        family = set().union(*(families.get(leveled(word), {leveled(word)}) for word in pair))
+        families.update(dict.fromkeys(family, family))
+    return [min(families.get(word, {word})) for word in map(leveled, words)]
+
+
+def entries(section):
+    return re.sub(r"\n +", " ", section).strip().splitlines()
+
+
 copies = write_copies()
 edit(copies)
-with open("ed/export.txt") as file:
-    _, text, notes, listed, _ = re.split(r"^(?:TEXT|NOTES|COPIES|KEY)\n", file.read(), flags=re.M)
+with open("ed/export.txt", encoding="utf-8") as file:
+    headings = r"^(?:TEXT|NOTES|ACCIDENTALS|SPELLINGS|COPIES|KEY)\n"
+    _, text, notes, accidentals, spellings, listed, _ = re.split(headings, file.read(), flags=re.M)
 
-notes = re.sub(r"\n +", " ", notes).strip().splitlines()
-assert not [note for note in notes if " om. " in note]
-assert len([note for note in notes if " ed. " in note]) == 1
+notes, accidentals = entries(notes), entries(accidentals)
+pairs = [row.split(" = ") for row in entries(spellings)]
+assert not [note for note in notes + accidentals if " om. " in note]
+assert len([note for note in notes + accidentals if " ed. " in note]) == 1
 rows = [row for row in text.splitlines() if row]
 for row in listed.strip().splitlines():
     siglum, name = row.split()
-    assert rebuilt(rows, notes, siglum) == copies.pop(name), name
+    words = copies.pop(name)
+    assert rebuilt(rows, notes + accidentals, siglum) == words, name
+    assert wording(rebuilt(rows, notes, siglum), pairs) == wording(words, pairs), name
 assert not copies
-print(f"{COPIES} copies were rebuilt from {len(rows)} lines and {len(notes)} notes")
+print(f"{COPIES} copies were rebuilt from {len(rows)} lines, {len(notes)} notes,",
+      f"{len(accidentals)} accidentals and {len(pairs)} pairs")
