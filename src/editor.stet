@@ -134,6 +134,7 @@ fn Editor.change_pairs(edit self, change: PairChange) -> PairChange {
 fn Editor.apply(edit self, step: Step) -> Frozen<Step> {
   claim leads(step, old @edition, @edition)
   claim leads(result, @edition, old @edition)
+  claim if step is :pairs(_) { reads_alike(@edition, old @edition) }
 
   inverse: Step = match step {
     :text(change) => :text(@change_text(change))
@@ -144,6 +145,8 @@ fn Editor.apply(edit self, step: Step) -> Frozen<Step> {
 }
 
 fn Editor.record(edit self, step: Step) {
+  claim if step is :pairs(_) { reads_alike(@edition, old @edition) }
+
   undoing = @apply(step)
   @undoable.push(undoing)
   @redoable.clear()

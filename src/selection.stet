@@ -49,6 +49,14 @@ pub fn printed_notes(edition: Edition, listing: Listing) -> List<Note> {
     if lists.has_entry(edition, note, listing) { result.has(lists.share(edition, note, listing)) }
   }
 
+  // So is every `ed.`, since each note is shared out.
+  claim every note in edition.notes { lists.share(edition, note, listing) returns _ }
+  claim every note in edition.notes {
+    if lists.share(edition, note, listing).is_editors {
+      result.has(lists.share(edition, note, listing))
+    }
+  }
+
   claim if listing is :wording {
     every loss in edition.losses {
       any note in result { reports(note, edition.text.words, loss) }
@@ -91,6 +99,12 @@ pub proof fn own_words_are_labeled(edition: Edition, at: Size) {
         or any note in accidentals { note.is_editors and note.start / 2 <= at < note.end / 2 }
     }
   }
+
+  prove not notes.is_attested(edition.text.words, edition.alignments, at)
+
+  spec found =
+    edition.notes.find_where(note => note.is_editors and note.start / 2 <= at < note.end / 2)
+  if found is some(index) { lists.label_stands_once(edition, edition.notes[index]) }
 }
 
 // A reader of NOTES is told of every gap that a transcription marks, at the words where it's been
