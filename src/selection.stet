@@ -46,7 +46,9 @@ fn is_reported_by_a_dispute(edition: Edition, loss: Loss) -> Bool {
 pub fn printed_notes(edition: Edition, listing: Listing) -> List<Note> {
   // Every dispute and every loss is printed.
   claim every note in edition.notes {
-    if lists.has_entry(edition, note, listing) { result.has(lists.share(edition, note, listing)) }
+    if lists.share(edition, note, listing).is_disputed(edition.text.words) {
+      result.has(lists.share(edition, note, listing))
+    }
   }
 
   // So is every `ed.`, since each note is shared out.
@@ -76,7 +78,6 @@ pub fn printed_notes(edition: Edition, listing: Listing) -> List<Note> {
     loss => listing is :wording and not is_reported_by_a_dispute(edition, loss)
   )
   gaps = unreported.map(loss => note_of(loss))
-  prove every loss in unreported { gaps.has(note_of(loss)) }
   prove every loss in edition.losses { reports(note_of(loss), edition.text.words, loss) }
   var found = disputes + gaps
   prove if listing is :wording {
@@ -99,12 +100,6 @@ pub proof fn own_words_are_labeled(edition: Edition, at: Size) {
         or any note in accidentals { note.is_editors and note.start / 2 <= at < note.end / 2 }
     }
   }
-
-  prove not notes.is_attested(edition.text.words, edition.alignments, at)
-
-  spec found =
-    edition.notes.find_where(note => note.is_editors and note.start / 2 <= at < note.end / 2)
-  if found is some(index) { lists.label_stands_once(edition, edition.notes[index]) }
 }
 
 // A reader of NOTES is told of every gap that a transcription marks, at the words where it's been
