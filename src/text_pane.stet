@@ -56,11 +56,14 @@ pub fn draw(edit frame: Frame, editor: Editor) {
   overhang = margin + current.column + unicode.display_width(current.shown) - frame.columns
   shift = overhang.clamp(0, current.column)
 
+  // A note can have thousands of words to compare, so its style is worked out once.
+  var styles = Map<Size?, Style>()
   for row, line in visible_rows(edition, edition.line_of(editor.caret), frame.rows) {
     index = line else continue
     for stop in caret.stops(edition, index) {
+      note_start = edition.note_covering(stop.slot)?.start
       style = Style {
-        ..style_at(edition, stop.slot),
+        ..styles.get_or_insert_by(note_start, () => style_at(edition, stop.slot)),
         bold: passage.start <= stop.slot < passage.end,
         reverse: stop.slot == editor.caret,
       }
