@@ -16,9 +16,27 @@ fn plain(words: [Text]) -> List<Text> {
 
 pub fn has_wording(words: [Text]) -> Bool { not plain(words).is_empty() }
 
-// The plain words, with one letter for each two that old printers used alike.
+// One letter for each two that old printers used alike.
+fn leveled_letter(c: Char) -> Char {
+  match c {
+    'ſ' => 's'
+    'v' => 'u'
+    'j' => 'i'
+    else => c
+  }
+}
+
 fn leveled(words: [Text]) -> List<Text> {
-  plain(words).map(word => word.replace("ſ", "s").replace("v", "u").replace("j", "i"))
+  var found = plain(words)
+  for edit word in found {
+    // Every reading comes through here after each change, and most need no new Text.
+    if word.chars.all(c => leveled_letter(c) == c) { continue }
+    var letters = ""
+    for c in word.chars { letters.push_char(leveled_letter(c)) }
+    word = letters
+  }
+
+  found
 }
 
 // Two spellings of a word or a phrase, in plain words. `ours` is the one that the text had.
@@ -111,7 +129,8 @@ pub fn Spellings.is_same_wording(self, ours: [Text], theirs: [Text]) -> Bool {
   if first == second or @pairs.is_empty() { return first == second }
 
   // Where two paired phrases overlap, reducing the whole can take the wrong one.
-  @reduced(first) == @reduced(second) or @match_in_parts(first, second)
+  has_phrases = @sizes.size > 1
+  @reduced(first) == @reduced(second) or (has_phrases and @match_in_parts(first, second))
 }
 
 // The new pairs that would make these two readings the same wording.
