@@ -4,6 +4,8 @@
 - **Should pairs chain through two phrases that overlap?** With `to day = today` and
   `day light = daylight`, "today light" and "to daylight" are each a spelling of "to day light". No
   search can follow every chain of that kind, so such a reading stays in NOTES until it's paired too.
+- **Should `s` refuse words that only change places?** By the rule for as many words, `s` on the
+  sample's "freely had." pairs `had = freely` throughout the edition. It does so, and says so.
 
 ## Rules that must always hold
 1. Each copy's words, its own brackets included, can be rebuilt exactly from the edited text and the
