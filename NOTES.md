@@ -1,11 +1,11 @@
 # Notes
 
 ## Open questions about the spec
-- **Should pairs chain through two phrases that overlap?** With `to day = today` and
-  `day light = daylight`, "today light" and "to daylight" are each a spelling of "to day light". No
-  search can follow every chain of that kind, so such a reading stays in NOTES until it's paired too.
-- **Should `s` refuse words that only change places?** By the rule for as many words, `s` on the
-  sample's "freely had." pairs `had = freely` throughout the edition. It does so, and says so.
+- **What should `b` do where the chosen copy is missing?** The ticket doesn't say. By rule 3 a missing
+  page is no omission, so the text keeps its words there, with her corrections and its paragraphs.
+- **Should `s` refuse a reading in which only some words change places?** "poor freely had" for
+  "poore had freely" isn't the text's words in another order until `poore = poor` is paired. Before
+  that, `s` pairs it word by word, `had = freely` included, and says so.
 
 ## Rules that must always hold
 1. Each copy's words, its own brackets included, can be rebuilt exactly from the edited text and the
@@ -20,6 +20,9 @@
 8. Nothing but accidentals is kept out of NOTES: from the text and NOTES alone, a reader gets each
    copy's wording and its missing stretches.
 9. Pairing or removing a spelling never changes the text, or what any copy is said to read.
+10. Changing the base brings no word into the text that the chosen copy doesn't have.
+11. One `u` after it brings back the text exactly, with its corrections and its paragraphs.
+12. Choosing a base never changes a transcription, a copy's letter or a pair.
 
 ## Other rules
 - A copy that just stops, with no mark, is taken to omit the rest.
@@ -32,6 +35,11 @@
   punctuation for an addition. So no pair has an empty side.
 - A pair of phrases holds with any paired spelling of their words. With `to day = today` and
   `day = daye`, "to daye" is a spelling of "today".
+- Chains through two phrases that overlap aren't all followed. With `to day = today` and
+  `day light = daylight`, "today light" against "to daylight" stays in NOTES until it's paired too.
+- `s` refuses a reading that has the text's words in another order, setting aside accidentals and
+  paired single words. Two words count as paired if any chain joins them. Pairs that were made from
+  such a reading earlier stay.
 - Pairing, removing a pair, and undoing either leave the caret where it is.
 - In SPELLINGS, a word that is `=` or begins with a backslash has a backslash before it.
 - "Found in no copy" is about that place. A word that the editor moves, or types where no copy has
@@ -45,6 +53,12 @@
   in its notes. So loading another copy can change how an earlier one's notes are cut.
 - Words that a copy lacks right beside its gap count as missing, since nothing could tell them apart.
 - A missing page can't be adopted. The words that survive beside it can.
+- `b` gives the text every reading of the chosen copy, fragments included, and its paragraphs, in one
+  step. The editor's corrections give way. If nothing would change, the caret stays, and so does what
+  can be redone.
+- Blank lines around a `[missing]` mark may only set it off. So at each end of the words that `b`
+  keeps there, the text keeps its own paragraph break, or its lack of one. Only if the copy adds
+  words at that end, with a break among or beside them, does it take the copy's.
 - A transcription with a faulty mark is refused. That's a bracket with no backslash that isn't part
   of a mark, with the word "missing" inside it and within 20 words, as in `[page 2 missing`,
   `\[page 2 missing]` or `[page 2 is missing here]`. An edition that was saved with one doesn't open
