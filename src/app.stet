@@ -146,6 +146,7 @@ fn App.pair(edit self) {
     :is_fragment => "That's a fragment beside a gap, so it can't be paired."
     :is_omission => "That's an omission, so it has no spelling to pair."
     :is_addition => "That's an addition, so the text has no spelling to pair with it."
+    :is_reordering => "The words only change places, so there's no spelling to pair."
     :already_in_text => "That reading agrees with the text. Choose another with Tab."
     :already_accidental => "That reading is already accidental."
   }

@@ -26,6 +26,7 @@ pub type Pairing =
   | is_fragment
   | is_omission
   | is_addition
+  | is_reordering
   | already_in_text
   | already_accidental
 
@@ -227,6 +228,7 @@ pub fn Editor.pair(edit self, index: Size) -> Pairing {
   // A pair with an empty side would make it an accidental to leave those words out anywhere.
   if not spelling.has_wording(reading.words) { return :is_omission }
   if not spelling.has_wording(lemma) { return :is_addition }
+  if @edition.spellings.has_same_words(lemma, reading.words) { return :is_reordering }
 
   pairs = @edition.spellings.pairs_for(lemma, reading.words)
   end = @edition.spellings.pairs.size

@@ -231,6 +231,31 @@ test "what isn't another spelling can't be paired" {
   expect editor.pair(index) == expected and editor.pairs().is_empty() and not editor.undo()
 }
 
+test "words that only change places aren't paired" {
+  var editor = collating([
+    "Their fathers had freely. The poore walk.",
+    "Their fathers Freely had. The poor walk.",
+  ])
+  expect editor.pair_next(1) == :is_reordering and editor.pairs().is_empty() and not editor.undo()
+  expect editor.listed(:wording) == ["had freely. ] Freely had. (B)", "poore ] poor (B)"]
+}
+
+test "nor are paired spellings that change places" {
+  var editor = collating([
+    "The poore walk and the olde sit, but the poore olde man stands.",
+    "The poor walk and the old sit, but the old poor man stands.",
+  ])
+  expect editor.pair_next(1) is :paired(_) and editor.pair_next(1) is :paired(_)
+  expect editor.pair_next(1) == :is_reordering and editor.pairs() == ["poore = poor", "olde = old"]
+  expect editor.listed(:wording) == ["poore olde ] old poor (B)"]
+}
+
+test "a pair that was made of words that change places stays" {
+  sources: [Str; 2] = ["they had freely", "they freely had"]
+  var editor = Editor(samples.edition(sources[0], sources, ["had = freely"]))
+  expect editor.pair_next(1) == :already_accidental and editor.pairs() == ["had = freely"]
+}
+
 test "a paired reading is accidental from then on" (copies: samples.Copies, choices: Choices) {
   sources = copies.map(pieces => samples.source(pieces))
   var editor = collating(sources.map(source => source[..])), paired = List<(Note, Size)>()

@@ -133,6 +133,15 @@ pub fn Spellings.is_same_wording(self, ours: [Text], theirs: [Text]) -> Bool {
   @reduced(first) == @reduced(second) or (has_phrases and @match_in_parts(first, second))
 }
 
+// Whether both have the same words, each as often, in any order. Paired phrases don't count.
+pub fn Spellings.has_same_words(self, ours: [Text], theirs: [Text]) -> Bool {
+  @sorted_words(ours) == @sorted_words(theirs)
+}
+
+fn Spellings.sorted_words(self, words: [Text]) -> List<Text> {
+  leveled(words).flat_map(word => @reduced([word])).sorted()
+}
+
 // The new pairs that would make these two readings the same wording.
 pub fn Spellings.pairs_for(self, ours: [Text], theirs: [Text]) -> List<Pair> {
   require has_wording(ours), has_wording(theirs)

@@ -81,6 +81,22 @@ test "each of two phrases that overlap is still found" {
   ])
 }
 
+test "words in another order are the same words, but for accidentals and paired single words" {
+  spellings =
+    samples.spellings(["poore = poor", "pore = poor", "to day = today", "to day = to-day"])
+  (ours, theirs, expected) = each(
+    ("haue — freely.", "Freely have,", true),
+    ("the poore man", "man the pore", true),
+    ("come to-day", "today come", true),
+    ("come to day", "day to come", true),
+    ("come to day", "today come", false),
+    ("poore olde", "old poor", false),
+    ("so so far", "far far so", false),
+    ("so so far", "far so", false),
+  )
+  expect spellings.has_same_words(split(ours), split(theirs)) == expected
+}
+
 type Letter = a | b | c | d
 type Phrase = List<Letter> where 1 <= it.size <= 3
 type Pairs = List<(Phrase, Phrase)> where 1 <= it.size <= 5
@@ -141,4 +157,21 @@ test "only what the pairs lead to has the same wording" (phrases: Pairs, ours: P
       if longest == 1 { expect is_found == reached.has(theirs) }
     }
   }
+}
+
+test "two readings have the same words just if one is a respelling of the other in some order" (
+  letters: List<(Letter, Letter)>,
+  ours: Phrase,
+  theirs: Phrase,
+) {
+  pairs =
+    letters.first_items(3).map(pair => Pair { ours: written([pair.0]), theirs: written([pair.1]) })
+  other = written(theirs)
+  expected = respellings(written(ours), pairs).any(phrase => {
+    (phrase + other).all(
+      word => phrase.count(item => item == word) == other.count(item => item == word)
+    )
+  })
+
+  expect Spellings(pairs).has_same_words(written(ours), other) == expected
 }

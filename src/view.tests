@@ -268,6 +268,13 @@ test "s says why it changes nothing" {
   expect screen_after("n\tss").contains("already accidental")
 }
 
+test "s says that the sample's “freely had.” only changes places" {
+  var app = sample_edition()
+  screen = render(edit app, "/had freely\r\ts").text()
+  expect screen.contains("The words only change places") and screen.contains("Saved")
+  expect screen.contains("had freely. ] freely had. (B)") and app.pair_rows().is_empty()
+}
+
 // Pairs B's readings at four of the sample's words.
 const sample_pairings = "/yeares\r\ts/\x15poore\r\ts/\x15aske\r\ts/\x15to day\r\ts"
 const sample_pairs: List<Text> = ["yeares = years", "poore = poor", "aske = ask", "to day = today"]
