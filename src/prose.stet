@@ -6,6 +6,10 @@ import unicode
 pub type Prose { pub readonly words: List<Text>, pub readonly breaks: List<Bool> }
   where breaks.size == words.size + 1
 
+pub fn Prose.of(take words: List<Text>, take breaks: List<Bool>) -> Prose {
+  Prose { words, breaks }
+}
+
 // A blank line separates paragraphs.
 pub fn Prose.parse(source: Str) -> Prose {
   var words = List<Text>(), breaks = List<Bool>(), follows_blank_line = false
