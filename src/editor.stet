@@ -1,5 +1,6 @@
 // The changes that the editor can make at the caret, and their history.
 import ./alignment { is_space }
+import ./base
 import ./caret { Motion }
 import ./edition { Edition }
 import ./lists
@@ -182,6 +183,18 @@ pub fn Editor.adopt(edit self, index: Size) -> Adoption {
   }
 
   :adopted
+}
+
+// Adopts all the readings of the copy with this index. Returns false if that would change nothing.
+pub fn Editor.change_base(edit self, index: Size) -> Bool {
+  text = @edition.text
+  wording = base.rebased(text, @edition.alignments[index])
+
+  // Editing can leave a break at either end, where it isn't seen.
+  if wording.with_edges(false, false) == text.with_edges(false, false) { return false }
+  @record(:text(Change { start: 0, end: text.words.size, wording }))
+  @move(:text_start)
+  true
 }
 
 // Typing nothing instead of a word deletes it. At a space, every placement is the same.

@@ -91,6 +91,7 @@ type Action =
   | paragraph
   | pair(Choice)
   | remove_pair(Choice)
+  | change_base(Choice)
 
 type Actions = List<Action> where it.size <= 12
 
@@ -108,6 +109,7 @@ test "every change can be undone and redone" (copies: samples.Copies, actions: A
       :paragraph => editor.toggle_paragraph()
       :pair(index) => _ = editor.pair(index % editor.alternatives().groups.size)
       :remove_pair(index) => if index < editor.pairs().size { editor.remove_pair(index) }
+      :change_base(index) => _ = editor.change_base(index % copies.size)
     }
 
     if versions.last() != editor.version() { versions.push(editor.version()) }
@@ -275,3 +277,80 @@ test "a paired reading is accidental from then on" (copies: samples.Copies, choi
 }
 
 type Choices = List<Choice> where it.size <= 12
+
+test "a new base gives its text and its notes, in one step" {
+  a = "The poore walk to the Well, and pay a penny for it."
+  (b, c) = ("The poor walk to the well and pay a shilling.", a.replace("poore", "poore folk"))
+  var editor = collating([a, b, c])
+  expect editor.change_base(1) and editor.shown() == b
+  expect editor.listed(:wording)
+    == ["poor ] poore (A,C)", "poor ^ ] folk (C)", "shilling. ] penny for it. (A,C)"]
+  expect editor.listed(:accidentals) == ["well ] Well, (A,C)"]
+
+  expect editor.change_base(2) and editor.shown() == c
+  expect editor.listed(:wording)
+    == ["poore ] poor (B)", "folk ] om. (A,B)", "penny for it. ] shilling. (B)"]
+  expect editor.listed(:accidentals) == ["Well, ] well (B)"]
+  expect editor.undo() and editor.shown() == b
+  expect editor.undo() and editor.shown() == a and not editor.undo()
+}
+
+test "a correction gives way to the base, and comes back" {
+  var editor = collating(["We met at the well at noon.", "We met at the spring at noon."])
+  editor.move(:next_note)
+  editor.enter("pump", :instead)
+  expect editor.change_base(0) and editor.shown() == "We met at the well at noon."
+  expect editor.listed(:wording) == ["well ] spring (B)"]
+  expect editor.undo() and editor.listed(:wording) == ["pump ] ed. | well (A) | spring (B)"]
+}
+
+test "a correction stays where the base is missing" {
+  var editor = collating(["We met at the well at noon.", "They met [missing] noon."])
+  expect editor.find("well")
+  editor.enter("pump", :instead)
+  expect editor.change_base(1) and editor.shown() == "They met at the pump at noon."
+}
+
+test "a base that differs only in its paragraphs is a change" {
+  var editor = collating([
+    "Shut the gate.\n\nLock the well. Go home.",
+    "Shut the gate. Lock the well.\n\nGo home.",
+  ])
+  expect editor.change_base(1) and editor.shown() == "Shut the gate. Lock the well. / Go home."
+  expect editor.listed(:wording).is_empty() and editor.listed(:accidentals).is_empty()
+  expect editor.undo() and editor.shown() == "Shut the gate. / Lock the well. Go home."
+}
+
+test "a base that changes nothing leaves the caret and the history" {
+  var editor = editing("a b\n\nc", ["a b"])
+  editor.move(:text_end)
+  editor.enter("", :instead)
+  editor.enter("x", :instead)
+  expect editor.undo() and editor.word() == "b"
+  expect not editor.change_base(0) and editor.word() == "b"
+  expect editor.redo() and editor.undo() and editor.undo() and not editor.undo()
+}
+
+test "after a new base, the caret is at the very start" {
+  var editor = collating(["O we say so", "we say so"])
+  editor.move(:text_end)
+  expect editor.change_base(1) and editor.caret == 0
+}
+
+test "no note has the new base reading differently, so choosing it again changes nothing" (
+  seed: u64,
+) {
+  original = samples.prose_words(300, seed)
+  sources = List.filled_by(4, index => samples.worn(original, seed +% u64(index + 1)))
+  var editor = collating(sources.map(source => source[..]))
+  for index in reverse 0..sources.size {
+    _ = editor.change_base(index)
+    text = editor.edition.text.words
+    for note in editor.edition.notes {
+      expect note.dissenters(text)
+        .all(group => group.reading.is_missing() or not group.copies.has(index))
+    }
+
+    expect not editor.change_base(index)
+  }
+}

@@ -1,4 +1,3 @@
-import random
 import ./rebuild
 import ./samples
 
@@ -125,31 +124,10 @@ test "a slip in any one sign or group of any export is noticed" (
   }
 }
 
-// Returns the words with some changed, added or run together, and some stretches omitted or lost.
-fn worn(words: [Text], seed: u64) -> Text {
-  var rng = random.new(seed), source = "", at = 0
-  while at < words.size {
-    (written, used) = match rng.below(80) {
-      0 => ("{words[at]}e ", 1)
-      1 => ("the ", 0)
-      2 => ("{words[at]}", 1)
-      3 => ("\n\n", 0)
-      4 => ("", rng.below(20))
-      5 => (" [missing] ", rng.below(60))
-      else => ("{words[at]} ", 1)
-    }
-
-    source.add(written)
-    at += used
-  }
-
-  source
-}
-
 test "an export of many lines, from worn copies, has no fault" (seed: u64) {
   original = samples.prose_words(300, seed)
-  sources = List.filled_by(4, index => worn(original, seed +% u64(index + 1)))
-  expect_rebuilt(worn(original, seed +% 9).replace("[missing]", ""), sources)
+  sources = List.filled_by(4, index => samples.worn(original, seed +% u64(index + 1)))
+  expect_rebuilt(samples.worn(original, seed +% 9).replace("[missing]", ""), sources)
 }
 
 test "ACCIDENTALS follows NOTES, which is there even if it's empty" {

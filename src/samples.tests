@@ -39,6 +39,27 @@ pub fn rare_words(count: Size, seed: u64) -> List<Text> {
   words
 }
 
+// Returns the words with some changed, added or run together, and some stretches omitted or lost.
+pub fn worn(words: [Text], seed: u64) -> Text {
+  var rng = random.new(seed), source = "", at = 0
+  while at < words.size {
+    (written, used) = match rng.below(80) {
+      0 => ("{words[at]}e ", 1)
+      1 => ("the ", 0)
+      2 => ("{words[at]}", 1)
+      3 => ("\n\n", 0)
+      4 => ("", rng.below(20))
+      5 => (" [missing] ", rng.below(60))
+      else => ("{words[at]} ", 1)
+    }
+
+    source.add(written)
+    at += used
+  }
+
+  source
+}
+
 // There are few of these, so that generated copies often agree.
 pub type Word = Int where 0 <= it <= 5
 pub type Piece = word(Word) | gap | paragraph
