@@ -3,6 +3,7 @@ import extra/tui { Key }
 import ./apparatus { Apparatus }
 import ./caret { Motion }
 import ./editor { Editor, Placement, is_same_work }
+import ./transcription { siglum }
 
 const lines_per_page = 10
 
@@ -11,6 +12,7 @@ pub type Mode =
   | typing(Placement)
   | searching
   | choosing_line
+  | choosing_base
   | viewing_readings
   | viewing_help
   | listing_pairs(Size)  // with the index of the highlighted one
@@ -63,6 +65,7 @@ type Command =
   | redo
   | search
   | choose_line
+  | choose_base
   | view_readings
   | view_help
   | quit
@@ -95,6 +98,7 @@ table command_for(key: Key) -> Command? {
   :char('r')            => :redo
   :char('/')            => :search
   :char(':')            => :choose_line
+  :char('b')            => :choose_base
   :char('v')            => :view_readings
   :char('?')            => :view_help
   :char('q')            => :quit
@@ -193,6 +197,25 @@ fn App.go_to_line(edit self, typed: Str) {
   }
 }
 
+fn App.change_base(edit self, typed: Str) {
+  letters = List.filled_by(@editor.edition.witnesses.size, index => siglum(index))
+  index = letters.find(typed.trim().upper_ascii()) else {
+    @message = "No copy has that letter."
+    return
+  }
+
+  witness = @editor.edition.witnesses[index]
+  but_for_gaps = if witness.gaps.has(true) { ", except where it's missing" } else { "" }
+  if @editor.change_base(index) {
+    @refresh()
+
+    // A long name mustn't push the way back off the screen.
+    @message = "Changed the base (u undoes this) to {witness.name}{but_for_gaps}."
+  } else {
+    @message = "Nothing changes. The text already reads as {letters[index]} does{but_for_gaps}."
+  }
+}
+
 // Returns false if the key means nothing, or is for the open prompt or dialog.
 pub fn App.press(edit self, key: Key) -> Bool {
   if @mode is :listing_pairs(index) and key is not :escape { return @press_in_pairs(key, index) }
@@ -226,6 +249,7 @@ pub fn App.press(edit self, key: Key) -> Bool {
     :redo => if @editor.redo() { @refresh() } else { @message = "There's nothing to redo." }
     :search => (@mode, @typed) = (:searching, @last_query)
     :choose_line => (@mode, @typed) = (:choosing_line, "")
+    :choose_base => (@mode, @typed) = (:choosing_base, "")
     :view_readings => @mode = :viewing_readings
     :view_help => @mode = :viewing_help
     :quit => @has_quit = true
@@ -240,6 +264,7 @@ pub fn App.submit(edit self) {
     :typing(placement) => @enter(@typed, placement)
     :searching => @search(@typed)
     :choosing_line => @go_to_line(@typed)
+    :choosing_base => @change_base(@typed)
     :browsing | :viewing_readings | :viewing_help | :listing_pairs(_) => {}
   }
 

@@ -289,3 +289,44 @@ test "pairs that can't be saved are printed at the end" with scenarios {
     expect program.wait_for_exit(2s) == 1 and screen(program).contains("poore = poor")
   })
 }
+
+test "a new base is undone, redone and saved, and the copies stay as they were" with scenarios {
+  scenarios.run(main, autostart: false, () => {
+    text = "The poore walk to the Well, and pay a penny for it."
+    write_file("a.txt", text)
+    write_file("b.txt", "The poor walk to the well and pay a shilling.")
+    write_file("c.txt", text.replace("poore", "poore folk"))
+    first = opened("ed a.txt b.txt c.txt")
+    copies = "{exported(first).cut_text("COPIES").1 else panic("they aren't listed")}"
+    press(first, "bB\r", "to b.txt.")
+    with_b = exported(first)
+    expect with_b == """
+      TEXT
+
+         1  The poor walk to the well and pay a shilling.
+
+      NOTES
+
+      1     poor ] poore (A,C)
+      1     poor ^ ] folk (C)
+      1     shilling. ] penny for it. (A,C)
+
+      ACCIDENTALS
+
+      1     well ] Well, (A,C)
+
+      COPIES{copies}
+      """
+
+    press(first, "bc\r", "Saved\n    1  The poore folk walk")
+    expect saved_text() == text.replace("poore", "poore folk")
+    press(first, "u", "1  The poor ^ walk")
+    press(first, "u", "1  The poore ^ walk")
+    press(first, "r", "1  The poor ^ walk")
+    quit(first)
+
+    second = opened("ed")
+    expect exported(second) == with_b
+    quit(second)
+  })
+}

@@ -32,6 +32,7 @@ const help = """
   w W               do the same, but pass over accidentals
   / :               find words, or go to a line
   1-9               adopt that reading, or choose by Tab and Enter
+  b                 change the base: adopt all of one copy's readings
   v                 view the readings in full, with the copies' names
   e                 correct the word
   i a               insert words before it, or add them after it
@@ -96,6 +97,7 @@ fn bottom_row(edit app: App) {
     :typing(placement) => prompt(edit app, prompt_for(placement))
     :searching => prompt(edit app, "Find:")
     :choosing_line => prompt(edit app, "Go to line:")
+    :choosing_base => prompt(edit app, "Base copy's letter:")
     :viewing_readings | :viewing_help =>
       ui.label("Esc closes  PgUp and PgDn scroll", style: muted_style)
     :listing_pairs(_) => ui.label("Esc closes  Up and Down choose  d removes", style: muted_style)

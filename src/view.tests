@@ -4,6 +4,7 @@ import ./edition { Edition }
 import ./editor { Editor }
 import ./samples
 import ./spelling { Spellings }
+import ./transcription { Transcription }
 
 fn pamphlet() -> App {
   text = "Of Bread\n\nThe poore want bread and the rich want nothing at all"
@@ -87,7 +88,7 @@ test "undo and redo bring back the notes too" {
 
 const useful_keys: List<Text> = [
   "h", "l", "j", "k", "G", "n", "N", "\t", "\r", "1", "2", "3", "e", "i", "a", "d", "d", "p", "u",
-  "r", "w", "W", "s", "\ts", "S", "\x1b[B",
+  "r", "w", "W", "s", "\ts", "S", "\x1b[B", "b", "ba\r", "bB\r", "bc\r",
 ]
 
 type Presses = List<u8> where it.size <= 25
@@ -138,8 +139,12 @@ test "a long reading is shortened, and can be viewed in full" {
 const sample_copies = embed "../sample/"
 
 fn sample_edition() -> App {
-  sources = sample_copies.map(file => file.1.utf8_lossy())
-  App(Editor(samples.edition(sources[0], sources.map(source => source[..]))))
+  var witnesses = List<Frozen<Transcription>>()
+  for (name, source) in sample_copies {
+    witnesses.push(Frozen.of(Transcription.parse(name, source.utf8_lossy())))
+  }
+
+  App(Editor(Edition(witnesses[0].prose, witnesses, Frozen.of(Spellings([])))))
 }
 
 test "a short screen shows the title, the caret's line, the selected reading and the bottom row" {
@@ -330,4 +335,58 @@ test "both counts leave room for why a save failed" {
   app.mark_unsaved(`"ed/work.json": the disk is full`)
   title = render(edit app, "").text().lines()[0]
   expect title.contains("2 notes   1 accidental") and title.contains("the disk is full")
+}
+
+test "b asks for a letter, small or capital, and says how to undo the change" {
+  var app = well()
+  expect render(edit app, "b").text().contains("Base copy's letter:")
+  screen = render(edit app, "{each("b", "B", " b ")}\r").text()
+  expect screen.contains("1  The poor walk to the well and pay a shilling.")
+  expect screen.contains("poor ] poore (A)") and screen.contains("Saving")
+  expect screen.contains("Changed the base (u undoes this) to copy2.txt.")
+}
+
+test "b changes nothing for the same text, an unknown letter or Esc" {
+  var app = well()
+  expect render(edit app, "bA\r").text().contains("Nothing changes")
+  for letter in ["D", "", "2", "AB", "é"] {
+    expect render(edit app, "b{letter}\r").text().contains("No copy has that letter")
+  }
+
+  _ = render(edit app, "bB\x1b")
+  screen = render(edit app, "u").text()
+  expect screen.contains("nothing to undo") and screen.contains("Saved")
+  expect app.editor.edition.text == well().editor.edition.text
+}
+
+test "a copy with two letters can be the base" {
+  var app = disputed(copies: 30, readings: 30, is_editors: false)
+  expect render(edit app, "baB\r").text().contains("copy28.txt")
+  expect app.editor.edition.text.words.has("loaf27s")
+}
+
+test "the sample's base is changed from the end of the text, and keeps its pair" {
+  var app = sample_edition()
+  screen = render(edit app, "/yeares\r\tsGbB\r")
+  expect screen.text().starts_with(" Line 1 of 11")
+    and ui.highlighted_text(screen).lines()[0] == "A"
+  expect screen.text().contains("to college.txt.")
+  edition = app.editor.edition
+  expect edition.text == edition.witnesses[1].prose and app.pair_rows() == ["yeares = years"]
+  notes = samples.listed(edition, :wording)
+  expect notes.has("great ] om. (A,C)") and notes.has("ask ] aske (A)")
+  expect samples.listed(edition, :accidentals) == ["years ] yeares (A)"]
+}
+
+test "the page that the sample's C has lost stays in the text when C is the base" {
+  var app = sample_edition()
+  before = app.editor.edition.text.paragraphs()
+  expect render(edit app, "bC\r").text().contains("to guildhall.txt, except where it's missing.")
+  expect app.editor.edition.text.paragraphs() == [
+    before[0],
+    before[1].replace("yeares", "years").replace("pail", "pale"),
+    before[2],
+    before[3].replace("aske", "ask").replace("first", "last"),
+  ]
+  expect render(edit app, "bC\r").text().contains("Nothing changes")
 }
