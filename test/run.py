@@ -1,6 +1,7 @@
 #!/usr/bin/env python3
 """Edits a long pamphlet in the built program, $PROGRAM, on a pseudo-terminal, and then rebuilds
-every copy from the export by following its key, and its wording from NOTES alone.
+every copy from the export by following its key, and its wording from NOTES alone. Does that again
+after changing the base.
 Usage: run.py [WORDS [COPIES]]"""
 import fcntl
 import os
@@ -33,7 +34,7 @@ def miscopied(words):
 
 
 def write_copies():
-    """Returns each copy's words. All but the first have lost a page."""
+    """Returns each copy's words before and after its gap. All but the first have lost a page."""
     copies = {}
     for index in range(COPIES):
         words = miscopied(original)
@@ -42,7 +43,7 @@ def write_copies():
         name = f"copy{index}.txt"
         with open(name, "w", encoding="utf-8") as file:
             file.write("\n[missing]\n".join(" ".join(piece) for piece in pieces))
-        copies[name] = sum(pieces, [])
+        copies[name] = pieces
     return copies
 
 
@@ -53,21 +54,33 @@ def wait_for(keyboard, expected):
         output += os.read(keyboard, 65536)
 
 
-def edit(names):
+def correct_and_pair(keyboard):
+    started = time.monotonic()
+    os.write(keyboard, b"nnn2" * (EDITS - 1) + b"ne!\r:0\r")
+    wait_for(keyboard, b"numbered")
+    print(f"{(time.monotonic() - started) / EDITS * 1000:.0f} ms for each change")
+    started = time.monotonic()
+    os.write(keyboard, b"w\ts" * PAIRINGS + b"/zzz\r")
+    wait_for(keyboard, b"doesn't")
+    print(f"{(time.monotonic() - started) / PAIRINGS * 1000:.0f} ms for each pairing")
+
+
+def change_base(keyboard):
+    """Chooses A and takes that back, and then chooses B."""
+    started = time.monotonic()
+    os.write(keyboard, b"bA\rubB\r")
+    wait_for(keyboard, b"copy1")
+    print(f"{(time.monotonic() - started) / 3 * 1000:.0f} ms for each change of base")
+
+
+def edit(names, press_keys):
     keyboard, terminal = pty.openpty()
     fcntl.ioctl(terminal, termios.TIOCSWINSZ, struct.pack("4H", 24, 80, 0, 0))
     program = subprocess.Popen([os.environ["PROGRAM"], "ed", *names], stdin=terminal, stdout=terminal)
     os.close(terminal)
     try:
         wait_for(keyboard, b"Readings")
-        started = time.monotonic()
-        os.write(keyboard, b"nnn2" * (EDITS - 1) + b"ne!\r:0\r")
-        wait_for(keyboard, b"numbered")
-        print(f"{(time.monotonic() - started) / EDITS * 1000:.0f} ms for each change")
-        started = time.monotonic()
-        os.write(keyboard, b"w\ts" * PAIRINGS + b"/zzz\r")
-        wait_for(keyboard, b"doesn't")
-        print(f"{(time.monotonic() - started) / PAIRINGS * 1000:.0f} ms for each pairing")
+        press_keys(keyboard)
         os.write(keyboard, b"xq")
         try:
             wait_for(keyboard, b"\0")
@@ -127,22 +140,35 @@ def entries(section):
     return re.sub(r"\n +", " ", section).strip().splitlines()
 
 
-copies = write_copies()
-edit(copies)
-with open("ed/export.txt", encoding="utf-8") as file:
-    headings = r"^(?:TEXT|NOTES|ACCIDENTALS|SPELLINGS|COPIES|KEY)\n"
-    _, text, notes, accidentals, spellings, listed, _ = re.split(headings, file.read(), flags=re.M)
+def check_export(copies, corrections):
+    """Returns the text's words and the pairs."""
+    copies = dict(copies)
+    with open("ed/export.txt", encoding="utf-8") as file:
+        headings = r"^(?:TEXT|NOTES|ACCIDENTALS|SPELLINGS|COPIES|KEY)\n"
+        _, text, notes, accidentals, spellings, listed, _ = re.split(headings, file.read(), flags=re.M)
 
-notes, accidentals = entries(notes), entries(accidentals)
-pairs = [row.split(" = ") for row in entries(spellings)]
-assert not [note for note in notes + accidentals if " om. " in note]
-assert len([note for note in notes + accidentals if " ed. " in note]) == 1
-rows = [row for row in text.splitlines() if row]
-for row in listed.strip().splitlines():
-    siglum, name = row.split()
-    words = copies.pop(name)
-    assert rebuilt(rows, notes + accidentals, siglum) == words, name
-    assert wording(rebuilt(rows, notes, siglum), pairs) == wording(words, pairs), name
-assert not copies
-print(f"{COPIES} copies were rebuilt from {len(rows)} lines, {len(notes)} notes,",
-      f"{len(accidentals)} accidentals and {len(pairs)} pairs")
+    notes, accidentals = entries(notes), entries(accidentals)
+    pairs = [row.split(" = ") for row in entries(spellings)]
+    assert not [note for note in notes + accidentals if " om. " in note]
+    assert len([note for note in notes + accidentals if " ed. " in note]) == corrections
+    rows = [row for row in text.splitlines() if row]
+    for row in listed.strip().splitlines():
+        siglum, name = row.split()
+        words = sum(copies.pop(name), [])
+        assert rebuilt(rows, notes + accidentals, siglum) == words, name
+        assert wording(rebuilt(rows, notes, siglum), pairs) == wording(words, pairs), name
+    assert not copies
+    print(f"{COPIES} copies were rebuilt from {len(rows)} lines, {len(notes)} notes,",
+          f"{len(accidentals)} accidentals and {len(pairs)} pairs")
+    return [word for row in rows for word in row.split()[1:]], pairs
+
+
+copies = write_copies()
+edit(copies, correct_and_pair)
+text, pairs = check_export(copies, corrections=1)
+
+# The text takes B's words, and keeps its own for the page that B has lost.
+edit([], change_base)
+before_gap, after_gap = copies["copy1.txt"]
+expected = before_gap + text[len(before_gap):][:PAGE] + after_gap
+assert check_export(copies, corrections=0) == (expected, pairs)
