@@ -127,6 +127,8 @@ fn App.refresh_lists(edit self) {
 
 // Brings the notes up to date after a change that may be to the text.
 fn App.refresh(edit self) {
+  claim are_current(@entries, @editor)
+
   @refresh_lists()
   @selected = 0
 }

@@ -187,6 +187,27 @@ pub fn Editor.adopt(edit self, index: Size) -> Adoption {
 
 // Adopts all the readings of the copy with this index. Returns false if that would change nothing.
 pub fn Editor.change_base(edit self, index: Size) -> Bool {
+  require index < @edition.witnesses.size
+  spec before = old @edition
+  spec chosen = before.witnesses[index]
+  claim @edition.text.words
+    == base.readings(before.text.words, before.alignments[index], 2 * before.text.words.size + 1)
+  claim every word in @edition.text.words {
+    chosen.prose.words.has(word) or before.text.words.has(word)
+  }
+
+  // A copy with no gap becomes the text, with its paragraphs.
+  claim if not chosen.gaps.has(true) {
+    @edition.text.words == chosen.prose.words and every at in 1..chosen.prose.words.size {
+      @edition.text.breaks[at] == chosen.prose.breaks[at]
+    }
+  }
+
+  // There's a step to undo just if the text has changed, and the pairs never do.
+  claim result == (@edition.text != before.text)
+  claim @undoable.size == old @undoable.size + if result { 1 } else { 0 }
+  claim @edition.spellings.pairs == before.spellings.pairs
+
   text = @edition.text
   wording = base.rebased(text, @edition.alignments[index])
 
