@@ -85,3 +85,95 @@ Should `b` keep the text's words, or warn her, wherever a reading touches a gap?
   that brings up its own undoing.
 - Speed: 60 copies of 20,000 words, 12 of 200,000, and unrelated, repetitive or much damaged ones.
   Opening, changing the base and exporting took about 3 s in all, at most.
+
+## 2027-01-09, of bf08990
+
+A second review of the same code, so the four bugs above still stand. It looked at single adoptions,
+paired phrases, accidentals, moves and omissions near a gap, and saving. I ran the built program on a
+pseudo-terminal and in tmux. The text starts as copy A, and ¶ is a blank line. Every export below
+passed its check.
+
+### Bugs, worst first
+
+**5. A passage that a copy has in another place is called missing, and `b` puts it in twice.**
+- Input: A is `Shut the gate. ¶ Lock the well. ¶ Go home and sleep. ¶ Pay a penny for it.` B has lost
+  one leaf and has the next two the other way round: `Shut the gate. ¶ [page missing] ¶ Pay a penny
+  for it. ¶ Go home and sleep.` Export, and choose B.
+- Right: B is missing only at "Lock the well.", and `b` gives each paragraph once. NOTES.md says that
+  a passage in another place "is noted as an omission and an addition". Its rule on words that a copy
+  lacks beside its gap doesn't fit, since B has these words.
+- Seen: NOTES has `Lock … sleep. ] [missing] (B)` and `it. ^ ] Go home and sleep. (B)`. After `b`, the
+  text ends `Go home and sleep. ¶ Pay a penny for it. ¶ Go home and sleep.`, and a note says that A
+  omits the second. With 200-word pages of real prose, a whole page was doubled in 11 of 20 trials.
+
+**6. One respelling between an omission and a gap turns the omission into a loss, and `b` doubles the
+words between.**
+- Input: A is `The pipes lie in the yard, where his geese have nested in them, and the poore walk two
+  miles to the river.` B is `The pipes lie in the yard, and the poor walk two miles [missing]`. Export,
+  and choose B.
+- Right: `where … them, ] om. (B)`, `poore ] poor (B)` and `to the river. ] [missing] (B)`. Six words
+  stand between the two places, and five match exactly. README.md's known case is of "one to three
+  words", and NOTES.md says that four matching words are enough. If B has "poore", it's right.
+- Seen: `yard, ^ ] and the poor walk two miles frag. (B)` and `where … river. ] [missing] (B)`. `b`
+  gives `… the yard, and the poor walk two miles where his geese have nested in them, and the poore
+  walk two miles to the river.` On sample/abbey.txt, `b` gave a wrong text in 38 of 200 trials with six
+  words between and one respelled, in 12 of 200 with ten and two, and in none without respellings.
+
+**7. A third copy cuts a word that's only spaced differently into two notes, and its pair then fails.**
+- Input: A is `We pay never the less a penny.` B is `We pay nevertheless a penny.` Press `n`, Tab and
+  `s`, and quit. Load C, `We pay never the lesse a penny.`, and export.
+- Right: one note, with `never the less ] nevertheless (B)` still in ACCIDENTALS. By NOTES.md, words
+  share a note "if a copy only spaces them differently", and by README.md a pair holds throughout.
+- Seen: NOTES has `never the ] nevertheless (B)` and `less ] om. (B) | lesse (C)`, though SPELLINGS has
+  `never the less = nevertheless`. So B is said to omit a word that it has. With all three loaded,
+  adopting B's word gives "nevertheless less", and `s` on it pairs `never the = nevertheless`.
+- Two words are enough if they have an old letter. `for euer`, `forever` and `for ever` give
+  `for ] forever (B)` and `euer ] om. (B)`. `him ſelf`, `himself` and `him ſelfe` are cut likewise.
+
+**8. Adopting a reading removes a paragraph break that every copy has, or adds one that none has.**
+- Input: A is `Shut the gate. Lock it. ¶ Go home. Sleep well.` B is `Shut the gate. ¶ Sleep well.` Press
+  `n` and `2`.
+- Right: B's two paragraphs. The text had a break in the note's words, and B has one at that place.
+- Seen: the one paragraph `Shut the gate. Sleep well.` The same happens with `Shut the gate. ¶ Lock it.
+  Go home.` and B `Shut the gate! ¶ Go home.` With `Shut the gate. ¶ Goe home now.` and B `Shut the
+  gate. Lock it. ¶ Go home now.`, it gives three: `Shut the gate. ¶ Lock it. ¶ Go home now.` No note or
+  message shows the change, since paragraphs aren't compared.
+
+**9. A copy that differs only in accidentals is said to omit and add a word, if punctuation stands
+alone.**
+- Input: A is `They say , the water is foul.` B is `They say The , water is foul.` Export.
+- Right: NOTES is empty. README.md counts capitals, and punctuation "standing alone", as accidentals.
+- Seen: NOTES has `say ^ ] The (B)` and `the ] om. (B)`. Likewise `We walk , but yet`, `We walk but ,
+  yet` and `We walk , But yet` give `, ] but (B)` and `but ] , (B)`, which `s` won't pair. Of 200 pairs
+  of 300-word copies that differed only in capitals, ſ and spaced commas and colons, 42 had entries in
+  NOTES. None did with the punctuation joined to its words.
+
+**10. A mark inside another pair of brackets leaves them as the copy's words.**
+- Input: A is `They walk to the old river or pay a penny.` B is `They walk to [[missing]] or pay a
+  penny.` Export, and choose B.
+- Right: `the old river ] [missing] (B)`, as with `[missing [2]]`, or else B is refused. By NOTES.md a
+  mark may have brackets inside it, and any other bracket with "missing" inside it is a faulty mark.
+- Seen: B loads with no warning, and NOTES has `the ] [ (B)` and `river ] \] (B)`. `b` gives `They walk
+  to [ old ] or pay a penny.` `[page [missing]]` and the slip `[page 2 missing]]` lose words too.
+
+### For the owner to decide
+- **A word that's cut by the damage is taken for a whole one.** `the ri[missing] or` against "the river
+  or" gives `river ] ri (B)` with no `frag.` `b` then puts "ri" in the text, and `s` pairs `river = ri`.
+  Should a mark that touches a word make it a fragment?
+- **A work.json that's replaced while the edition is open,** as from a backup, is overwritten by the
+  next change with no warning. If the folder is removed and made again, a second editor can open it,
+  and the later save wins.
+- **Words that look alike differ in wording:** `Alderman's` and `Alderman’s`, or "é" as one character
+  and as two. That keeps to README.md, but each such word needs its own pair.
+
+### Tried, with no fault found
+- Stopping just after an edit by Ctrl-C, by closing the terminal, and by four signals. Saving under
+  fast typing, and a save and an export that fail at a limit on file size.
+- The folder reached through a link while open, one edition inside another, a copy from a pipe, no
+  terminal, and two copies with one name.
+- `x` typed in each prompt, correcting words with invisible characters, and the dialogs at 80 by 24.
+- Adopting a moved passage note by note, filling the text's lost page from another copy, a page that's
+  transcribed twice, and respellings right at a gap's edges, 40 to 200 times each in real prose.
+- Speed at 12 copies of 20,000 words: shuffled pages, thousands of gaps, a short first copy, 3,000
+  pairs, and heavy respelling. The slowest edit took 3 s, where 11 copies shared a spelling that the
+  text lacks in nine words out of ten. README.md's 0.1 s is for lighter variation.
