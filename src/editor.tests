@@ -163,7 +163,10 @@ test "grouping a stray word with another copy's doesn't send adoption round in a
   expect_adoption_gives_copy(each(516375019678300635, 1019844))
 }
 
-fn collating(sources: [Str]) -> Editor { editing(sources[0], sources) }
+// The text starts as the first copy, without its marks.
+fn collating(sources: [Str]) -> Editor {
+  editing(samples.witnesses(sources[..1])[0].prose.paragraphs().join("\n\n"), sources)
+}
 
 fn Editor.pair_next(edit self, index: Size) -> Pairing {
   @move(:next_note)
@@ -353,4 +356,27 @@ test "no note has the new base reading differently, so choosing it again changes
 
     expect not editor.change_base(index)
   }
+}
+
+test "where two copies are damaged together, a new base keeps the words that survive in each" {
+  var editor = collating([
+    "Neighbours, [missing] yeares since the well was shut up.",
+    "Neighbours, it is now seven [missing] the well was shut up.",
+  ])
+  expect editor.listed(:wording) == [
+    "Neighbours, ^ ] ed. | [missing] (A) | it is now seven frag. (B)",
+    "yeares since ] [missing] (B)",
+  ]
+  expect editor.change_base(1)
+  expect editor.shown() == "Neighbours, it is now seven yeares since the well was shut up."
+}
+
+test "a respelling beside a gap is a variant, but an unlike word there is a fragment" {
+  a = "The poore walk two miles to the river."
+  expect collating([a, "The poor [missing] to the river."]).listed(:wording)
+    == ["poore ] poor (B)", "walk two miles ] [missing] (B)"]
+
+  var editor = collating([a, "The poore ride [missing] to the river."])
+  expect editor.listed(:wording) == ["poore ^ ] ride frag. (B)", "walk two miles ] [missing] (B)"]
+  expect editor.change_base(1) and editor.shown() == "The poore ride walk two miles to the river."
 }
