@@ -73,3 +73,66 @@ test "a copy that has only lost a page changes nothing in its own text" (seed: u
   source = "{pieces[..start].join(" ")}\n\n[missing]\n\n{pieces[end..].join(" ")}"
   expect taken(text, source) == Prose.parse(text).paragraphs().join(" / ")
 }
+
+// No two of these are much alike, though some look so to the search, which only compares hashes.
+const unlike_words: List<Text> = ["the", "pail", "man", "seven", "drink", "common", "in", "to"]
+
+fn unlike(picks: [u8]) -> List<Text> { picks.map(pick => unlike_words[pick % unlike_words.size]) }
+
+type Picks = List<u8> where it.size <= 6
+
+test "whatever a copy has beside its gap, the text keeps the lost words and gains the copy's" (
+  seed: u64,
+  before_gap: Picks,
+  lost: Picks,
+  after_gap: Picks,
+) {
+  around = samples.rare_words(12, seed)
+  (head, tail) = (around[..each(0, 1, 6)], around[each(6, 11, 12)..])
+  (first, last) = (unlike(before_gap), unlike(after_gap))
+  kept = unlike(lost).filter(word => not (first + last).has(word))
+  source = (head + first + ["[missing]"] + last + tail).join(" ")
+  expect taken((head + kept + tail).join(" "), source)
+    == (head + first + kept + last + tail).join(" ")
+}
+
+// Goes from the text's word at `start` to the first that the copy isn't missing.
+fn expect_shared(text: [Text], base: Alignment, start: Int, direction: Int) {
+  var at = start
+  while 0 <= at < text.size and base.is_missing_at(2 * at + 1) { at += direction }
+  if 0 <= at < text.size {
+    expect base.words_in(2 * at + 1, 2 * at + 2) == text[at..at + 1]
+  }
+}
+
+test "on each side of any gap, the first word that isn't missing is one that the copy has" (
+  picks: List<u8>,
+  first: List<Picks>,
+  second: List<Picks>,
+) {
+  text = unlike(picks)
+  sources = [first, second].map(pages => {
+    pages.map(page => unlike(page).join(" ")).join(" [missing] ")
+  })
+
+  for base in samples.edition(text.join(" "), sources.map(source => source[..])).alignments {
+    for at in 0..=text.size {
+      if not base.is_missing_at(2 * at) { continue }
+      expect_shared(text, base, start: at - 1, direction: -1)
+      expect_shared(text, base, start: at, direction: 1)
+    }
+  }
+}
+
+test "a word that's much alike stays a variant beside a gap" {
+  (ours, theirs) = each(("poore", "poor"), ("yeares", "Years,"), ("vp", "up"), ("ſo", "So;"))
+  expect taken("we say {ours} 1 2 3 and go", "we say {theirs} [missing] and go")
+    == "we say {theirs} 1 2 3 and go"
+  expect taken("we say 1 2 3 {ours} and go", "we say [missing] {theirs} and go")
+    == "we say 1 2 3 {theirs} and go"
+}
+
+test "a variant beyond the nearest shared word stays one" {
+  text = "The poore walk two miles to the river."
+  expect taken(text, "The rich walk [missing] to a river.") == "The rich walk two miles to a river."
+}
