@@ -1,8 +1,10 @@
 # Notes
 
 ## Open questions about the spec
-- **What should `b` do where the chosen copy is missing?** The ticket doesn't say. By rule 3 a missing
-  page is no omission, so the text keeps its words there, with her corrections and its paragraphs.
+- **Should one common word be enough to end a gap's reach?** The rule goes out to the nearest word
+  that the copy shares. Where two copies' losses overlap, a "the" or an "in" that survives in one may
+  be taken for another that survives in the other, and `b` then drops or misplaces words beyond it.
+  With overlapping losses in the sample, that still gives a wrong text in about one trial in six.
 - **Should `s` refuse a reading in which only some words change places?** "poor freely had" for
   "poore had freely" isn't the text's words in another order until `poore = poor` is paired. Before
   that, `s` pairs it word by word, `had = freely` included, and says so.
@@ -23,11 +25,12 @@
 10. Changing the base brings no word into the text that the chosen copy doesn't have.
 11. One `u` after it brings back the text exactly, with its corrections and its paragraphs.
 12. Choosing a base never changes a transcription, a copy's letter or a pair.
+13. `b` never drops a word of the text in favor of an unlike word right beside a gap.
 
 ## Other rules
 - A copy that just stops, with no mark, is taken to omit the rest.
 - It takes four matching words to be sure of an omission beside a gap. If the text has "want cheap
-  bread" and a copy has `want bread [missing]`, the copy may be taken to read "bread" for "cheap".
+  bread" and a copy has `want bread [missing]`, its "bread" may be taken for a fragment.
 - Notes are cut and copies grouped by their exact words, accidentals included. Spacing, line breaks
   and paragraphs aren't compared.
 - A reading is accidental only as a whole. One difference of wording puts all of it in NOTES.
@@ -52,10 +55,14 @@
 - Copies that make the same move, skip or addition have it cut in one way, and are named together
   in its notes. So loading another copy can change how an earlier one's notes are cut.
 - Words that a copy lacks right beside its gap count as missing, since nothing could tell them apart.
+- Beside a gap, a copy shares a word if the alignment sets it against one of the text's that's the
+  same or much alike. It isn't enough that the word occurs somewhere among the lost ones.
+- Two words are much alike if more than half of their pairs of neighboring letters are in both,
+  accidentals aside. A word's start and end count as letters. Paired spellings play no part.
 - A missing page can't be adopted. The words that survive beside it can.
 - `b` gives the text every reading of the chosen copy, fragments included, and its paragraphs, in one
   step. The editor's corrections give way. If nothing would change, the caret stays, and so does what
-  can be redone.
+  can be redone. Where the copy is missing, the text keeps its words, corrections and paragraphs.
 - Blank lines around a `[missing]` mark may only set it off. So at each end of the words that `b`
   keeps there, the text keeps its own paragraph break, or its lack of one. Only if the copy adds
   words at that end, with a break among or beside them, does it take the copy's.

@@ -1,6 +1,7 @@
 // Aligns a whole copy with the text. Phrases that occur once in each are pinned together, which
 // leaves short stretches for the slower search in matching.stet. Then the copies are reconciled.
 import ./alignment { Alignment, cuts_of }
+import ./edges
 import ./matching { Step, Token }
 import ./pins { Pin, phrase_size }
 import ./reconcile { Draft }
@@ -68,8 +69,8 @@ pub fn align_all(text: [Text], witnesses: [Frozen<Transcription>]) -> List<Align
     other = witness.prose.words.map(word => Token.of(word))
     in_common = pins.shared_phrases(text_phrases, other)
     found = pins.without_coincidences(tokens, other, witness.gaps, in_common)
-    cuts = cuts_of(steps_for(tokens, other, witness.gaps, found))
-    Draft { words: other, gaps: witness.gaps, cuts }
+    searched = Alignment { witness, cuts: cuts_of(steps_for(tokens, other, witness.gaps, found)) }
+    Draft { words: other, gaps: witness.gaps, cuts: edges.widen_gaps(text, searched) }
   })
 
   reconcile.reconcile(tokens, edit drafts)

@@ -46,7 +46,8 @@ test "the same words are omitted if there's no mark" {
 test "a refrain in the missing page doesn't draw the words before the gap" {
   text = Transcription.parse("", "so we sing give us our loaf a b c d e give us our bread f g end")
   alignment = aligned(text.prose.words, "so we sing give us our bread [missing] end")
-  expect omitted_and_missing(alignment) == ([], positions(7, 18))
+  expect omitted_and_missing(alignment) == ([], positions(6, 18))
+  expect alignment.words_in(12, 13) == ["bread"]
 }
 
 test "a copy that's full of holes has no omissions" {

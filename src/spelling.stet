@@ -39,6 +39,33 @@ fn leveled(words: [Text]) -> List<Text> {
   found
 }
 
+// The word's letters and digits, in small letters and leveled.
+fn letters(word: Str) -> Text {
+  var found = ""
+  for c in word.chars {
+    if unicode.is_letter(c) or unicode.is_digit(c) {
+      found.push_char(leveled_letter(unicode.lower_char(c)))
+    }
+  }
+
+  found
+}
+
+// The start and the end count as letters. A sign such as "&" has no pairs.
+fn letter_pairs(word: Str) -> Set<(Char, Char)> {
+  chars = " {letters(word)} ".char_list()
+  if chars.size == 2 { return Set() }
+  Set.of(List.filled_by(chars.size - 1, at => (chars[at], chars[at + 1])))
+}
+
+// Whether more than half of the two words' pairs of neighboring letters are in both. The search's
+// `Token.is_like` only guesses at this from hashes, and takes "pail" to be like "the".
+pub fn are_much_alike(ours: Str, theirs: Str) -> Bool {
+  if ours == theirs { return true }
+  (first, second) = (letter_pairs(ours), letter_pairs(theirs))
+  4 * first.count(pair => second.has(pair)) > first.size + second.size
+}
+
 // Two spellings of a word or a phrase, in plain words. `ours` is the one that the text had.
 pub data Pair { ours: List<Text>, theirs: List<Text> } where ours.size > 0, theirs.size > 0
 

@@ -43,6 +43,18 @@ test "every other difference is of wording" {
   expect not is_same(ours, theirs)
 }
 
+test are_much_alike {
+  "poore", "Poor,"   => true
+  "vertue", "virtue" => true
+  "do", "doe"        => true
+  "VP", "up"         => true
+  "&", "&"           => true
+  "the", "she"       => false
+  "it", "is"         => false
+  "pail", "the"      => false
+  "&", "—"           => false
+}
+
 test "a pair holds in any part of a reading, with other accidentals" {
   pairs: [Str; 3] = ["poore = poor", "to day = today", "vertue = virtue"]
   expect is_same("The Poore, to — day; UERTUE", "the poor today virtue.", pairs)
