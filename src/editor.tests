@@ -380,3 +380,23 @@ test "a respelling beside a gap is a variant, but an unlike word there is a frag
   expect editor.listed(:wording) == ["poore ^ ] ride frag. (B)", "walk two miles ] [missing] (B)"]
   expect editor.change_base(1) and editor.shown() == "The poore ride walk two miles to the river."
 }
+
+const river = "They walk to the river, or pay a penny."
+
+test "a scrap is a fragment, which is neither paired nor taken from a new base" {
+  (damaged, notes) = each(
+    ("[word missing],", "river, ] [missing] (B); river, ^ ] , frag. (B)"),
+    ("ri[missing]", "the ^ ] ri frag. (B); river, ] [missing] (B)"),
+    ("rive[missing]", "the ^ ] rive frag. (B); river, ] [missing] (B)"),
+    (`"[missing]"`, `the ^ ] " frag. (B); river, ] [missing] (B); river, ^ ] " frag. (B)`),
+  )
+  var editor = collating([river, river.replace("river,", damaged)])
+  expect editor.listed(:wording).join("; ") == notes
+  expect editor.pair_next(1) == :is_fragment
+  expect not editor.change_base(1) and editor.shown() == river
+}
+
+test "a scrap that the text has exactly is no fragment" {
+  expect collating([river, "They walk to the river,[missing] a penny."]).listed(:wording)
+    == ["or pay ] [missing] (B)"]
+}
