@@ -136,3 +136,57 @@ test "a variant beyond the nearest shared word stays one" {
   text = "The poore walk two miles to the river."
   expect taken(text, "The rich walk [missing] to a river.") == "The rich walk two miles to a river."
 }
+
+// Many of these are the beginning or the end of another.
+const nested_words: List<Text> = ["a", "another", "idea", "in", "inn,", "begin", "\n\nIn", `"Tis"`]
+
+type Passage = List<u8> where 1 <= it.size <= 24
+
+test "a copy that's only torn, between any two letters, changes nothing in its own text" (
+  picks: Passage,
+  start: u8,
+  size: u8,
+) {
+  text = picks.map(pick => nested_words[pick % nested_words.size]).join(" ")
+  from = start % text.size
+  source = "{text[..from]}[missing]{text[from + size % (text.size - from + 1)..]}"
+  expect taken(text, source) == Prose.parse(text).paragraphs().join(" / ")
+}
+
+type Scrap = absent | comma | quote | letters
+
+fn Scrap.written(self) -> Text { ["", ",", `"`, "toda"][Int(self)] }
+
+test "a new base is the same with scraps as without, whatever else the copy has" (
+  seed: u64,
+  before: Scrap,
+  after: Scrap,
+  added: (Picks, Picks),
+  lost: Picks,
+  breaks: [Bool; 4],
+) {
+  around = samples.rare_words(8, seed).chunks(4).map(words => words.join(" "))
+  spaces = breaks.map(is_break => if is_break { "\n\n" } else { " " })
+  kept = lost.map(pick => "today{pick}").join(" ")
+  text = "{around[0]}{spaces[0]}{kept}{spaces[1]}{around[1]}"
+  head = "{around[0]} {unlike(added.0).join(" ")}{spaces[2]}"
+  tail = "{spaces[3]}{unlike(added.1).join(" ")} {around[1]}"
+  expect taken(text, "{head}{before.written()}[missing]{after.written()}{tail}")
+    == taken(text, "{head}[missing]{tail}")
+}
+
+test "a scrap isn't taken for a whole word nearby" {
+  (text, source) = each(
+    ("go to another a mile off", "go to a[missing] off"),
+    ("set in innumerable ways", "set in in[missing] ways"),
+    ("we begin in the yard", "we [missing]in in the yard"),
+  )
+  expect taken(text, source) == text
+}
+
+test "a scrap that the text has exactly is a shared word" {
+  expect taken("to the old river, or pay", "to the new river,[missing] pay")
+    == "to the new river, or pay"
+  expect taken("so 1 2 3 4 5 6 and they walk home now", "so and they walk home[missing]")
+    == "so and they walk home now"
+}
