@@ -10,8 +10,8 @@
   that, `s` pairs it word by word, `had = freely` included, and says so.
 
 ## Rules that must always hold
-1. Each copy's words, its own brackets included, can be rebuilt exactly from the edited text and the
-   two lists together, and no reading is in both.
+1. Each copy's words, its own brackets and its scraps included, can be rebuilt exactly from the
+   edited text and the two lists together, and no reading is in both.
 2. Copies with the same reading are grouped, and each copy is in just one group.
 3. A missing page is never treated as an omission, or as support for the text.
 4. Wording found in no copy is labeled as the editor's, and wording that a copy has is not.
@@ -25,7 +25,7 @@
 10. Changing the base brings no word into the text that the chosen copy doesn't have.
 11. One `u` after it brings back the text exactly, with its corrections and its paragraphs.
 12. Choosing a base never changes a transcription, a copy's letter or a pair.
-13. `b` never drops a word of the text in favor of an unlike word right beside a gap.
+13. `b` never drops a word of the text in favor of a scrap, or of an unlike word right beside a gap.
 
 ## Other rules
 - A copy that just stops, with no mark, is taken to omit the rest.
@@ -59,13 +59,17 @@
   same or much alike. It isn't enough that the word occurs somewhere among the lost ones.
 - Two words are much alike if more than half of their pairs of neighboring letters are in both,
   accidentals aside. A word's start and end count as letters. Paired spellings play no part.
-- A missing page can't be adopted. The words that survive beside it can.
-- `b` gives the text every reading of the chosen copy, fragments included, and its paragraphs, in one
-  step. The editor's corrections give way. If nothing would change, the caret stays, and so does what
-  can be redone. Where the copy is missing, the text keeps its words, corrections and paragraphs.
+- A missing page can't be adopted. The words that survive beside it can, and so can a scrap.
+- A scrap is printed in the space beside the missing words, as in `the ^ ] ri frag. (B)`. It isn't
+  taken for the same word of the text's if that would make the copy omit or add one beside it.
+- The text starts with the first copy's scraps, as words.
+- `b` gives the text every reading of the chosen copy, fragments included but not scraps, and its
+  paragraphs, in one step. The editor's corrections give way. If nothing would change, the caret
+  stays, and so does what can be redone. Where the copy is missing, the text keeps its words,
+  corrections and paragraphs.
 - Blank lines around a `[missing]` mark may only set it off. So at each end of the words that `b`
   keeps there, the text keeps its own paragraph break, or its lack of one. Only if the copy adds
-  words at that end, with a break among or beside them, does it take the copy's.
+  words other than scraps at that end, with a break among or beside them, does it take the copy's.
 - A transcription with a faulty mark is refused. That's a bracket with no backslash that isn't part
   of a mark, with the word "missing" inside it and within 20 words, as in `[page 2 missing`,
   `\[page 2 missing]` or `[page 2 is missing here]`. An edition that was saved with one doesn't open

@@ -66,7 +66,10 @@ pub fn align_all(text: [Text], witnesses: [Frozen<Transcription>]) -> List<Align
   tokens = text.map(word => Token.of(word))
   text_phrases = pins.phrases(tokens)
   var drafts = witnesses.map(witness => {
-    other = witness.prose.words.map(word => Token.of(word))
+    other = List.filled_by(witness.scraps.size, at => {
+      Token { ..Token.of(witness.prose.words[at]), is_scrap: witness.scraps[at] }
+    })
+
     in_common = pins.shared_phrases(text_phrases, other)
     found = pins.without_coincidences(tokens, other, witness.gaps, in_common)
     searched = Alignment { witness, cuts: cuts_of(steps_for(tokens, other, witness.gaps, found)) }

@@ -37,6 +37,11 @@ pub fn Alignment.words_in(self, start: Size, end: Size) -> [Text] {
   @witness.prose.words[@cuts[start]..@cuts[end]]
 }
 
+// Whether what stands for the text's word at this position is a scrap.
+pub fn Alignment.has_scrap_for(self, at: Size) -> Bool {
+  @witness.scraps[@cuts[2 * at + 1]..@cuts[2 * at + 2]].has(true)
+}
+
 // Whether the copy is missing at this slot. A word that survives at the edge of a gap isn't, but
 // the space beside it is.
 pub fn Alignment.is_missing_at(self, slot: Size) -> Bool {

@@ -38,14 +38,15 @@ test "words that are added beside a gap neither lose a paragraph break nor doubl
 }
 
 // The slow model, which reads the notes as a person would: it puts in each of the copy's readings,
-// and passes over those that say that it's missing.
+// without their scraps, and passes over those that say that it's missing.
 fn by_the_notes(text: Str, sources: [Str], index: Size) -> List<Text> {
   edition = samples.edition(text, sources)
   var words = copy edition.text.words
   for note in reverse edition.notes {
     group = note.groups.first_where(group => group.copies.has(index)) else panic("it's in a group")
     if group.reading.is_missing() { continue }
-    words = words[..note.start / 2] + group.reading.words + words[note.end / 2..]
+    whole = group.reading.words.filter(word => word is not "toda" | ",")
+    words = words[..note.start / 2] + whole + words[note.end / 2..]
   }
 
   words
@@ -163,16 +164,22 @@ test "a new base is the same with scraps as without, whatever else the copy has"
   after: Scrap,
   added: (Picks, Picks),
   lost: Picks,
-  breaks: [Bool; 4],
+  breaks: [Bool; 3],
 ) {
   around = samples.rare_words(8, seed).chunks(4).map(words => words.join(" "))
   spaces = breaks.map(is_break => if is_break { "\n\n" } else { " " })
   kept = lost.map(pick => "today{pick}").join(" ")
   text = "{around[0]}{spaces[0]}{kept}{spaces[1]}{around[1]}"
+
+  // A mark with no scraps doesn't show which side of it a break is on, so both sides are alike.
   head = "{around[0]} {unlike(added.0).join(" ")}{spaces[2]}"
-  tail = "{spaces[3]}{unlike(added.1).join(" ")} {around[1]}"
+  tail = "{spaces[2]}{unlike(added.1).join(" ")} {around[1]}"
   expect taken(text, "{head}{before.written()}[missing]{after.written()}{tail}")
     == taken(text, "{head}[missing]{tail}")
+}
+
+test "a break on one side of a mark with scraps isn't carried to the other" {
+  expect taken("so 1 2 end", "so\n\n,[missing]. the end") == "so 1 2 the end"
 }
 
 test "a scrap isn't taken for a whole word nearby" {

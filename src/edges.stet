@@ -3,9 +3,15 @@
 import ./alignment { Alignment }
 import ./spelling
 
-// Whether the copy has the text's word at this position, spelled the same or much alike.
+// Whether the copy has the text's word at this position, spelled the same or much alike. A scrap
+// has to be exactly the same.
 fn is_shared(text: [Text], searched: Alignment, at: Size) -> Bool {
-  searched.words_in(2 * at + 1, 2 * at + 2).any(word => spelling.are_much_alike(text[at], word))
+  [word] = searched.words_in(2 * at + 1, 2 * at + 2) else return false
+  if searched.has_scrap_for(at) {
+    text[at] == word
+  } else {
+    spelling.are_much_alike(text[at], word)
+  }
 }
 
 // Returns cuts in which each gap reaches to the nearest shared word on either side. The text's

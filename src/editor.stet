@@ -193,7 +193,7 @@ pub fn Editor.change_base(edit self, index: Size) -> Bool {
   claim @edition.text.words
     == base.readings(before.text.words, before.alignments[index], 2 * before.text.words.size + 1)
   claim every word in @edition.text.words {
-    chosen.prose.words.has(word) or before.text.words.has(word)
+    base.has_whole(chosen, word) or before.text.words.has(word)
   }
 
   // A copy with no gap becomes the text, with its paragraphs.

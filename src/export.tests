@@ -48,6 +48,17 @@ test "every copy is rebuilt from the export" (text: List<samples.Piece>, copies:
   expect_rebuilt(samples.source(text), copies.map(pieces => samples.source(pieces)))
 }
 
+test "so is every scrap, even one that's a word of the text" (
+  text: List<samples.Word>,
+  copies: samples.Copies,
+) {
+  touching = each(" [missing]", "[missing] ")
+  expect_rebuilt(
+    text.map(word => samples.spelling(word)).join(" "),
+    copies.map(pieces => samples.source(pieces).replace(touching, "[missing]")),
+  )
+}
+
 const awkward_words: List<Text> = [
   "]",
   "|",

@@ -4,7 +4,7 @@ import unicode
 // A word, as the search sees it. If two words had the same `hash`, that could only make an
 // alignment clumsy, since the notes compare the words themselves. `shape` has a bit for each pair
 // of neighboring letters, so that spellings of one word have many bits in common.
-pub data Token { hash: u64, shape: u64 }
+pub data Token { hash: u64, shape: u64, is_scrap: Bool = false }
 
 // What happens to the next words: the text's and the copy's are paired, or only one has a word.
 pub type Step = pair | text_only | copy_only
@@ -17,6 +17,10 @@ const respelled_cost = 2
 const transposed_cost = 3
 const replaced_cost = 6
 const unreachable = 1 << 60
+
+// Leaving a scrap unpaired costs less than omitting or adding a word, so that it's never taken for
+// a whole word nearby that happens to have its letters.
+const unpaired_scrap_cost = run_cost + unpaired_cost - 1
 
 // Beside a gap, a long addition may be a page that the text lacks, and some of its words will match
 // those of the lost page by chance. So the longer that an addition could be, beyond a short one,
@@ -58,7 +62,7 @@ fn is_transposed(text: [Token], other: [Token], i: Size, j: Size) -> Bool {
 
 // What it costs to read one word for the other.
 pub fn Token.distance(self, other: Token) -> Int {
-  if self == other { return 0 }
+  if @hash == other.hash { return 0 }
 
   (a, b) = (@shape, other.shape)
   unshared = (a ^ b).count_ones()
@@ -123,8 +127,19 @@ pub fn cheapest_steps(text: [Token], other: [Token], gaps: [Bool]) -> List<Step>
         before[Int(Step.text_only)] = step
       }
 
-      if j > 0 {
-        (cost, step) = row[j - 1].best(copy_extra: addition_cost)
+      if j > 0 and other[j - 1].is_scrap {
+        (cost, step) = row[j - 1].best()
+        costs.copy_only = cost + unpaired_scrap_cost
+        before[Int(Step.copy_only)] = step
+      } else if j > 0 {
+        // A scrap hasn't paid for starting an addition, so the word after it does.
+        (cost, step) = if j > 1 and other[j - 2].is_scrap {
+          (least, last) = row[j - 1].best()
+          (least + addition_cost, last)
+        } else {
+          row[j - 1].best(copy_extra: addition_cost)
+        }
+
         costs.copy_only = cost + unpaired_cost + if gaps[j - 1] or gaps[j] { edge_cost } else { 0 }
         before[Int(Step.copy_only)] = step
       }

@@ -62,7 +62,7 @@ pub fn worn(words: [Text], seed: u64) -> Text {
 
 // There are few of these, so that generated copies often agree.
 pub type Word = Int where 0 <= it <= 5
-pub type Piece = word(Word) | gap | paragraph
+pub type Piece = word(Word) | gap | paragraph | scrap_and_gap | gap_and_scrap
 pub type Copies = List<List<Piece>> where 1 <= it.size <= 5
 
 pub fn spelling(word: Word) -> Text { ["to", "day", "today", "the", "The", "bread,"][word] }
@@ -73,6 +73,8 @@ pub fn source(pieces: [Piece]) -> Text {
       :word(word) => spelling(word)
       :gap => "[missing]"
       :paragraph => "\n\n"
+      :scrap_and_gap => "toda[missing]"
+      :gap_and_scrap => "[missing],"
     })
     .join(" ")
 }

@@ -3,13 +3,17 @@ import unicode
 import ./prose { Prose }
 
 // `gaps` has an entry for the space before each word, and one for the end. It's true where
-// something is missing.
+// something is missing. `scraps` has one for each word, which is true if that touches a mark.
 pub type Transcription {
   pub readonly name: Text,
   pub readonly source: Text,
   pub readonly prose: Prose,
   pub readonly gaps: List<Bool>,
-} where gaps.size == prose.words.size + 1
+  pub readonly scraps: List<Bool>,
+}
+  where gaps.size == prose.words.size + 1,
+    scraps.size == prose.words.size,
+    every at in 0..scraps.size { not scraps[at] or gaps[at] or gaps[at + 1] }
 
 pub data BrokenMark { line_number: Size }
 
@@ -93,13 +97,20 @@ fn refuse_faulty_marks(terms: [Term]) {
 }
 
 pub fn Transcription.parse(name: Str, source: Str) -> Transcription {
-  var unmarked = "", gaps: List<Bool> = [false], terms = List<Term>()
+  var unmarked = "", gaps: List<Bool> = [false], scraps = List<Bool>(), terms = List<Term>()
   for index, line in source.lines() {
     pieces = split_at_marks(line)
     for marks_before, piece in pieces {
       terms.append(loose_terms(piece, index + 1))
       if marks_before > 0 { gaps[gaps.size - 1] = true }
-      gaps.grow_by(unicode.words(piece).size, false)
+      words = unicode.words(piece)
+      gaps.grow_by(words.size, false)
+      for at, word in words {
+        follows_mark = marks_before > 0 and at == 0 and piece.starts_with(word)
+        precedes_mark =
+          marks_before < pieces.size - 1 and at == words.size - 1 and piece.ends_with(word)
+        scraps.push(follows_mark or precedes_mark)
+      }
     }
 
     // A line that has only a mark mustn't become a blank one, which would end the paragraph.
@@ -108,7 +119,7 @@ pub fn Transcription.parse(name: Str, source: Str) -> Transcription {
   }
 
   refuse_faulty_marks(terms)
-  Transcription { name, source, prose: Prose.parse(unmarked), gaps }
+  Transcription { name, source, prose: Prose.parse(unmarked), gaps, scraps }
 }
 
 // The letter that stands for a copy in the notes: A to Z, and then AA, AB and so on.

@@ -146,6 +146,26 @@ test "the pamphlet's own brackets have no more effect on a mark than parentheses
     == outcome(source).replace("(", "[").replace(")", "]")
 }
 
+fn scraps_of(source: Str) -> Text {
+  parsed = Transcription.parse("a.txt", source)
+  var found = List<Text>()
+  for at, word in parsed.prose.words {
+    if parsed.scraps[at] { found.push(word) }
+  }
+
+  found.join(" ")
+}
+
+test scraps_of {
+  "the [missing] or"                     => ""
+  "the\n[missing]\nor"                   => ""
+  "the\u{a0}[missing]\tor"               => ""
+  "the ri[missing]er, or"                => "ri er,"
+  "a [missing]b c[page 2 missing] d"     => "b c"
+  "[missing]a[missing][missing] b [sic]" => "a"
+  `was \[[missing]\] at \[missing\]`     => "[ ]"
+}
+
 test "a mark on a line of its own doesn't end the paragraph" {
   expect Transcription.parse("a.txt", "a\n[missing]\nb\n\nc").prose.paragraphs() == ["a b", "c"]
 }
