@@ -400,3 +400,20 @@ test "a scrap that the text has exactly is no fragment" {
   expect collating([river, "They walk to the river,[missing] a penny."]).listed(:wording)
     == ["or pay ] [missing] (B)"]
 }
+
+test "words that change places aren't paired, however their notes are cut" {
+  copies = each(
+    "All men and women drink. / All women and men drink.",
+    "Their fathers had freely. / Their fathers freely had. / Their fathers had freely!",
+    "The poore had freely of it. / The poor freely had of it.",
+    "They bee glad of it, be there. / They be glad of it, bee there.",
+  )
+  var editor = collating(copies.split_text(" / ").list())
+  expect editor.pair_next(1) == :is_reordering and editor.pairs().is_empty() and not editor.undo()
+}
+
+test "two spellings that are exchanged over four words are paired" {
+  var editor =
+    collating(["They bee glad of it, and be there.", "They be glad of it, and bee there."])
+  expect editor.pair_next(1) is :paired(_) and editor.pairs() == ["bee = be"]
+}
