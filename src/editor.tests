@@ -417,3 +417,76 @@ test "two spellings that are exchanged over four words are paired" {
     collating(["They bee glad of it, and be there.", "They be glad of it, and bee there."])
   expect editor.pair_next(1) is :paired(_) and editor.pairs() == ["bee = be"]
 }
+
+type Between = Int where 0 <= it <= 5
+type Touch = kept | capitals | comma | respelled | dash
+
+fn touched(words: [Text], touches: [Touch]) -> Text {
+  List
+    .filled_by(words.size, at => match touches[at] {
+      :kept => words[at]
+      :capitals => words[at].upper_ascii()
+      :comma => "{words[at]},"
+      :respelled => "{words[at]}e"
+      :dash => "{words[at]} —"
+    })
+    .join(" ")
+}
+
+// B exchanges two words, and has other differences around them. C cuts the notes in any way.
+test "s pairs two words that a copy exchanges only if more than three stand between them" (
+  seed: u64,
+  between: Between,
+  second: [Touch; 12],
+  third: [Touch; 12],
+) {
+  words = samples.rare_words(12, seed)
+  (near, far) = (2, 3 + between)
+  var exchanged = copy words
+  exchanged.swap(near, far)
+
+  // A dash in the text and in both copies isn't a word, and is no reason to misalign them.
+  dashes = second.map(touch => if touch is :dash { touch } else { :kept })
+  others = List.filled_by(12, at => if second[at] is :dash or third[at] is :dash {
+    dashes[at]
+  } else {
+    third[at]
+  })
+
+  sources = [touched(words, dashes), touched(exchanged, second), touched(words, others)]
+
+  // A respelling of either word is set aside because it's paired.
+  known = [near, far].map(at => "{words[at]} = {words[at]}e")
+  edition = samples.edition(sources[0], sources.map(source => source[..]), [known[0], known[1]])
+
+  var was_paired = false
+  for note in edition.notes {
+    var editor = Editor(edition)
+    editor.caret = caret.settled(edition, note.start)
+    _ = editor.pair(note.groups.find_where(group => group.copies.has(1)) else panic("B is in one"))
+    if editor.edition.spellings.is_same_wording([words[near]], [words[far]]) { was_paired = true }
+  }
+
+  expect was_paired == (between > 3)
+}
+
+test "a word isn't taken to change places with one that stays where it is" {
+  (ours, theirs) = each(
+    ("They bee glad, be there.", "They be glad, be there."),
+    ("They bee glad, be bee there.", "They be glad, be bee there."),
+    ("They bee glad, be there.", "They be glad, are there."),
+  )
+  var editor = collating([ours, theirs])
+  expect editor.pair_next(1) is :paired(_) and editor.pairs() == ["bee = be"]
+}
+
+test "an exchange is refused in any copy of the group, and with a word added or run together" {
+  copies = each(
+    "All men and women drink. / All women and women drink. / All women and men drink.",
+    "All dogs and cats drink. / All cats and also dogs drink.",
+    "All dogs and the great old cats drink. / All cats and the old dogs drink.",
+    "We to day had freely of it. / We today freely had of it.",
+  )
+  var editor = collating(copies.split_text(" / ").list())
+  expect editor.pair_next(1) == :is_reordering
+}
