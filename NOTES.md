@@ -5,9 +5,6 @@
   that the copy shares. Where two copies' losses overlap, a "the" or an "in" that survives in one may
   be taken for another that survives in the other, and `b` then drops or misplaces words beyond it.
   With overlapping losses in the sample, that still gives a wrong text in about one trial in six.
-- **Should `s` refuse a reading in which only some words change places?** "poor freely had" for
-  "poore had freely" isn't the text's words in another order until `poore = poor` is paired. Before
-  that, `s` pairs it word by word, `had = freely` included, and says so.
 
 ## Rules that must always hold
 1. Each copy's words, its own brackets and its scraps included, can be rebuilt exactly from the
@@ -43,6 +40,9 @@
 - `s` refuses a reading that has the text's words in another order, setting aside accidentals and
   paired single words. Two words count as paired if any chain joins them. Pairs that were made from
   such a reading earlier stay.
+- `s` also refuses a reading if any copy in its group has one of its words and another in each
+  other's places, with at most three words between them in the text or in the copy. Punctuation that
+  stands alone isn't counted. That holds even where `s` would pair whole phrases.
 - Pairing, removing a pair, and undoing either leave the caret where it is.
 - In SPELLINGS, a word that is `=` or begins with a backslash has a backslash before it.
 - "Found in no copy" is about that place. A word that the editor moves, or types where no copy has

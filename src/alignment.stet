@@ -37,6 +37,9 @@ pub fn Alignment.words_in(self, start: Size, end: Size) -> [Text] {
   @witness.prose.words[@cuts[start]..@cuts[end]]
 }
 
+// The slot that holds the copy's word at this position.
+pub fn Alignment.slot_of(self, at: Size) -> Size { @cuts.partition_point(cut => cut <= at) - 1 }
+
 // Whether what stands for the text's word at this position is a scrap.
 pub fn Alignment.has_scrap_for(self, at: Size) -> Bool {
   @witness.scraps[@cuts[2 * at + 1]..@cuts[2 * at + 2]].has(true)

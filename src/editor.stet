@@ -3,6 +3,7 @@ import ./alignment { is_space }
 import ./base
 import ./caret { Motion }
 import ./edition { Edition }
+import ./exchanges
 import ./lists
 import ./notes { Note }
 import ./prose { Prose }
@@ -263,6 +264,16 @@ pub fn Editor.pair(edit self, index: Size) -> Pairing {
   if not spelling.has_wording(reading.words) { return :is_omission }
   if not spelling.has_wording(lemma) { return :is_addition }
   if @edition.spellings.has_same_words(lemma, reading.words) { return :is_reordering }
+  for member in note.groups[index].copies {
+    if exchanges.has_exchange(
+      @edition.text.words,
+      @edition.alignments[member],
+      note,
+      @edition.spellings,
+    ) {
+      return :is_reordering
+    }
+  }
 
   pairs = @edition.spellings.pairs_for(lemma, reading.words)
   end = @edition.spellings.pairs.size

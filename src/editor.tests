@@ -175,8 +175,8 @@ fn Editor.pair_next(edit self, index: Size) -> Pairing {
 
 test "pairs chain, and a removed one comes back in its place" {
   var editor = collating([
-    "The poore man and the poor dog and the pore cat.",
-    "The poor man and the pore dog and the poore cat.",
+    "The poore man and the poor dog and also the pore cat.",
+    "The poor man and the pore dog and also the poore cat.",
   ])
   expect editor.pair_next(1) is :paired(_) and editor.pair_next(1) is :paired(_)
   expect editor.listed(:wording).is_empty() and editor.listed(:accidentals).size == 3
@@ -467,7 +467,18 @@ test "s pairs two words that a copy exchanges only if more than three stand betw
     if editor.edition.spellings.is_same_wording([words[near]], [words[far]]) { was_paired = true }
   }
 
-  expect was_paired == (between > 3)
+  // One note that has both may be refused at any distance, as the text's words in another order.
+  is_one_note = edition.notes.any(note => {
+    note.lemma(edition.text.words).count(word => word == words[near] or word == words[far]) == 2
+  })
+
+  if between <= 3 or not is_one_note { expect was_paired == (between > 3) }
+}
+
+test "an exchange is refused at any distance, if that's all that its note has" {
+  var editor =
+    collating(["All dogs and the great old cats go.", "All cats And The Great Old dogs go."])
+  expect editor.pair_next(1) == :is_reordering
 }
 
 test "a word isn't taken to change places with one that stays where it is" {
@@ -483,6 +494,7 @@ test "a word isn't taken to change places with one that stays where it is" {
 test "an exchange is refused in any copy of the group, and with a word added or run together" {
   copies = each(
     "All men and women drink. / All women and women drink. / All women and men drink.",
+    "The poor dog and the pore cat. / The pore dog and the poor cat.",
     "All dogs and cats drink. / All cats and also dogs drink.",
     "All dogs and the great old cats drink. / All cats and the old dogs drink.",
     "We to day had freely of it. / We today freely had of it.",

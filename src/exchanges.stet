@@ -1,0 +1,67 @@
+// Finds two words that a copy has in each other's places, which mustn't be paired as spellings. It
+// looks past the edges of the note, since those depend on what the other copies read.
+import ./alignment { Alignment, is_space }
+import ./notes { Note }
+import ./pins { Pin }
+import ./spelling { Spellings }
+
+const max_words_between = 3
+
+// Punctuation that stands alone isn't counted as a word.
+fn counts(words: [Text], at: Size) -> Bool { spelling.has_wording(words[at..at + 1]) }
+
+fn positions(words: [Text], start: Size, end: Size) -> List<Size> {
+  List.filled_by(end - start, offset => Size(start + offset)).filter(at => counts(words, at))
+}
+
+// The positions of the words that are near enough to this one, on one side.
+fn nearby(words: [Text], start: Size, direction: Int) -> List<Size> {
+  var found = List<Size>(), at = start + direction
+  while 0 <= at < words.size and found.size <= max_words_between {
+    if counts(words, at) { found.push(at) }
+    at += direction
+  }
+
+  found
+}
+
+fn one_for_one(ours: [Size], theirs: [Size]) -> List<Pin> {
+  List.filled_by(min(ours.size, theirs.size), at => Pin { text: ours[at], other: theirs[at] })
+}
+
+// Puts each of these words with the one that the alignment sets against it, if there is one.
+fn as_aligned(alignment: Alignment, ours: [Size], theirs: [Size]) -> List<Pin> {
+  (ours.map(at => 2 * at + 1) + theirs.map(at => alignment.slot_of(at)))
+    .filter(slot => not is_space(slot) and not alignment.words_in(slot, slot + 1).is_empty())
+    .map(slot => Pin { text: slot / 2, other: alignment.cuts[slot] })
+}
+
+// Whether pairing the copy's reading in this note would pair two such words.
+pub fn has_exchange(text: [Text], alignment: Alignment, note: Note, spellings: Spellings) -> Bool {
+  words = alignment.witness.prose.words
+  ours = positions(text, note.start / 2, note.end / 2)
+  theirs = positions(words, alignment.cuts[note.start], alignment.cuts[note.end])
+  paired = if ours.size == theirs.size {
+    one_for_one(ours, theirs)
+  } else {
+    as_aligned(alignment, ours, []).filter(pin => counts(words, pin.other))
+  }
+
+  for here in paired {
+    (our_word, their_word) = (text[here.text..][..1], words[here.other..][..1])
+    if spellings.has_same_words(our_word, their_word) { continue }
+    for direction in [-1, 1] {
+      near_ours = nearby(text, here.text, direction)
+      near_theirs = nearby(words, here.other, direction)
+      for there in one_for_one(near_ours, near_theirs)
+          + as_aligned(alignment, near_ours, near_theirs) {
+        if spellings.has_same_words(text[there.text..][..1], their_word)
+            and spellings.has_same_words(words[there.other..][..1], our_word) {
+          return true
+        }
+      }
+    }
+  }
+
+  false
+}
