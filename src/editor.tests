@@ -502,3 +502,36 @@ test "an exchange is refused in any copy of the group, and with a word added or 
   var editor = collating(copies.split_text(" / ").list())
   expect editor.pair_next(1) == :is_reordering
 }
+
+const spaced: List<Text> = [
+  "We pay never the less a penny.",
+  "We pay nevertheless a penny.",
+  "We pay never the lesse a penny.",
+]
+
+test "a third copy doesn't cut a word that's only spaced differently" {
+  var editor = collating([spaced[0], spaced[1], spaced[2]])
+  expect editor.listed(:wording) == ["never the less ] nevertheless (B) | never the lesse (C)"]
+  editor.move(:next_note)
+  expect editor.adopt(1) == :adopted and editor.shown() == spaced[1]
+  expect editor.listed(:wording) == ["nevertheless ] never the less (A) | never the lesse (C)"]
+}
+
+test "its pair holds, whether it's made before or after that copy is loaded" {
+  sources = spaced.map(source => source[..])
+  var editor = collating(sources[..each(2, 3)])
+  expect editor.pair_next(1) is :paired(_)
+  edition = Edition(editor.edition.text, samples.witnesses(sources), editor.edition.spellings)
+  expect samples.listed(edition, :accidentals) == ["never the less ] nevertheless (B)"]
+  expect samples.listed(edition, :wording) == ["never the less ] never the lesse (C)"]
+}
+
+test "nor does an old letter in it" {
+  editor = collating([
+    "It is shut for euer to us.",
+    "It is shut forever to us.",
+    "It is shut for ever to us.",
+  ])
+  expect editor.listed(:wording) == ["for euer ] forever (B)"]
+  expect editor.listed(:accidentals) == ["for euer ] for ever (C)"]
+}
