@@ -23,6 +23,7 @@
 11. One `u` after it brings back the text exactly, with its corrections and its paragraphs.
 12. Choosing a base never changes a transcription, a copy's letter or a pair.
 13. `b` never drops a word of the text in favor of a scrap, or of an unlike word right beside a gap.
+14. A copy that only spaces words differently is never said to omit or add one of them.
 
 ## Other rules
 - A copy that just stops, with no mark, is taken to omit the rest.
@@ -49,8 +50,12 @@
   it, is hers, even if the copies use it elsewhere.
 - Lines are wrapped at 64 columns, so they have the same numbers on every screen and in the export.
   A transcription's own line breaks aren't kept.
-- Neighboring words share a note if they divide the copies in the same way, or if a copy only spaces
-  them differently ("to day" and "today"). Adopting a reading replaces all the words of its note.
+- Neighboring words share a note if they divide the copies in the same way. Words that a copy only
+  spaces differently, accidentals aside ("for euer" and "Forever"), share one whatever the others read.
+  They count as shared words beside that copy's gap, unless they touch a gap on both sides.
+- Where another copy has lost some of those words, what it has in that note is a fragment, and an
+  entry of its own says which words are missing. Adopting the fragment keeps those. Adopting any other
+  reading replaces all the words of its note.
 - A passage that a copy has in another place is noted as an omission and an addition.
 - Copies that make the same move, skip or addition have it cut in one way, and are named together
   in its notes. So loading another copy can change how an earlier one's notes are cut.

@@ -1,3 +1,4 @@
+import ./notes
 import ./samples
 
 fn taken(text: Str, source: Str) -> Text {
@@ -37,15 +38,27 @@ test "words that are added beside a gap neither lose a paragraph break nor doubl
   expect taken("Amen.\n\n1 2 3 4 Finis", source) == expected
 }
 
+fn reading_in(note: notes.Note, index: Size) -> notes.Reading {
+  note.groups.first_where(group => group.copies.has(index))?.reading else panic("it's in a group")
+}
+
 // The slow model, which reads the notes as a person would: it puts in each of the copy's readings,
-// without their scraps, and passes over those that say that it's missing.
+// without their scraps, and passes over those that say that it's missing. A fragment may stand for
+// words of which only some are missing, so it's read a slot at a time.
 fn by_the_notes(text: Str, sources: [Str], index: Size) -> List<Text> {
   edition = samples.edition(text, sources)
+  parts = edition.notes.flat_map(note => {
+    if not reading_in(note, index).is_incomplete { return [note] }
+    List.filled_by(note.end - note.start, at => {
+      notes.note_on(edition.text.words, edition.alignments, note.start + at, note.start + at + 1)
+    })
+  })
+
   var words = copy edition.text.words
-  for note in reverse edition.notes {
-    group = note.groups.first_where(group => group.copies.has(index)) else panic("it's in a group")
-    if group.reading.is_missing() { continue }
-    whole = group.reading.words.filter(word => word is not "toda" | ",")
+  for note in reverse parts {
+    reading = reading_in(note, index)
+    if reading.is_missing() { continue }
+    whole = reading.words.filter(word => word is not "toda" | ",")
     words = words[..note.start / 2] + whole + words[note.end / 2..]
   }
 

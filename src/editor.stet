@@ -1,5 +1,5 @@
 // The changes that the editor can make at the caret, and their history.
-import ./alignment { is_space }
+import ./alignment { Alignment, is_space }
 import ./base
 import ./caret { Motion }
 import ./edition { Edition }
@@ -166,6 +166,19 @@ fn Editor.reword(edit self, start: Size, end: Size, wording: Prose) {
   @make(Change { start, end, wording: edged })
 }
 
+// The copy's words in the note. If it's missing some of the text's there, those stay.
+fn wording_in(note: Note, text: Prose, source: Alignment) -> Prose {
+  from = source.cuts[note.start]
+  var wording = source.witness.prose.part(from, source.cuts[note.end])
+  for at in reverse note.start / 2..note.end / 2 {
+    if not source.is_missing_at(2 * at + 1) { continue }
+    place = source.cuts[2 * at + 1] - from
+    wording = wording.spliced(place, place, text.part(at, at + 1))
+  }
+
+  wording
+}
+
 // `index` chooses among the groups of `alternatives()`.
 pub fn Editor.adopt(edit self, index: Size) -> Adoption {
   note = @alternatives()
@@ -174,9 +187,9 @@ pub fn Editor.adopt(edit self, index: Size) -> Adoption {
   if group.reading.supports(note.lemma(@edition.text.words)) { return :already_in_text }
 
   // The words are taken from the first copy that has them, so they keep its paragraphs.
-  source = @edition.alignments[group.copies[0]]
-  wording = source.witness.prose.part(source.cuts[note.start], source.cuts[note.end])
+  wording = wording_in(note, @edition.text, @edition.alignments[group.copies[0]])
   (start, end) = (note.start / 2, note.end / 2)
+  if wording.words == note.lemma(@edition.text.words) { return :is_missing }
   if start == end and (wording.breaks[0] or wording.breaks[wording.words.size]) {
     @make(Change { start, end, wording })
   } else {

@@ -535,3 +535,13 @@ test "nor does an old letter in it" {
   expect editor.listed(:wording) == ["for euer ] forever (B)"]
   expect editor.listed(:accidentals) == ["for euer ] for ever (C)"]
 }
+
+test "adopting a fragment of spaced words keeps those that its copy has lost" {
+  var editor = collating([spaced[0], spaced[1], "We pay neuer [missing] a penny."])
+  editor.move(:next_note)
+  expect editor.adopt(2) == :adopted and editor.shown() == "We pay neuer the less a penny."
+
+  editor = collating([spaced[0], spaced[1], "We pay never [missing] a penny."])
+  editor.move(:next_note)
+  expect editor.adopt(2) == :is_missing and not editor.undo()
+}

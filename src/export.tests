@@ -108,6 +108,19 @@ test "more copies than letters are told apart" {
   expect_rebuilt("a b c", List.filled_by(60, index => "a w{index % 29} c"))
 }
 
+// Whether some copy has a fragment on words of which it has lost none, as it can where they share a
+// note for their spacing. Without `frag.` that's a variant beside a gap, which is just as true of
+// the transcription.
+fn has_fragment_with_no_loss(edition: Edition) -> Bool {
+  any note in edition.notes {
+    note.start / 2 < note.end / 2 and any group in note.groups {
+      group.reading.is_incomplete and every at in note.start / 2..note.end / 2 {
+        not edition.alignments[group.copies[0]].is_missing_at(2 * at + 1)
+      }
+    }
+  }
+}
+
 test "a slip in any one sign or group of any export is noticed" (
   text: List<samples.Word>,
   copies: samples.Copies,
@@ -129,7 +142,10 @@ test "a slip in any one sign or group of any export is noticed" (
   ] {
     pieces = written.split_text(right).list()
     for at in 1..pieces.size {
-      slipped = "{pieces[..at].join(right)}{wrong}{pieces[at..].join(right)}"
+      before = pieces[..at].join(right)
+      is_on_words = before.lines().last()?.contains("^") == false
+      if right == " frag." and is_on_words and has_fragment_with_no_loss(edition) { continue }
+      slipped = "{before}{wrong}{pieces[at..].join(right)}"
       expect proofread.first_fault(slipped, edition.text.words, edition.witnesses) is not none
     }
   }

@@ -1,8 +1,9 @@
 // The notes of disagreement. They're exact however the copies are aligned and wherever the text is
 // divided into passages, since each reading is cut from the copy's own words.
-import ./alignment { Alignment }
+import ./alignment { Alignment, is_space }
 
-// What a copy has in a passage. It's incomplete if the copy is missing in any part of it.
+// What a copy has in a passage. It's incomplete if the copy is missing in any part of it, unless
+// the gap only borders on its words.
 pub data Reading { words: List<Text>, is_incomplete: Bool }
 
 pub fn Reading.is_omission(self) -> Bool { @words.is_empty() and not @is_incomplete }
@@ -44,9 +45,20 @@ pub fn Note.is_disputed(self, text: [Text]) -> Bool {
     )
 }
 
+// Whether this slot is at an end of the passage, and the copy has nothing there but words further
+// in.
+fn is_bare_edge(alignment: Alignment, start: Size, end: Size, slot: Size) -> Bool {
+  is_space(slot)
+    and (slot == start or slot + 1 == end)
+    and alignment.cuts[slot] == alignment.cuts[slot + 1]
+    and alignment.cuts[start] < alignment.cuts[end]
+}
+
 pub fn reading_of(alignment: Alignment, start: Size, end: Size) -> Reading {
   claim result.words == alignment.words_in(start, end)
-  claim result.is_incomplete == any slot in start..end { alignment.is_missing_at(slot) }
+  claim result.is_incomplete == any slot in start..end {
+    alignment.is_missing_at(slot) and not is_bare_edge(alignment, start, end, slot)
+  }
 
   // However a copy is aligned, it's never said to omit words, or to agree that there are none, at a
   // place where its transcription marks a gap.
@@ -61,7 +73,9 @@ pub fn reading_of(alignment: Alignment, start: Size, end: Size) -> Reading {
 
   var is_incomplete = false
   for slot in start..end {
-    if alignment.is_missing_at(slot) { is_incomplete = true }
+    if alignment.is_missing_at(slot) and not is_bare_edge(alignment, start, end, slot) {
+      is_incomplete = true
+    }
   }
 
   Reading { words: copy alignment.words_in(start, end), is_incomplete }

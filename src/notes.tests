@@ -57,8 +57,11 @@ test "a missing page doesn't support leaving it out" {
 }
 
 test "a note stops at the edge of a gap" {
-  expect summary("go to day", ["go today", "go to [missing]"]).all(note => not note.contains("to?"))
   expect summary("a b c d", ["a x y d", "a b [missing] d"]) == ["b: x=A, b=B", "c!: y=A, ?=B"]
+}
+
+test "but not inside words that a copy only spaces differently" {
+  expect summary("go to day", ["go today", "go to [missing]"]).has("to day!: today=A, to?=B")
 }
 
 test "only wording that no copy has is the editor's" {

@@ -121,3 +121,31 @@ test "spaced words are shared words beside their own copy's gap" {
   expect listed.size == 2 and listed.has("{ours} ] {theirs} (B)")
   expect listed.any(entry => entry.ends_with(lost))
 }
+
+test "a copy that has lost some of the spaced words has a fragment, and NOTES says which are lost" {
+  (ours, theirs, third, expected) = each(
+    ("to day", "today", "to [missing]", "to day ] today (B) | to frag. (C); day ] [missing] (C)"),
+    ("to day", "today", "[missing] day", "to day ] today (B) | day frag. (C); to ] [missing] (C)"),
+    ("today", "to day", "so [missing]", "today ] to day (B) | so frag. (C); today ] [missing] (C)"),
+  )
+  edition = samples.edition("go {ours} now", ["go {ours} now", "go {theirs} now", "go {third} now"])
+  expect samples.listed(edition, :wording).join("; ") == expected
+  _ = export.document(edition)
+}
+
+test "a gap that only borders on the spaced words makes no fragment of them" {
+  third = each("go Today [missing] now", "go [missing] Today now")
+  edition = samples.edition("go today now", ["go today now", "go to day now", third])
+  expect samples.listed(edition, :accidentals) == ["today ] Today (C)"]
+}
+
+test "spaced words are followed through one that agrees by chance" {
+  expect_only_spaced(samples.edition("tototo to", ["to to toto"]), index: 0)
+  expect_only_spaced(samples.edition("come to to day", ["come to today"]), index: 0)
+}
+
+test "spaced words share a note, though one of them also agrees with another of the copy's" {
+  text = "so pay for euer much for it"
+  edition = samples.edition(text, [text, "so Forever, for it", "so pay fore euer much it"])
+  expect edition.notes.any(note => note.lemma(edition.text.words).join(" ").contains("for euer"))
+}

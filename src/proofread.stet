@@ -1,7 +1,7 @@
 // Checks an export against the editor's text and the transcriptions themselves. It knows nothing of
 // the alignments or the notes that the export was written from, so it can't share their mistakes.
 import printf
-import ./rebuild { Export, Footnote, Rebuilt }
+import ./rebuild { Export, Footnote, Rebuilt, Variant }
 import ./transcription { Transcription }
 
 pub table Fault | message: LogLine {
@@ -40,6 +40,27 @@ fn joined(note: Footnote, accidental: Footnote) -> Footnote? {
   Footnote { ..accidental, variants: readings + accidental.variants }
 }
 
+// Whether this entry only says that the words of another are missing, where that has a fragment.
+fn explains_fragment(entry: Footnote, other: Footnote) -> Bool {
+  [Variant { content: :missing, sigla }] = entry.variants else return false
+  named = sigla.map(siglum => other.content_for(siglum))
+  entry.start < entry.end
+    and (entry.start, entry.end) == (other.start, other.end)
+    and not entry.is_editors
+    and named.any(content => content is some(:fragment(_)))
+    and named.all(content => content is some(:fragment(_) | :missing))
+}
+
+// Each comes directly after the entry that it explains.
+fn without_explanations(notes: [Footnote]) -> List<Footnote> {
+  var kept = List<Footnote>()
+  for entry in notes {
+    if not (kept.last() is some(other) and explains_fragment(entry, other)) { kept.push(entry) }
+  }
+
+  kept
+}
+
 // The notes of both lists, as they'd be in one.
 fn whole_notes(export: Export) -> List<Footnote>? {
   var notes = Map.of(export.notes, note => ((note.start, note.end), note))
@@ -65,6 +86,18 @@ fn is_grouped(note: Footnote, text: [Text], sigla: [Text]) -> Bool {
 
 // Whether each sign is true of the transcription, and each of its gaps is shown by one.
 fn Witness.has_true_signs(self, notes: [Footnote]) -> Bool {
+  var is_in_fragment = List.filled(@printed.is_kept.size, false)
+  var is_in_variant = copy is_in_fragment
+  for note in notes {
+    content = note.content_for(@siglum) else continue
+    for at in note.start..note.end {
+      if content is :fragment(_) { is_in_fragment[at] = true }
+      if content is :words(_) | :omitted { is_in_variant[at] = true }
+    }
+  }
+
+  if any at, is_covered in is_in_variant { is_covered and is_in_fragment[at] } { return false }
+
   var shown = List.filled(@gaps.size, false)
   for note in notes {
     content = note.content_for(@siglum) else continue
@@ -72,8 +105,15 @@ fn Witness.has_true_signs(self, notes: [Footnote]) -> Bool {
     from = @printed.places[note.start] - if note.start == note.end { size } else { 0 }
     match content {
       :omitted => if @gaps[from] { return false }
-      :missing => for at in note.start..max(note.end, note.start + 1) {
-        shown[@printed.places[at]] = true
+      // A fragment on the text's words shows their gap, and doesn't say where among its own that
+      // is.
+      :missing if note.start == note.end => {
+        beside = is_in_fragment[max(note.start - 1, 0)..].first_items(min(note.start + 1, 2))
+        if not beside.has(true) { shown[@printed.places[note.start]] = true }
+      }
+      :missing => for at in note.start..note.end {
+        if is_in_variant[at] { return false }
+        if not is_in_fragment[at] { shown[@printed.places[at]] = true }
       }
       :fragment(_) => {
         if not @gaps[from..from + size + 1].has(true) { return false }
@@ -121,7 +161,8 @@ fn has_true_labels(notes: [Footnote], word_count: Size, witnesses: [Witness]) ->
 }
 
 pub fn first_fault(document: Str, text: [Text], copies: [Frozen<Transcription>]) -> Fault? {
-  export = rebuild.read_export(document) else return :unreadable
+  var export = rebuild.read_export(document) else return :unreadable
+  export.notes = without_explanations(export.notes)
   if export.words != text { return :wrong_text }
 
   sigla = export.sources.map(source => source.siglum)

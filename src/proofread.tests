@@ -133,3 +133,36 @@ test "a slip in sharing a note between the two lists is noticed" {
   expect two_lists.count(right) == 1
   expect fault_in_lists(two_lists.replace(right, wrong)) == fault
 }
+
+const spaced = """
+  TEXT
+     1  go to day or today
+  NOTES
+  1     to day ] today (B) | day frag. (C)
+  1     to ] [missing] (C)
+  1     today ] to day (B) | so frag. (C)
+  1     today ] [missing] (C)
+  COPIES
+  A     copy1.txt
+  B     copy2.txt
+  C     copy3.txt
+  KEY
+  """
+
+fn fault_in_spaced(document: Str) -> Fault? {
+  text = "go to day or today"
+  copies = samples.witnesses([text, "go today or to day", "go [missing] day or so [missing]"])
+  first_fault(document, samples.split(text), copies)
+}
+
+expect fault_in_spaced(spaced) is none
+
+test "a slip in a fragment of words that are partly missing is noticed" {
+  (right, wrong, fault) = each(
+    ("day frag.", "day", Fault.wrong_gaps),
+    ("to ] [missing]", "to ] om.", Fault.wrong_gaps),
+    ("so frag.", "so", Fault.not_grouped),
+    ("today ] [missing] (C)", "today ] [missing] (B,C)", Fault.not_grouped),
+  )
+  expect spaced.count(right) == 1 and fault_in_spaced(spaced.replace(right, wrong)) == fault
+}

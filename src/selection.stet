@@ -11,14 +11,14 @@ fn note_of(loss: Loss) -> Note {
   Note { start: loss.start, end: loss.end, groups: [missing], is_editors: false }
 }
 
-// Whether the note is on the same words as the loss, and names all of its copies as incomplete.
-pub spec fn reports(note: Note, text: [Text], loss: Loss) -> Bool {
+// Whether the note is on the same words as the loss, and names all of its copies as missing. In a
+// space a fragment will do, but on words that wouldn't say which of them are lost.
+pub spec fn reports(note: Note, loss: Loss) -> Bool {
   note.start / 2 == loss.start / 2 and note.end / 2 == loss.end / 2 and every index in loss.copies {
     any group in note.groups {
       group.copies.has(index)
         and group.reading.is_incomplete
-        and (group.reading.words.size == 0
-          or group.reading.words != text[note.start / 2..note.end / 2])
+        and (group.reading.words.size == 0 or note.start / 2 == note.end / 2)
     }
   }
 }
@@ -27,7 +27,7 @@ fn is_reported_by_a_dispute(edition: Edition, loss: Loss) -> Bool {
   claim if result {
     any note in edition.notes {
       lists.has_entry(edition, note, :wording)
-        and reports(lists.share(edition, note, :wording), edition.text.words, loss)
+        and reports(lists.share(edition, note, :wording), loss)
     }
   }
 
@@ -38,7 +38,11 @@ fn is_reported_by_a_dispute(edition: Edition, loss: Loss) -> Bool {
   note.is_disputed(text)
     and (note.start / 2, note.end / 2) == (loss.start / 2, loss.end / 2)
     and loss.copies.all(index => {
-      named.any(group => group.reading.is_incomplete and group.copies.has(index))
+      named.any(
+        group => group.reading.is_incomplete
+          and group.copies.has(index)
+          and (group.reading.is_missing() or note.lemma(text).is_empty())
+      )
     })
 }
 
@@ -61,7 +65,7 @@ pub fn printed_notes(edition: Edition, listing: Listing) -> List<Note> {
 
   claim if listing is :wording {
     every loss in edition.losses {
-      any note in result { reports(note, edition.text.words, loss) }
+      any note in result { reports(note, loss) }
     }
   }
 
@@ -78,11 +82,11 @@ pub fn printed_notes(edition: Edition, listing: Listing) -> List<Note> {
     loss => listing is :wording and not is_reported_by_a_dispute(edition, loss)
   )
   gaps = unreported.map(loss => note_of(loss))
-  prove every loss in edition.losses { reports(note_of(loss), edition.text.words, loss) }
+  prove every loss in edition.losses { reports(note_of(loss), loss) }
   var found = disputes + gaps
   prove if listing is :wording {
     every loss in edition.losses {
-      any note in found { reports(note, edition.text.words, loss) }
+      any note in found { reports(note, loss) }
     }
   }
 
@@ -112,7 +116,7 @@ pub proof fn gaps_are_printed(edition: Edition, index: Size, gap: Size) {
         and edition.alignments[index].cuts[loss.start]
           <= gap
           <= edition.alignments[index].cuts[loss.end]
-        and any note in printed { reports(note, edition.text.words, loss) }
+        and any note in printed { reports(note, loss) }
     }
   }
 

@@ -39,8 +39,15 @@ fn leveled(words: [Text]) -> List<Text> {
   found
 }
 
-// The word's letters and digits, in small letters and leveled.
-fn letters(word: Str) -> Text {
+// The word in small letters and leveled, with its punctuation.
+pub fn folded(word: Str) -> Text {
+  var found = ""
+  for c in word.chars { found.push_char(leveled_letter(unicode.lower_char(c))) }
+  found
+}
+
+// The same, with just its letters and digits.
+pub fn letters(word: Str) -> Text {
   var found = ""
   for c in word.chars {
     if unicode.is_letter(c) or unicode.is_digit(c) {
@@ -49,6 +56,15 @@ fn letters(word: Str) -> Text {
   }
 
   found
+}
+
+// The first of its `letters`.
+pub fn initial(word: Str) -> Char? {
+  for c in word.chars {
+    if unicode.is_letter(c) or unicode.is_digit(c) { return leveled_letter(unicode.lower_char(c)) }
+  }
+
+  none
 }
 
 // The start and the end count as letters. A sign such as "&" has no pairs.
