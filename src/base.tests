@@ -29,6 +29,10 @@ test "where both lack a page, the text takes the copy's fragments and its break"
   expect taken("a z", "a\n\n[missing]\n\nz") == "a / z"
 }
 
+test "the text keeps its break where the copy has lost nothing else" {
+  expect taken("a\n\nz", each("a [missing] z", "a [missing]z")) == "a / z"
+}
+
 test "words that are added beside a gap neither lose a paragraph break nor double it" {
   (source, expected) = each(
     ("Amen. So we say [missing] Finis", "Amen. So we say / 1 2 3 4 Finis"),
