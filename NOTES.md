@@ -75,6 +75,7 @@
 - Blank lines around a `[missing]` mark may only set it off. So at each end of the words that `b`
   keeps there, the text keeps its own paragraph break, or its lack of one. Only if the copy adds
   words other than scraps at that end, with a break among or beside them, does it take the copy's.
+  Where neither has any words at the gap, there's a break if either has one.
 - A transcription with a faulty mark is refused. That's a bracket with no backslash that isn't part
   of a mark, with the word "missing" inside it and within 20 words, as in `[page 2 missing`,
   `\[page 2 missing]` or `[page 2 is missing here]`. An edition that was saved with one doesn't open

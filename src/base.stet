@@ -55,7 +55,7 @@ fn breaks_at_gap(text: Prose, base: Alignment, slot: Size, space: Size) -> Bool 
     return added.breaks[if space < slot { added.words.size } else { 0 }]
   }
 
-  0 < space / 2 < text.words.size and text.breaks[space / 2]
+  text.has_break(space / 2)
 }
 
 // Whether the copy is missing the text's word at this position, or has only a scrap for it.
@@ -121,7 +121,13 @@ pub fn rebased(text: Prose, base: Alignment) -> Prose {
     } else {
       taken = without_scraps(base, slot)
       follows_lost_word = slot > 0 and base.is_missing_at(slot - 1)
-      if is_space(slot) and not follows_lost_word { breaks[words.size] = taken.breaks[0] }
+      if is_space(slot) and not follows_lost_word {
+        // A gap that takes no word of the text's may still have taken its break.
+        is_break_lost =
+          taken.words.is_empty() and base.is_missing_at(slot) and text.has_break(slot / 2)
+        breaks[words.size] = taken.breaks[0] or is_break_lost
+      }
+
       words.extend(taken.words)
       breaks.extend(taken.breaks[1..])
     }

@@ -29,6 +29,9 @@ pub fn Prose.parse(source: Str) -> Prose {
   Prose { words, breaks }
 }
 
+// Whether one paragraph ends before the word at this position, and another begins.
+pub fn Prose.has_break(self, at: Size) -> Bool { 0 < at < @words.size and @breaks[at] }
+
 pub fn Prose.paragraphs(self) -> List<Text> {
   var paragraphs = List<Text>(), start = 0
   for end in 1..=@words.size {
