@@ -150,6 +150,11 @@ test "a word that's much alike stays a variant beside a gap" {
     == "we say 1 2 3 {theirs} and go"
 }
 
+test "a shared word isn't given up for one across the gap that only looks like it to the search" {
+  expect taken("so the end", "so the old ,[missing] pail end") == "so the old pail end"
+  expect taken("so the end", "so pail [missing], old the end") == "so pail old the end"
+}
+
 test "a variant beyond the nearest shared word stays one" {
   text = "The poore walk two miles to the river."
   expect taken(text, "The rich walk [missing] to a river.") == "The rich walk two miles to a river."
