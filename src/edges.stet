@@ -5,15 +5,16 @@ import ./spacing { Respacing }
 import ./spelling
 import ./transcription { Transcription }
 
-// Whether the copy has the text's word at this position, spelled the same or much alike. A scrap
+// Whether the copy's word at this position is the text's, spelled the same or much alike. A scrap
 // has to be exactly the same.
+fn stands_for(witness: Transcription, at: Size, ours: Str) -> Bool {
+  theirs = witness.prose.words[at]
+  if witness.scraps[at] { ours == theirs } else { spelling.are_much_alike(ours, theirs) }
+}
+
 fn is_shared(text: [Text], searched: Alignment, at: Size) -> Bool {
-  [word] = searched.words_in(2 * at + 1, 2 * at + 2) else return false
-  if searched.has_scrap_for(at) {
-    text[at] == word
-  } else {
-    spelling.are_much_alike(text[at], word)
-  }
+  (from, to) = (searched.cuts[2 * at + 1], searched.cuts[2 * at + 2])
+  from < to and stands_for(searched.witness, from, text[at])
 }
 
 // Those that lie within the copy's words from `start` up to `end`. Where two begin or end with the
@@ -71,6 +72,26 @@ fn gaps_of(witness: Transcription) -> List<Gap> {
   found
 }
 
+// The text's words from `start` up to `end` are missing. The search may have passed over a shared
+// word at either end of them, for a pair that has now been undone.
+fn pair_outermost(edit cuts: [Size], text: [Text], witness: Transcription, start: Size, end: Size) {
+  var first = start
+  while first < end {
+    word = cuts[2 * first]
+    if word == cuts[2 * first + 1] or not stands_for(witness, word, text[first]) { break }
+    cuts[2 * first + 1] = word
+    cuts[2 * first + 2] = word + 1
+    first += 1
+  }
+
+  for at in reverse first..end {
+    next = cuts[2 * at + 3]
+    if next == cuts[2 * at + 2] or not stands_for(witness, next - 1, text[at]) { break }
+    cuts[2 * at + 2] = next
+    cuts[2 * at + 1] = next - 1
+  }
+}
+
 // Makes the text's words missing up to the nearest shared word on either side, or the next gap.
 // Those before `settled` are left as they are. Returns what the next gap has to leave.
 fn widen(edit cuts: [Size], text: [Text], searched: Alignment, gap: Gap, settled: Size) -> Size {
@@ -95,7 +116,7 @@ fn widen(edit cuts: [Size], text: [Text], searched: Alignment, gap: Gap, settled
     start = nearest.end.text
   }
 
-  var last_shared = start
+  var last_shared = end
   after = respacings(text, searched, gap.at, min(to + 1 + spacing.reach, gap.last))
     .filter(found => found.start.other <= to and start <= found.start.text)
   if after.min_by(found => found.start.other - gap.at) is some(nearest) {
@@ -104,6 +125,7 @@ fn widen(edit cuts: [Size], text: [Text], searched: Alignment, gap: Gap, settled
   }
 
   for at in 2 * start + 1..=2 * end { cuts[at] = gap.at }
+  pair_outermost(edit cuts, text, searched.witness, start, end)
   last_shared
 }
 
