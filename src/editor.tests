@@ -545,3 +545,23 @@ test "adopting a fragment of spaced words keeps those that its copy has lost" {
   editor.move(:next_note)
   expect editor.adopt(2) == :is_missing and not editor.undo()
 }
+
+fn with_breaks(source: Str) -> Text { source.replace(" / ", "\n\n") }
+
+test "an adopted reading has the copy's paragraphs, if both have a break there" {
+  (ours, theirs) = each(
+    ("Shut the gate. Lock it. / Go home. Sleep well.", "Shut the gate. / Sleep well."),
+    ("Shut the gate. / Lock it. Go home.", "Shut the gate! / Go home."),
+    ("Shut the gate. / Goe home now.", "Shut the gate. Lock it. / Go home now."),
+  )
+  var editor = collating([with_breaks(ours), with_breaks(theirs)])
+  editor.move(:next_note)
+  expect editor.adopt(1) == :adopted and editor.shown() == theirs
+  expect editor.undo() and editor.shown() == ours
+}
+
+test "the text keeps its break if the copy has none there" {
+  var editor = collating(["Shut the gate.\n\nGo home.", "Shut the gate. Goe home."])
+  editor.move(:next_note)
+  expect editor.adopt(1) == :adopted and editor.shown() == "Shut the gate. / Goe home."
+}
