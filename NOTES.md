@@ -68,6 +68,9 @@
 - A scrap is printed in the space beside the missing words, as in `the ^ ] ri frag. (B)`. It isn't
   taken for the same word of the text's if that would make the copy omit or add one beside it.
 - The text starts with the first copy's scraps, as words.
+- If both the text and the copy have a paragraph break in or beside a note's words, adopting gives the
+  text the copy's breaks there. For a group, its first copy counts. Otherwise the text keeps its own
+  at the note's edges, except that added words bring a break that's beside them in the copy.
 - `b` gives the text every reading of the chosen copy, fragments included but not scraps, and its
   paragraphs, in one step. The editor's corrections give way. If nothing would change, the caret
   stays, and so does what can be redone. Where the copy is missing, the text keeps its words,

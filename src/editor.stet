@@ -190,7 +190,10 @@ pub fn Editor.adopt(edit self, index: Size) -> Adoption {
   wording = wording_in(note, @edition.text, @edition.alignments[group.copies[0]])
   (start, end) = (note.start / 2, note.end / 2)
   if wording.words == note.lemma(@edition.text.words) { return :is_missing }
-  if start == end and (wording.breaks[0] or wording.breaks[wording.words.size]) {
+
+  // The text keeps its breaks at the edges, unless the copy shows where one goes.
+  both_break = wording.breaks.has(true) and any at in start..end + 1 { @edition.text.has_break(at) }
+  if both_break or (start == end and (wording.breaks[0] or wording.breaks[wording.words.size])) {
     @make(Change { start, end, wording })
   } else {
     @reword(start, end, wording)
