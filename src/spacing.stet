@@ -69,8 +69,9 @@ fn is_in_step(alignment: Alignment, place: Pin) -> Bool {
   alignment.cuts[2 * place.text] <= place.other <= alignment.cuts[2 * place.text + 1]
 }
 
+// Capitals are set aside, or a copy that's all in capitals would be searched at every word.
 fn agrees_at(text: [Text], alignment: Alignment, at: Size) -> Bool {
-  alignment.words_in(2 * at + 1, 2 * at + 2) == text[at..at + 1]
+  alignment.words_in(2 * at + 1, 2 * at + 2).any(word => word.equals_no_case_ascii(text[at]))
 }
 
 fn is_one_word(start: Pin, end: Pin) -> Bool {
