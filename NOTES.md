@@ -61,7 +61,8 @@
   in its notes. So loading another copy can change how an earlier one's notes are cut.
 - Words that a copy lacks right beside its gap count as missing, since nothing could tell them apart.
 - Beside a gap, a copy shares a word if the alignment sets it against one of the text's that's the
-  same or much alike. It isn't enough that the word occurs somewhere among the lost ones.
+  same or much alike. It isn't enough that the word occurs somewhere among the lost ones. One that
+  stands behind two or more variants in a row, or an omission, may be left in the fragment.
 - Two words are much alike if more than half of their pairs of neighboring letters are in both,
   accidentals aside. A word's start and end count as letters. Paired spellings play no part.
 - A missing page can't be adopted. The words that survive beside it can, and so can a scrap.

@@ -158,6 +158,10 @@ test "a shared word isn't given up for one across the gap that only looks like i
 test "a variant beyond the nearest shared word stays one" {
   text = "The poore walk two miles to the river."
   expect taken(text, "The rich walk [missing] to a river.") == "The rich walk two miles to a river."
+  expect taken(text, "The rich walke very far [missing] river.")
+    == "The rich walke very far two miles to the river."
+  expect taken(text, "The [missing] far off mile unto the river.")
+    == "The poore walk two far off mile unto the river."
 }
 
 // Many of these are the beginning or the end of another.

@@ -1,6 +1,7 @@
 // Decides what a copy has at the edges of its gaps. The search may take a word there for a variant
 // of one that's really lost, and a new base would then drop the text's word.
 import ./alignment { Alignment }
+import ./pins { Pin }
 import ./spacing { Respacing }
 import ./spelling
 import ./transcription { Transcription }
@@ -72,23 +73,38 @@ fn gaps_of(witness: Transcription) -> List<Gap> {
   found
 }
 
-// The text's words from `start` up to `end` are missing. The search may have passed over a shared
-// word at either end of them, for a pair that has now been undone.
+// Whether the copy's word is the text's, or is a variant with a shared word next, towards the gap.
+// Both sides have `room` words left to pair.
+fn belongs(text: [Text], witness: Transcription, pair: Pin, inward: Int, room: Int) -> Bool {
+  stands_for(witness, pair.other, text[pair.text])
+    or (room > 1
+      and not witness.gaps[pair.other..pair.other + 2].has(true)
+      and stands_for(witness, pair.other + inward, text[pair.text + inward]))
+}
+
+// The text's words from `start` up to `end` are missing. The search may have left a shared word in
+// the fragment at either end of them, since that cost no more.
 fn pair_outermost(edit cuts: [Size], text: [Text], witness: Transcription, start: Size, end: Size) {
-  var first = start
-  while first < end {
+  var first = start, last = end
+  while first < last and cuts[2 * first] < cuts[2 * first + 1] {
     word = cuts[2 * first]
-    if word == cuts[2 * first + 1] or not stands_for(witness, word, text[first]) { break }
+    room = min(last - first, cuts[2 * first + 1] - word)
+    if not belongs(text, witness, Pin { text: first, other: word }, inward: 1, room: room) { break }
     cuts[2 * first + 1] = word
     cuts[2 * first + 2] = word + 1
     first += 1
   }
 
-  for at in reverse first..end {
-    next = cuts[2 * at + 3]
-    if next == cuts[2 * at + 2] or not stands_for(witness, next - 1, text[at]) { break }
-    cuts[2 * at + 2] = next
-    cuts[2 * at + 1] = next - 1
+  while first < last and cuts[2 * last] < cuts[2 * last + 1] {
+    word = cuts[2 * last + 1] - 1
+    room = min(last - first, word + 1 - cuts[2 * last])
+    if not belongs(text, witness, Pin { text: last - 1, other: word }, inward: -1, room: room) {
+      break
+    }
+
+    cuts[2 * last - 1] = word
+    cuts[2 * last] = word + 1
+    last -= 1
   }
 }
 
