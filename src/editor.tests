@@ -350,8 +350,17 @@ test "no note has the new base reading differently, so choosing it again changes
     _ = editor.change_base(index)
     text = editor.edition.text.words
     for note in editor.edition.notes {
-      expect note.dissenters(text)
-        .all(group => group.reading.is_missing() or not group.copies.has(index))
+      group = note.dissenters(text).first_where(group => group.copies.has(index)) else continue
+
+      // Where another copy spaces words differently, a note may cross the edge of the base's gap.
+      var surviving = List<Text>()
+      for at in note.start / 2..note.end / 2 {
+        if not editor.edition.alignments[index].is_missing_at(2 * at + 1) {
+          surviving.push(text[at])
+        }
+      }
+
+      expect group.reading.is_incomplete and group.reading.words == surviving
     }
 
     expect not editor.change_base(index)
