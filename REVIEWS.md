@@ -1,5 +1,8 @@
 # Reviews
 
+Each review describes the commit that it names. Of the bugs below, 4, 5, 6 and 9 are still open. The
+spare brackets of bug 10 are now scraps, which `b` leaves out, but they still bring no warning.
+
 ## 2027-01-09, of ec8bddd
 
 I ran the built program on a pseudo-terminal and in tmux. In each case below, the text starts as
