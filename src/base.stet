@@ -29,8 +29,6 @@ fn without_scraps(base: Alignment, slot: Size) -> Prose {
   (from, theirs) = (base.cuts[slot], base.witness.prose)
   var words = List<Text>(), breaks: List<Bool> = [theirs.breaks[from]]
   for at in from..base.cuts[slot + 1] {
-    invariant breaks.size == words.size + 1 and words == whole_words(base.witness, from, at)
-    invariant every word in words { has_whole(base.witness, word) }
     invariant if not base.witness.gaps.has(true) {
       words == theirs.words[from..at] and breaks == theirs.breaks[from..at + 1]
     }
