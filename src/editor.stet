@@ -181,6 +181,8 @@ fn wording_in(note: Note, text: Prose, source: Alignment) -> Prose {
 
 // `index` chooses among the groups of `alternatives()`.
 pub fn Editor.adopt(edit self, index: Size) -> Adoption {
+  claim result is :adopted or identical(self, old self)
+
   note = @alternatives()
   group = note.groups.get(index) else return :no_such_reading
   if group.reading.is_missing() { return :is_missing }
