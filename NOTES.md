@@ -1,11 +1,5 @@
 # Notes
 
-## Open questions about the spec
-- **Should one common word be enough to end a gap's reach?** The rule goes out to the nearest word
-  that the copy shares. Where two copies' losses overlap, a "the" or an "in" that survives in one may
-  be taken for another that survives in the other, and `b` then drops or misplaces words beyond it.
-  With overlapping losses in the sample, that still gives a wrong text in about one trial in six.
-
 ## Rules that must always hold
 1. Each copy's words, its own brackets and its scraps included, can be rebuilt exactly from the
    edited text and the two lists together, and no reading is in both.
@@ -13,17 +7,18 @@
 3. A missing page is never treated as an omission, or as support for the text.
 4. Wording found in no copy is labeled as the editor's, and wording that a copy has is not.
 5. The notes always describe the text and the paired spellings as they are now.
-6. The editor's work is never lost: a change to the text or the pairs can be undone, and it's saved
-   or she is told that it isn't.
+6. The editor's work is never lost. One `u` exactly undoes any change to the text or the pairs, even
+   a new base, with its corrections and its paragraphs. Each change is saved, or she is told that it
+   isn't.
 7. The pamphlet's own brackets never make a gap, and never hide one.
 8. Nothing but accidentals is kept out of NOTES: from the text and NOTES alone, a reader gets each
    copy's wording and its missing stretches.
-9. Pairing or removing a spelling never changes the text, or what any copy is said to read.
-10. Changing the base brings no word into the text that the chosen copy doesn't have.
-11. One `u` after it brings back the text exactly, with its corrections and its paragraphs.
-12. Choosing a base never changes a transcription, a copy's letter or a pair.
-13. `b` never drops a word of the text in favor of a scrap, or of an unlike word right beside a gap.
-14. A copy that only spaces words differently is never said to omit or add one of them.
+9. The text and the pairs change apart, and neither changes the copies. Pairing or removing a
+   spelling never changes the text, or what any copy is said to read. Choosing a base never changes
+   a pair, a transcription or a copy's letter.
+10. Choosing a base brings no word into the text that the chosen copy doesn't have. Nor does it drop
+    a word of the text in favor of a scrap, or of an unlike word right beside a gap.
+11. A copy that only spaces words differently is never said to omit or add one of them.
 
 ## Other rules
 - A copy that just stops, with no mark, is taken to omit the rest.
@@ -63,6 +58,7 @@
 - Beside a gap, a copy shares a word if the alignment sets it against one of the text's that's the
   same or much alike. It isn't enough that the word occurs somewhere among the lost ones. One that
   stands behind two or more variants in a row, or an omission, may be left in the fragment.
+- One shared word is enough to end a gap's reach, however common that word is.
 - Two words are much alike if more than half of their pairs of neighboring letters are in both,
   accidentals aside. A word's start and end count as letters. Paired spellings play no part.
 - A missing page can't be adopted. The words that survive beside it can, and so can a scrap.
