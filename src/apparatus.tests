@@ -1,7 +1,7 @@
 import ./samples
 
 // The entries of NOTES, and then those of ACCIDENTALS.
-fn printed(text: Str, sources: [Str]) -> List<Text> {
+fn printed(text: Str, sources: [Text]) -> List<Text> {
   both = Apparatus(samples.edition(text, sources))
   (both.notes + both.accidentals).map(item => "{item.label()} {item.parts.join(" ")}")
 }

@@ -49,7 +49,7 @@ fn reading_in(note: notes.Note, index: Size) -> notes.Reading {
 // The slow model, which reads the notes as a person would: it puts in each of the copy's readings,
 // without their scraps, and passes over those that say that it's missing. A fragment may stand for
 // words of which only some are missing, so it's read a slot at a time.
-fn by_the_notes(text: Str, sources: [Str], index: Size) -> List<Text> {
+fn by_the_notes(text: Str, sources: [Text], index: Size) -> List<Text> {
   edition = samples.edition(text, sources)
   parts = edition.notes.flat_map(note => {
     if not reading_in(note, index).is_incomplete { return [note] }
@@ -73,8 +73,7 @@ test "it's the text that comes of adopting each reading that the notes give for 
   pieces: List<samples.Piece>,
   copies: samples.Copies,
 ) {
-  (text, written) = (samples.source(pieces), copies.map(item => samples.source(item)))
-  sources = written.map(source => source[..])
+  (text, sources) = (samples.source(pieces), samples.sources(copies))
   edition = samples.edition(text, sources)
   for index, base in edition.alignments {
     changed = rebased(edition.text, base)
@@ -133,7 +132,7 @@ test "on each side of any gap, the first word that isn't missing is one that the
     pages.map(page => unlike(page).join(" ")).join(" [missing] ")
   })
 
-  for base in samples.edition(text.join(" "), sources.map(source => source[..])).alignments {
+  for base in samples.edition(text.join(" "), sources).alignments {
     for at in 0..=text.size {
       if not base.is_missing_at(2 * at) { continue }
       expect_shared(text, base, start: at - 1, direction: -1)

@@ -60,8 +60,7 @@ test "the caret is always at a stop" (
   copies: samples.Copies,
   keys: List<Key>,
 ) {
-  sources = copies.map(pieces => samples.source(pieces))
-  edition = samples.edition(samples.source(text), sources.map(source => source[..]))
+  edition = samples.edition(samples.source(text), samples.sources(copies))
   motions: [Motion; 12] = [
     :left,
     :right,

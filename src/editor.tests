@@ -3,7 +3,7 @@ import ./apparatus
 import ./lists { Listing }
 import ./samples
 
-fn editing(text: Str, sources: [Str]) -> Editor { Editor(samples.edition(text, sources)) }
+fn editing(text: Str, sources: [Text]) -> Editor { Editor(samples.edition(text, sources)) }
 fn Editor.shown(self) -> Text { @edition.text.paragraphs().join(" / ") }
 fn Editor.listed(self, listing: Listing) -> List<Text> { samples.listed(@edition, listing) }
 fn Editor.version(self) -> (Prose, List<Text>) { (@edition.text, @pairs()) }
@@ -96,16 +96,14 @@ type Action =
 type Actions = List<Action> where it.size <= 12
 
 test "every change can be undone and redone" (copies: samples.Copies, actions: Actions) {
-  sources = copies.map(pieces => samples.source(pieces))
-  var editor = editing("to day\n\nthe bread,", sources.map(source => source[..]))
+  var editor = editing("to day\n\nthe bread,", samples.sources(copies))
   var versions: List<(Prose, List<Text>)> = [editor.version()]
   for action in actions {
     match action {
       :right => editor.move(:right)
       :next_note => editor.move(:next_note)
       :adopt(index) => _ = editor.adopt(index)
-      :enter(words, placement) =>
-        editor.enter(words.map(word => samples.spelling(word)).join(" "), placement)
+      :enter(words, placement) => editor.enter(samples.phrase(words), placement)
       :paragraph => editor.toggle_paragraph()
       :pair(index) => _ = editor.pair(index % editor.alternatives().groups.size)
       :remove_pair(index) => if index < editor.pairs().size { editor.remove_pair(index) }
@@ -164,7 +162,7 @@ test "grouping a stray word with another copy's doesn't send adoption round in a
 }
 
 // The text starts as the first copy, without its marks.
-fn collating(sources: [Str]) -> Editor {
+fn collating(sources: [Text]) -> Editor {
   editing(samples.witnesses(sources[..1])[0].prose.paragraphs().join("\n\n"), sources)
 }
 
@@ -256,14 +254,13 @@ test "nor are paired spellings that change places" {
 }
 
 test "a pair that was made of words that change places stays" {
-  sources: [Str; 2] = ["they had freely", "they freely had"]
+  sources: [Text; 2] = ["they had freely", "they freely had"]
   var editor = Editor(samples.edition(sources[0], sources, ["had = freely"]))
   expect editor.pair_next(1) == :already_accidental and editor.pairs() == ["had = freely"]
 }
 
 test "a paired reading is accidental from then on" (copies: samples.Copies, choices: Choices) {
-  sources = copies.map(pieces => samples.source(pieces))
-  var editor = collating(sources.map(source => source[..])), paired = List<(Note, Size)>()
+  var editor = collating(samples.sources(copies)), paired = List<(Note, Size)>()
   for choice in choices {
     editor.move(:next_note)
     note = editor.alternatives()
@@ -345,7 +342,7 @@ test "no note has the new base reading differently, so choosing it again changes
 ) {
   original = samples.prose_words(300, seed)
   sources = List.filled_by(4, index => samples.worn(original, seed +% u64(index + 1)))
-  var editor = collating(sources.map(source => source[..]))
+  var editor = collating(sources)
   for index in reverse 0..sources.size {
     _ = editor.change_base(index)
     text = editor.edition.text.words
@@ -417,7 +414,7 @@ test "words that change places aren't paired, however their notes are cut" {
     "The poore had freely of it. / The poor freely had of it.",
     "They bee glad of it, be there. / They be glad of it, bee there.",
   )
-  var editor = collating(copies.split_text(" / ").list())
+  var editor = collating(copies.split_text(" / ").map(source => "{source}"))
   expect editor.pair_next(1) == :is_reordering and editor.pairs().is_empty() and not editor.undo()
 }
 
@@ -466,7 +463,7 @@ test "s pairs two words that a copy exchanges only if more than three stand betw
 
   // A respelling of either word is set aside because it's paired.
   known = [near, far].map(at => "{words[at]} = {words[at]}e")
-  edition = samples.edition(sources[0], sources.map(source => source[..]), [known[0], known[1]])
+  edition = samples.edition(sources[0], sources, known)
 
   var was_paired = false
   for note in edition.notes {
@@ -508,7 +505,7 @@ test "an exchange is refused in any copy of the group, and with a word added or 
     "All dogs and the great old cats drink. / All cats and the old dogs drink.",
     "We to day had freely of it. / We today freely had of it.",
   )
-  var editor = collating(copies.split_text(" / ").list())
+  var editor = collating(copies.split_text(" / ").map(source => "{source}"))
   expect editor.pair_next(1) == :is_reordering
 }
 
@@ -519,7 +516,7 @@ const spaced: List<Text> = [
 ]
 
 test "a third copy doesn't cut a word that's only spaced differently" {
-  var editor = collating([spaced[0], spaced[1], spaced[2]])
+  var editor = collating(spaced)
   expect editor.listed(:wording) == ["never the less ] nevertheless (B) | never the lesse (C)"]
   editor.move(:next_note)
   expect editor.adopt(1) == :adopted and editor.shown() == spaced[1]
@@ -527,10 +524,9 @@ test "a third copy doesn't cut a word that's only spaced differently" {
 }
 
 test "its pair holds, whether it's made before or after that copy is loaded" {
-  sources = spaced.map(source => source[..])
-  var editor = collating(sources[..each(2, 3)])
+  var editor = collating(spaced[..each(2, 3)])
   expect editor.pair_next(1) is :paired(_)
-  edition = Edition(editor.edition.text, samples.witnesses(sources), editor.edition.spellings)
+  edition = Edition(editor.edition.text, samples.witnesses(spaced), editor.edition.spellings)
   expect samples.listed(edition, :accidentals) == ["never the less ] nevertheless (B)"]
   expect samples.listed(edition, :wording) == ["never the less ] never the lesse (C)"]
 }

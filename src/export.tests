@@ -35,7 +35,7 @@ test "a long note is wrapped" {
 }
 
 fn expect_rebuilt(text: Str, sources: [Text]) {
-  edition = samples.edition(text, sources.map(source => source[..]))
+  edition = samples.edition(text, sources)
   export = rebuild.read_export(format(edition)) else panic("it can't be read")
   for index, witness in edition.witnesses {
     expect export.rebuilt(siglum(index)).words == witness.prose.words
@@ -45,7 +45,7 @@ fn expect_rebuilt(text: Str, sources: [Text]) {
 }
 
 test "every copy is rebuilt from the export" (text: List<samples.Piece>, copies: samples.Copies) {
-  expect_rebuilt(samples.source(text), copies.map(pieces => samples.source(pieces)))
+  expect_rebuilt(samples.source(text), samples.sources(copies))
 }
 
 test "so is every scrap, even one that's a word of the text" (
@@ -54,7 +54,7 @@ test "so is every scrap, even one that's a word of the text" (
 ) {
   touching = each(" [missing]", "[missing] ")
   expect_rebuilt(
-    text.map(word => samples.spelling(word)).join(" "),
+    samples.phrase(text),
     copies.map(pieces => samples.source(pieces).replace(touching, "[missing]")),
   )
 }
@@ -125,9 +125,8 @@ test "a slip in any one sign or group of any export is noticed" (
   text: List<samples.Word>,
   copies: samples.Copies,
 ) {
-  sources = copies.map(pieces => samples.source(pieces))
-  wording = text.map(word => samples.spelling(word)).join(" ")
-  edition = samples.edition(wording, sources.map(source => source[..]))
+  wording = samples.phrase(text)
+  edition = samples.edition(wording, samples.sources(copies))
 
   // Each note is put on one row, and the key is left off, since it has the signs too.
   written = "{format(edition).cut_text("KEY").0}KEY".replace("\n{" ".repeat(margin + 1)}", "")
@@ -163,7 +162,7 @@ test "ACCIDENTALS follows NOTES, which is there even if it's empty" {
 }
 
 test "SPELLINGS has every pair, oldest first, even if no copy uses it" {
-  pairs: [Str; 3] = ["to day = today", "poore = poor", `= = \is`]
+  pairs: [Text; 3] = ["to day = today", "poore = poor", `= = \is`]
   spellings = "\n\nSPELLINGS\n\nto day = today\npoore = poor\n\\= = \\\\is\n\nCOPIES\n"
   expect document(samples.edition("poore", ["poore", "poor"], pairs))
     .contains("\nACCIDENTALS\n\n1     poore ] poor (B){spellings}")
@@ -193,13 +192,8 @@ test "NOTES alone gives each copy's wording and missing stretches, whatever is p
   copies: samples.Copies,
   pairings: Pairings,
 ) {
-  sources = copies.map(pieces => samples.source(pieces))
   pairs = pairings.map(pair => "{small(pair.0)} = {small(pair.1)}")
-  edition = samples.edition(
-    text.map(word => samples.spelling(word)).join(" "),
-    sources.map(source => source[..]),
-    pairs.map(pair => pair[..]),
-  )
+  edition = samples.edition(samples.phrase(text), samples.sources(copies), pairs)
   export = rebuild.read_export(document(edition)) else panic("it can't be read")
   alone = rebuild.Export { ..export, accidentals: [] }
   for index, witness in edition.witnesses {

@@ -1,6 +1,6 @@
 import ./samples { listed }
 
-fn collated(sources: [Str]) -> Edition { samples.edition(sources[0], sources) }
+fn collated(sources: [Text]) -> Edition { samples.edition(sources[0], sources) }
 
 test "capitals and punctuation are listed apart from wording" {
   edition = collated([
@@ -23,7 +23,7 @@ test "old letters and lone punctuation are accidental, and punctuation inside a 
 
 fn met_at(word: Str) -> Edition {
   sources = ["well", "Well,", "spring", "Spring"].map(place => "We met at the {place} at noon.")
-  samples.edition("We met at the {word} at noon.", sources.map(source => source[..]))
+  samples.edition("We met at the {word} at noon.", sources)
 }
 
 test "a note with both kinds is in both lists, and ed. stands once" {
@@ -60,7 +60,7 @@ test "a fragment is of wording, even if it's only punctuation" {
 
 test "a paired spelling is accidental throughout the edition" {
   text = "The poore walk far, and the Poore, we know, pay."
-  sources: [Str; 3] = [
+  sources: [Text; 3] = [
     text,
     "The poor walk far, and the poor we know, pay.",
     "The pore walk far, and the Poore, we know, pay.",

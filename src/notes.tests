@@ -3,15 +3,15 @@ import ./passages
 import ./samples
 import ./transcription { siglum }
 
-fn notes_for(text: [Text], sources: [Str]) -> List<Note> {
+fn notes_for(text: [Text], sources: [Text]) -> List<Note> {
   alignments = align.align_all(text, samples.witnesses(sources))
   collate(text, alignments, passages.ends(text, alignments))
 }
 
 // Returns each note as "lemma: reading=copies …", with ? after what's incomplete, and ! after
 // what's the editor's.
-fn summary(source: Str, sources: [Str]) -> List<Text> {
-  text = source.words().map(word => "{word}")
+fn summary(source: Str, sources: [Text]) -> List<Text> {
+  text = samples.split(source)
   notes_for(text, sources).map(note => {
     groups = note.groups.map(group => {
       doubt = if group.reading.is_incomplete { "?" } else { "" }
@@ -65,7 +65,7 @@ test "but not inside words that a copy only spaces differently" {
 }
 
 test "only wording that no copy has is the editor's" {
-  copies: [Str; 2] = ["we want bred now", "we wont bread now"]
+  copies: [Text; 2] = ["we want bred now", "we wont bread now"]
   expect summary("we want bread now", copies) == ["want: want=A, wont=B", "bread: bred=A, bread=B"]
   expect summary("we want cake now", copies)[1] == "cake!: bred=A, bread=B"
   expect summary("a new b", ["a b", "a b"]) == ["new!: =AB"]
@@ -82,8 +82,8 @@ test "no word that the copies lack goes unlabeled" (
   copies: samples.Copies,
 ) {
   text = wording.map(word => samples.spelling(word))
-  sources = copies.map(words => samples.source(words))
-  notes = notes_for(text, sources.map(source => source[..]))
+  sources = samples.sources(copies)
+  notes = notes_for(text, sources)
   for at, word in text {
     if sources.any(source => source.words().has(word)) { continue }
     expect notes.any(note => note.is_editors and note.start <= 2 * at + 1 < note.end)
@@ -178,7 +178,7 @@ fn Slip.applied(self, words: [Text], at: Size) -> Text {
 
 // The copies are given in any order. Only one note, on the slip, may have more than one group.
 fn expect_grouped(text: [Text], plain: Str, slipped: Str, order: u8) {
-  var sources: List<Str> = [plain, plain]
+  var sources: List<Text> = [plain, plain]
   sources.insert(order % 3, slipped)
   expect notes_for(text, sources).count(note => note.groups.size > 1) == 1
 }

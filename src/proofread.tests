@@ -21,7 +21,7 @@ const faultless = """
   """
 
 fn fault_in(document: Str) -> Fault? {
-  text = "The poor want cheap bread now and sweet water".words().map(word => "{word}")
+  text = samples.split("The poor want cheap bread now and sweet water")
   first_fault(document, text, samples.witnesses([
     "The poore want bread now daily and sweet water",
     "The poore folk want cheap bread now daily and water [missing]",
@@ -106,7 +106,7 @@ const two_lists = """
   """
 
 fn fault_in_lists(document: Str) -> Fault? {
-  text = "The poor want cheap bread now".words().map(word => "{word}")
+  text = samples.split("The poor want cheap bread now")
   first_fault(document, text, samples.witnesses([
     "The Poor want cheap bread now",
     "The rich want cheap, bread now !",

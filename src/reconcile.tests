@@ -3,15 +3,15 @@ import ./align
 import ./alignment { Alignment }
 import ./samples
 
-fn aligned(text: Str, sources: [Str]) -> List<Alignment> {
-  align.align_all(text.words().map(word => "{word}"), samples.witnesses(sources))
+fn aligned(text: Str, sources: [Text]) -> List<Alignment> {
+  align.align_all(samples.split(text), samples.witnesses(sources))
 }
 
 test "of two cuts, both copies get the one that keeps more of the text's words" {
   text = "us water, good clean water for our children and our cattle"
   moved = "us good clean water water, for our children and our cattle"
   varied = moved.replace("children", "sheep")
-  for alignment in aligned(text, each([moved[..], varied[..]], [varied[..], moved[..]])) {
+  for alignment in aligned(text, each([moved, varied], [varied, moved])) {
     expect alignment.words_in(9, 10) == ["water"]
   }
 }
@@ -52,7 +52,7 @@ test "no copy's gaps are moved, and identical copies stay so, whatever the other
   ancestor = jumbled(text, edit rng)
   for _ in 0..4 { sources.push(jumbled(ancestor, edit rng).join(" ")) }
 
-  together = aligned(text.join(" "), (sources + sources).map(source => source[..]))
+  together = aligned(text.join(" "), sources + sources)
   for index, source in sources {
     expect together[index].cuts == together[index + sources.size].cuts
     alone = aligned(text.join(" "), [source])[0]

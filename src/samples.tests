@@ -7,7 +7,7 @@ import ./prose { Prose }
 import ./spelling as spelled { Pair, Spellings }
 import ./transcription { Transcription }
 
-pub fn witnesses(sources: [Str]) -> List<Frozen<Transcription>> {
+pub fn witnesses(sources: [Text]) -> List<Frozen<Transcription>> {
   var parsed = List<Frozen<Transcription>>()
   for index, source in sources {
     parsed.push(Frozen.of(Transcription.parse("copy{index + 1}.txt", source)))
@@ -67,6 +67,8 @@ pub type Copies = List<List<Piece>> where 1 <= it.size <= 5
 
 pub fn spelling(word: Word) -> Text { ["to", "day", "today", "the", "The", "bread,"][word] }
 
+pub fn phrase(words: [Word]) -> Text { words.map(word => spelling(word)).join(" ") }
+
 pub fn source(pieces: [Piece]) -> Text {
   pieces
     .map(piece => match piece {
@@ -79,7 +81,9 @@ pub fn source(pieces: [Piece]) -> Text {
     .join(" ")
 }
 
-pub fn edition(text: Str, sources: [Str], pairs: [Str] = []) -> Edition {
+pub fn sources(copies: Copies) -> List<Text> { copies.map(pieces => source(pieces)) }
+
+pub fn edition(text: Str, sources: [Text], pairs: [Text] = []) -> Edition {
   Edition(Prose.parse(text), witnesses(sources), Frozen.of(spellings(pairs)))
 }
 
@@ -88,10 +92,10 @@ pub fn listed(from: Edition, listing: Listing) -> List<Text> {
   apparatus.entries(from, listing).map(entry => entry.parts.join(" "))
 }
 
-pub fn split(phrase: Str) -> List<Text> { phrase.words().map(word => "{word}") }
+pub fn split(text: Str) -> List<Text> { text.words().map(word => "{word}") }
 
 // Each pair is written as "poore = poor".
-pub fn spellings(pairs: [Str]) -> Spellings {
+pub fn spellings(pairs: [Text]) -> Spellings {
   Spellings(pairs.map(pair => {
     (ours, some(theirs)) = pair.cut_text(" = ") else panic("a pair has two sides")
     Pair { ours: split(ours), theirs: split(theirs) }

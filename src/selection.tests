@@ -1,7 +1,7 @@
 import ./samples
 
 // Returns the words of each printed note, with ! after what's the editor's.
-fn lemmas(text: Str, sources: [Str]) -> List<Text> {
+fn lemmas(text: Str, sources: [Text]) -> List<Text> {
   edition = samples.edition(text, sources)
   printed_notes(edition, :wording).map(note => {
     "{note.lemma(edition.text.words).join(" ")}{if note.is_editors { "!" } else { "" }}"

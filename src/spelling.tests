@@ -1,6 +1,6 @@
 import ./samples { split }
 
-fn is_same(ours: Str, theirs: Str, pairs: [Str] = []) -> Bool {
+fn is_same(ours: Str, theirs: Str, pairs: [Text] = []) -> Bool {
   spellings = samples.spellings(pairs)
   forward = spellings.is_same_wording(split(ours), split(theirs))
   expect forward == spellings.is_same_wording(split(theirs), split(ours))
@@ -56,7 +56,7 @@ test are_much_alike {
 }
 
 test "a pair holds in any part of a reading, with other accidentals" {
-  pairs: [Str; 3] = ["poore = poor", "to day = today", "vertue = virtue"]
+  pairs: [Text; 3] = ["poore = poor", "to day = today", "vertue = virtue"]
   expect is_same("The Poore, to — day; UERTUE", "the poor today virtue.", pairs)
   expect not is_same("the poore to day", "the poor tomorrow", pairs)
   expect not is_same("poore", "poor poor", pairs) and not is_same("poorely", "poorly", pairs)

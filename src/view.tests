@@ -168,7 +168,7 @@ fn disputed(copies: CopyCount, readings: CopyCount, is_editors: Bool) -> App {
   around = List.filled(15, "Amen.\n\n").join("")
   sources = List.filled_by(copies, index => "{around}we want loaf{index % readings}s\n\n{around}")
   text = if is_editors { sources[0].replace("loaf0s", "cake") } else { sources[0] }
-  App(Editor(samples.edition(text, sources.map(source => source[..]))))
+  App(Editor(samples.edition(text, sources)))
 }
 
 test "8 rows or more show all that's needed to edit, however many copies there are" (
@@ -319,7 +319,7 @@ test "any pair can be reached and removed on 8 rows" {
 
 test "a long list of pairs scrolls" (rows: Rows, presses: u8) {
   pairs = List.filled_by(100, index => "old{index} = new{index}")
-  var app = App(Editor(samples.edition("a", ["a"], pairs.map(pair => pair[..]))))
+  var app = App(Editor(samples.edition("a", ["a"], pairs)))
   (keys, index) = each(("j".repeat(presses), min(presses, 99)), ("Gk", 98), ("G\x1b[5~dg", 0))
   expect ui.highlighted_text(render(edit app, "S{keys}", (80, rows))).trim() == pairs[index]
 }
