@@ -1,5 +1,5 @@
 import ./notes
-import ./samples
+import ./samples { reading_in }
 
 fn taken(text: Str, source: Str) -> Text {
   edition = samples.edition(text, [source])
@@ -40,10 +40,6 @@ test "words that are added beside a gap neither lose a paragraph break nor doubl
     ("Amen.\n\nSo we say\n\n[missing] Finis", "Amen. / So we say / 1 2 3 4 Finis"),
   )
   expect taken("Amen.\n\n1 2 3 4 Finis", source) == expected
-}
-
-fn reading_in(note: notes.Note, index: Size) -> notes.Reading {
-  note.groups.first_where(group => group.copies.has(index))?.reading else panic("it's in a group")
 }
 
 // The slow model, which reads the notes as a person would: it puts in each of the copy's readings,

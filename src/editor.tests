@@ -1,16 +1,13 @@
 import random
-import ./apparatus
 import ./lists { Listing }
-import ./samples
+import ./samples { Slip, miscopied }
 
 fn editing(text: Str, sources: [Text]) -> Editor { Editor(samples.edition(text, sources)) }
 fn Editor.shown(self) -> Text { @edition.text.paragraphs().join(" / ") }
 fn Editor.listed(self, listing: Listing) -> List<Text> { samples.listed(@edition, listing) }
 fn Editor.version(self) -> (Prose, List<Text>) { (@edition.text, @pairs()) }
 
-fn Editor.pairs(self) -> List<Text> {
-  @edition.spellings.pairs.map(pair => apparatus.pair_row(pair))
-}
+fn Editor.pairs(self) -> List<Text> { samples.pair_rows(@edition) }
 
 test "adopting a reading changes the text, and its note" {
   var editor = editing("the colour red", ["the colour red", "the color red"])
@@ -121,36 +118,35 @@ test "every change can be undone and redone" (copies: samples.Copies, actions: A
   for version in versions[1..] { expect editor.redo() and editor.version() == version }
 }
 
-// Returns the words with about one in eight changed, dropped or added to.
-fn miscopied(words: [Text], seed: u64) -> Text {
+// About one word in eight is changed, dropped or added to.
+fn light_slips(count: Size, seed: u64) -> List<Slip> {
   var rng = random.new(seed)
-  words
-    .map(word => match rng.below(24) {
-      0 => ""
-      1 => "{word}e"
-      2 => "{word} the"
-      else => word
-    })
-    .join(" ")
+  List.filled_by(count, _ => match rng.below(24) {
+    0 => Slip.omitted
+    1 => Slip.respelled
+    2 => Slip.common_word_after
+    else => Slip.kept
+  })
 }
 
 fn expect_adoption_gives_copy(seed: u64) {
   original = samples.prose_words(40, seed)
-  (first, second, third) =
-    (miscopied(original, seed +% 1), miscopied(original, seed +% 2), miscopied(original, seed +% 3))
-  var editor = editing(first, [first, second, third])
+  sources = List.filled_by(3, index => {
+    miscopied(original, light_slips(original.size, seed +% u64(index + 1)))
+  })
+
+  var editor = collating(sources)
   for _ in 0..80 {
     text = editor.edition.text.words
     note = editor.edition.notes.first_where(note => {
       note.groups.any(group => group.copies.has(2) and not group.reading.supports(note.lemma(text)))
     }) else break
 
-    index = note.groups.find_where(group => group.copies.has(2)) else panic("it's in a group")
     editor.caret = caret.settled(editor.edition, note.start)
-    expect editor.adopt(index) == :adopted
+    expect editor.adopt(samples.group_of(note, 2)) == :adopted
   }
 
-  expect editor.edition.text.words == Prose.parse(third).words
+  expect editor.edition.text.words == samples.split(sources[2])
 }
 
 test "adopting all of one copy's readings gives that copy" (seed: u64) {
@@ -161,10 +157,7 @@ test "grouping a stray word with another copy's doesn't send adoption round in a
   expect_adoption_gives_copy(each(516375019678300635, 1019844))
 }
 
-// The text starts as the first copy, without its marks.
-fn collating(sources: [Text]) -> Editor {
-  editing(samples.witnesses(sources[..1])[0].prose.paragraphs().join("\n\n"), sources)
-}
+fn collating(sources: [Text]) -> Editor { Editor(samples.collated(sources)) }
 
 fn Editor.pair_next(edit self, index: Size) -> Pairing {
   @move(:next_note)
@@ -425,19 +418,7 @@ test "two spellings that are exchanged over four words are paired" {
 }
 
 type Between = Int where 0 <= it <= 5
-type Touch = kept | capitals | comma | respelled | dash
-
-fn touched(words: [Text], touches: [Touch]) -> Text {
-  List
-    .filled_by(words.size, at => match touches[at] {
-      :kept => words[at]
-      :capitals => words[at].upper_ascii()
-      :comma => "{words[at]},"
-      :respelled => "{words[at]}e"
-      :dash => "{words[at]} —"
-    })
-    .join(" ")
-}
+type Touch = Slip where it is :kept | :capitals | :comma | :respelled | :dash
 
 // B exchanges two words, and has other differences around them. C cuts the notes in any way.
 test "s pairs two words that a copy exchanges only if more than three stand between them" (
@@ -459,7 +440,7 @@ test "s pairs two words that a copy exchanges only if more than three stand betw
     third[at]
   })
 
-  sources = [touched(words, dashes), touched(exchanged, second), touched(words, others)]
+  sources = [miscopied(words, dashes), miscopied(exchanged, second), miscopied(words, others)]
 
   // A respelling of either word is set aside because it's paired.
   known = [near, far].map(at => "{words[at]} = {words[at]}e")
@@ -469,7 +450,7 @@ test "s pairs two words that a copy exchanges only if more than three stand betw
   for note in edition.notes {
     var editor = Editor(edition)
     editor.caret = caret.settled(edition, note.start)
-    _ = editor.pair(note.groups.find_where(group => group.copies.has(1)) else panic("B is in one"))
+    _ = editor.pair(samples.group_of(note, 1))
     if editor.edition.spellings.is_same_wording([words[near]], [words[far]]) { was_paired = true }
   }
 

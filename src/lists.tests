@@ -1,6 +1,4 @@
-import ./samples { listed }
-
-fn collated(sources: [Text]) -> Edition { samples.edition(sources[0], sources) }
+import ./samples { collated, listed }
 
 test "capitals and punctuation are listed apart from wording" {
   edition = collated([

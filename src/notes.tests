@@ -1,6 +1,6 @@
 import ./align
 import ./passages
-import ./samples
+import ./samples { Slip }
 import ./transcription { siglum }
 
 fn notes_for(text: [Text], sources: [Text]) -> List<Note> {
@@ -163,17 +163,10 @@ fn Move.versions(self) -> (List<Text>, List<Text>) {
   (text, text[..move_start] + text[middle..@end()] + text[move_start..middle] + text[@end()..])
 }
 
-type Slip = respelled | replaced | omitted | added
+const single_slips: List<Slip> = [:respelled, :replaced, :omitted, :added_before]
 
-fn Slip.applied(self, words: [Text], at: Size) -> Text {
-  written = match self {
-    :respelled => "{words[at]}e"
-    :replaced => "sheep"
-    :omitted => ""
-    :added => "sheep {words[at]}"
-  }
-
-  "{words[..at].join(" ")} {written} {words[at + 1..].join(" ")}"
+fn with_slip(words: [Text], at: Size, slip: Slip) -> Text {
+  samples.miscopied(words, List.filled(at, Slip.kept) + [slip])
 }
 
 // The copies are given in any order. Only one note, on the slip, may have more than one group.
@@ -192,8 +185,8 @@ test "copies that make one move are grouped, whatever one of them has nearby" (
 ) {
   (text, moved) = move.versions()
   for at in [move_start - 1 - distance, move.end() - 1 + distance] {
-    for slip in Slip.all {
-      expect_grouped(text, moved.join(" "), slip.applied(moved, at), order)
+    for slip in single_slips {
+      expect_grouped(text, moved.join(" "), with_slip(moved, at, slip), order)
     }
   }
 }
@@ -209,7 +202,7 @@ test "copies that make one move are grouped, whatever one has among the words th
   other = words[..start] + words[middle..end] + words[start..middle] + words[end..]
   (text, plain, passed_from) = each((words[..], other[..], start), (other[..], words[..], middle))
   at = passed_from + 1 + place % (end - middle - 2)
-  for slip in Slip.all {
-    expect_grouped(text, plain.join(" "), slip.applied(plain, at), order)
+  for slip in single_slips {
+    expect_grouped(text, plain.join(" "), with_slip(plain, at, slip), order)
   }
 }

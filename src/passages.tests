@@ -1,7 +1,6 @@
 import ./edition { Edition }
 import ./export
-import ./notes
-import ./samples
+import ./samples { Slip, reading_in }
 
 // These run together into one another, so the search has many ways to go wrong.
 const syllables: List<Text> = ["to", "day", "neuer", "the", "leſs", "a", "the"]
@@ -27,33 +26,27 @@ fn all_letters(words: [Text]) -> Text {
   words.join("").lower_ascii().replace("v", "u").replace("ſ", "s")
 }
 
-type Slip = kept | respelled | omitted | added | lost | gap | fragment | scrap
-
-// What another copy makes of the text, word by word.
-fn miscopied(text: Str, slips: [Slip]) -> Text {
-  words = samples.split(text)
-  List
-    .filled_by(words.size, at => match slips.get(at) else Slip.kept {
-      :kept => words[at]
-      :respelled => "{words[at]}e"
-      :omitted => ""
-      :added => "{words[at]} sheep"
-      :lost => "[missing]"
-      :gap => "{words[at]} [missing]"
-      :fragment => "{words[at]} sheep [missing]"
-      :scrap => "{words[at]}[missing]y"
-    })
-    .join(" ")
+// What another copy makes of one of the text's words. This isn't a Slip with a `where`, since Lists
+// of those are drawn with much less variety.
+table Damage | slip: Slip {
+  kept       | :kept
+  respelled  | :respelled
+  omitted    | :omitted
+  added      | :added_after
+  lost       | :lost
+  gap        | :gap
+  fragment   | :fragment
+  scrap      | :scrap
 }
 
-fn reading_of(note: notes.Note, index: Size) -> notes.Reading {
-  note.groups.first_where(group => group.copies.has(index))?.reading else panic("it's in a group")
+fn damaged(text: Str, damages: [Damage]) -> Text {
+  samples.miscopied(samples.split(text), damages.map(damage => damage.slip))
 }
 
 // In every note, the copy has just the letters that the text has.
 fn expect_only_spaced(edition: Edition, index: Size) {
   for note in edition.notes {
-    reading = reading_of(note, index)
+    reading = reading_in(note, index)
     if reading.is_missing() { continue }
     expect not reading.is_incomplete
     expect all_letters(reading.words) == all_letters(note.lemma(edition.text.words))
@@ -62,12 +55,11 @@ fn expect_only_spaced(edition: Edition, index: Size) {
 
 test "a copy that only spaces words differently has the text's letters in every note" (
   parts: Syllables,
-  third: List<Slip>,
-  fourth: List<Slip>,
+  third: List<Damage>,
+  fourth: List<Damage>,
 ) {
   (text, respaced) = spaced_two_ways(parts)
-  edition =
-    samples.edition(text, [text, respaced, miscopied(text, third), miscopied(respaced, fourth)])
+  edition = samples.edition(text, [text, respaced, damaged(text, third), damaged(respaced, fourth)])
   expect_only_spaced(edition, index: 1)
 
   // This panics if any copy can't be rebuilt, or a gap or an `ed.` is misplaced.
@@ -92,20 +84,20 @@ fn each_division() -> Division {
   }
 }
 
-type Neighbor = Slip where it is :kept | :respelled | :omitted | :added
+type Neighbor = Slip where it is :kept | :respelled | :omitted | :added_after
 
 test "spaced words share a note, whatever that copy and another have around them" (
   before: Neighbor,
   after: Neighbor,
-  third: [Slip; 5],
+  third: [Damage; 5],
 ) {
   division = each_division()
   text = "so pay {division.ours} much for it"
-  source = "so {miscopied("pay", [before])} {division.theirs} {miscopied("much", [after])} for it"
-  edition = samples.edition(text, [text, source, miscopied(text, [Slip.kept] + third)])
+  source = "so {before.applied("pay")} {division.theirs} {after.applied("much")} for it"
+  edition = samples.edition(text, [text, source, damaged(text, [Damage.kept] + third)])
   expect edition.notes.any(note => {
     note.lemma(edition.text.words).join(" ").contains(division.ours)
-      and reading_of(note, 1).words.join(" ").contains(division.theirs)
+      and reading_in(note, 1).words.join(" ").contains(division.theirs)
   })
 }
 

@@ -1,8 +1,9 @@
-// Texts for the other tests.
+// Texts, copies and editions for the other tests, and ways to read an edition back.
 import random
 import ./apparatus
 import ./edition { Edition }
 import ./lists { Listing }
+import ./notes { Note, Reading }
 import ./prose { Prose }
 import ./spelling as spelled { Pair, Spellings }
 import ./transcription { Transcription }
@@ -37,6 +38,45 @@ pub fn rare_words(count: Size, seed: u64) -> List<Text> {
   }
 
   words
+}
+
+// What a copy may make of one word.
+pub type Slip =
+  | kept
+  | capitals
+  | comma
+  | dash
+  | respelled
+  | replaced
+  | omitted
+  | added_before
+  | added_after
+  | common_word_after
+  | lost
+  | gap
+  | fragment
+  | scrap
+
+pub table Slip.applied(self, word: Str) -> Text {
+  :kept              | _ => word
+  :capitals          | _ => word.upper_ascii()
+  :comma             | _ => "{word},"
+  :dash              | _ => "{word} —"
+  :respelled         | _ => "{word}e"
+  :replaced          | _ => "sheep"
+  :omitted           | _ => ""
+  :added_before      | _ => "sheep {word}"
+  :added_after       | _ => "{word} sheep"
+  :common_word_after | _ => "{word} the"
+  :lost              | _ => "[missing]"
+  :gap               | _ => "{word} [missing]"
+  :fragment          | _ => "{word} sheep [missing]"
+  :scrap             | _ => "{word}[missing]y"
+}
+
+// Makes each slip in the word at its position. Any words after the last slip are kept.
+pub fn miscopied(words: [Text], slips: [Slip]) -> Text {
+  List.filled_by(words.size, at => (slips.get(at) else Slip.kept).applied(words[at])).join(" ")
 }
 
 // Returns the words with some changed, added or run together, and some stretches omitted or lost.
@@ -85,6 +125,23 @@ pub fn sources(copies: Copies) -> List<Text> { copies.map(pieces => source(piece
 
 pub fn edition(text: Str, sources: [Text], pairs: [Text] = []) -> Edition {
   Edition(Prose.parse(text), witnesses(sources), Frozen.of(spellings(pairs)))
+}
+
+// An edition as the program starts it, with the first copy's words for its text.
+pub fn collated(sources: [Text]) -> Edition {
+  copies = witnesses(sources)
+  Edition(copies[0].prose, copies, Frozen.of(Spellings([])))
+}
+
+// The position of the note's group that has the copy with this index.
+pub fn group_of(note: Note, index: Size) -> Size {
+  note.groups.find_where(group => group.copies.has(index)) else panic("each copy is in a group")
+}
+
+pub fn reading_in(note: Note, index: Size) -> Reading { note.groups[group_of(note, index)].reading }
+
+pub fn pair_rows(from: Edition) -> List<Text> {
+  from.spellings.pairs.map(pair => apparatus.pair_row(pair))
 }
 
 // The entries of one list, without their line numbers.

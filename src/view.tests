@@ -1,8 +1,7 @@
 // A Session runs the view with no terminal.
-import ./apparatus
 import ./edition { Edition }
 import ./editor { Editor }
-import ./samples
+import ./samples { pair_rows }
 import ./spelling { Spellings }
 import ./transcription { Transcription }
 
@@ -277,7 +276,8 @@ test "s says that the sample's “freely had.” only changes places" {
   var app = sample_edition()
   screen = render(edit app, "/had freely\r\ts").text()
   expect screen.contains("The words only change places") and screen.contains("Saved")
-  expect screen.contains("had freely. ] freely had. (B)") and app.pair_rows().is_empty()
+  expect screen.contains("had freely. ] freely had. (B)")
+    and pair_rows(app.editor.edition).is_empty()
 }
 
 // Pairs B's readings at four of the sample's words.
@@ -300,10 +300,6 @@ test "the sample's spellings leave six notes as they were" {
   expect others.size == 6 and samples.listed(app.editor.edition, :wording) == others
 }
 
-fn App.pair_rows(self) -> List<Text> {
-  @editor.edition.spellings.pairs.map(pair => apparatus.pair_row(pair))
-}
-
 test "any pair can be reached and removed on 8 rows" {
   (index, down) = (each(0..4), each("j", "\x1b[B", "\t"))
   var app = sample_edition()
@@ -311,10 +307,10 @@ test "any pair can be reached and removed on 8 rows" {
   listing = render(edit app, "{sample_pairings}S{down.repeat(index)}", (80, 8))
   expect ui.highlighted_text(listing).trim() == sample_pairs[index]
   expect not render(edit app, "d", (80, 8)).text().contains(sample_pairs[index])
-  expect app.pair_rows() == sample_pairs[..index] + sample_pairs[index + 1..]
+  expect pair_rows(app.editor.edition) == sample_pairs[..index] + sample_pairs[index + 1..]
   expect render(edit app, "\x1b", (80, 8)).text().contains("Readings at the caret")
   _ = render(edit app, "u")
-  expect app.pair_rows() == sample_pairs and app.editor.edition.text == text
+  expect pair_rows(app.editor.edition) == sample_pairs and app.editor.edition.text == text
 }
 
 test "a long list of pairs scrolls" (rows: Rows, presses: u8) {
@@ -372,7 +368,8 @@ test "the sample's base is changed from the end of the text, and keeps its pair"
     and ui.highlighted_text(screen).lines()[0] == "A"
   expect screen.text().contains("to college.txt.")
   edition = app.editor.edition
-  expect edition.text == edition.witnesses[1].prose and app.pair_rows() == ["yeares = years"]
+  expect edition.text == edition.witnesses[1].prose
+    and pair_rows(app.editor.edition) == ["yeares = years"]
   notes = samples.listed(edition, :wording)
   expect notes.has("great ] om. (A,C)") and notes.has("ask ] aske (A)")
   expect samples.listed(edition, :accidentals) == ["years ] yeares (A)"]
