@@ -1,19 +1,14 @@
 import random
-import ./lists { Listing }
-import ./samples { Slip, miscopied }
+import ./editors { collating, editing, in_accidentals, in_notes, pair_next, shown }
+import ./samples { Slip, miscopied, pair_rows }
 
-fn editing(text: Str, sources: [Text]) -> Editor { Editor(samples.edition(text, sources)) }
-fn Editor.shown(self) -> Text { @edition.text.paragraphs().join(" / ") }
-fn Editor.listed(self, listing: Listing) -> List<Text> { samples.listed(@edition, listing) }
-fn Editor.version(self) -> (Prose, List<Text>) { (@edition.text, @pairs()) }
-
-fn Editor.pairs(self) -> List<Text> { samples.pair_rows(@edition) }
+fn Editor.version(self) -> (Prose, List<Text>) { (@edition.text, pair_rows(@edition)) }
 
 test "adopting a reading changes the text, and its note" {
   var editor = editing("the colour red", ["the colour red", "the color red"])
   editor.move(:next_note)
   expect editor.adopt(0) == :already_in_text and editor.adopt(2) == :no_such_reading
-  expect editor.adopt(1) == :adopted and editor.shown() == "the color red"
+  expect editor.adopt(1) == :adopted and shown(editor) == "the color red"
   expect editor.alternatives().lemma(editor.edition.text.words).join(" ") == "color"
   expect not editor.alternatives().is_editors
 }
@@ -21,28 +16,28 @@ test "adopting a reading changes the text, and its note" {
 test "an omission can be adopted, but a missing page can't" {
   var editor = editing("a b c d", ["a b c d", "a [missing] d", "a d"])
   editor.move(:next_note)
-  expect editor.adopt(1) == :is_missing and editor.shown() == "a b c d"
-  expect editor.adopt(2) == :adopted and editor.shown() == "a d" and editor.word() == ""
-  expect editor.adopt(0) == :adopted and editor.shown() == "a b c d"
+  expect editor.adopt(1) == :is_missing and shown(editor) == "a b c d"
+  expect editor.adopt(2) == :adopted and shown(editor) == "a d" and editor.word() == ""
+  expect editor.adopt(0) == :adopted and shown(editor) == "a b c d"
 }
 
 test "an adopted page keeps its paragraphs" {
   var editor = editing("a\n\nz", ["a [missing]\n\nz", "a\n\nb c\n\nd z"])
   editor.move(:next_note)
-  expect editor.adopt(1) == :adopted and editor.shown() == "a / b c / d z"
+  expect editor.adopt(1) == :adopted and shown(editor) == "a / b c / d z"
 }
 
 test "an adopted title stays apart from the text" {
   var editor = editing("a b", ["a b", "Title\n\na b"])
-  expect editor.adopt(1) == :adopted and editor.shown() == "Title / a b"
+  expect editor.adopt(1) == :adopted and shown(editor) == "Title / a b"
 }
 
 test "a correction is the editor's unless a copy has it" {
   var editor = editing("peas now", ["peas now", "pease now"])
   editor.enter("peace", :instead)
-  expect editor.shown() == "peace now" and editor.alternatives().is_editors
+  expect shown(editor) == "peace now" and editor.alternatives().is_editors
   editor.enter(" pease ", :instead)
-  expect editor.shown() == "pease now" and not editor.alternatives().is_editors
+  expect shown(editor) == "pease now" and not editor.alternatives().is_editors
 }
 
 test "typed words stay in the caret's paragraph" {
@@ -56,7 +51,7 @@ test "typed words stay in the caret's paragraph" {
   var editor = editing("a\n\nb\n\nc", ["a b c"])
   editor.move(:right)
   editor.enter(typed, placement)
-  expect editor.shown() == expected
+  expect shown(editor) == expected
 }
 
 test "a paragraph is split and joined" {
@@ -65,9 +60,9 @@ test "a paragraph is split and joined" {
   expect not editor.undo()
   editor.move(:right)
   editor.toggle_paragraph()
-  expect editor.shown() == "a / b c" and editor.word() == "b"
+  expect shown(editor) == "a / b c" and editor.word() == "b"
   editor.toggle_paragraph()
-  expect editor.shown() == "a b c"
+  expect shown(editor) == "a b c"
 }
 
 test "a new change ends what can be redone" {
@@ -75,7 +70,7 @@ test "a new change ends what can be redone" {
   editor.enter("b", :instead)
   expect editor.undo()
   editor.enter("c", :instead)
-  expect not editor.redo() and editor.shown() == "c"
+  expect not editor.redo() and shown(editor) == "c"
 }
 
 type Choice = Int where 0 <= it <= 3
@@ -103,7 +98,7 @@ test "every change can be undone and redone" (copies: samples.Copies, actions: A
       :enter(words, placement) => editor.enter(samples.phrase(words), placement)
       :paragraph => editor.toggle_paragraph()
       :pair(index) => _ = editor.pair(index % editor.alternatives().groups.size)
-      :remove_pair(index) => if index < editor.pairs().size { editor.remove_pair(index) }
+      :remove_pair(index) => if index < pair_rows(editor.edition).size { editor.remove_pair(index) }
       :change_base(index) => _ = editor.change_base(index % copies.size)
     }
 
@@ -157,26 +152,19 @@ test "grouping a stray word with another copy's doesn't send adoption round in a
   expect_adoption_gives_copy(each(516375019678300635, 1019844))
 }
 
-fn collating(sources: [Text]) -> Editor { Editor(samples.collated(sources)) }
-
-fn Editor.pair_next(edit self, index: Size) -> Pairing {
-  @move(:next_note)
-  @pair(index)
-}
-
 test "pairs chain, and a removed one comes back in its place" {
   var editor = collating([
     "The poore man and the poor dog and also the pore cat.",
     "The poor man and the pore dog and also the poore cat.",
   ])
-  expect editor.pair_next(1) is :paired(_) and editor.pair_next(1) is :paired(_)
-  expect editor.listed(:wording).is_empty() and editor.listed(:accidentals).size == 3
-  expect editor.pair_next(1) == :already_accidental
+  expect pair_next(edit editor, 1) is :paired(_) and pair_next(edit editor, 1) is :paired(_)
+  expect in_notes(editor).is_empty() and in_accidentals(editor).size == 3
+  expect pair_next(edit editor, 1) == :already_accidental
 
   editor.remove_pair(0)
-  expect editor.listed(:wording) == ["poore ] poor (B)", "pore ] poore (B)"]
-  expect editor.listed(:accidentals) == ["poor ] pore (B)"]
-  expect editor.undo() and editor.pairs() == ["poore = poor", "poor = pore"]
+  expect in_notes(editor) == ["poore ] poor (B)", "pore ] poore (B)"]
+  expect in_accidentals(editor) == ["poor ] pore (B)"]
+  expect editor.undo() and pair_rows(editor.edition) == ["poore = poor", "poor = pore"]
   expect editor.word() == "pore"
 }
 
@@ -186,13 +174,14 @@ test "a phrase is paired word by word, in one step" {
     "The poor old man and the ould dog walk home.",
     "The poore olde man and the old dog walk slowly home.",
   ])
-  expect editor.pair_next(1) is :paired(_) and editor.pairs() == ["poore = poor", "olde = old"]
-  expect editor.listed(:wording) == ["olde #2 ] ould (B)", "walk ^ ] slowly (C)"]
-  expect editor.listed(:accidentals) == ["poore olde ] poor old (B)", "olde #2 ] old (C)"]
+  expect pair_next(edit editor, 1) is :paired(_)
+    and pair_rows(editor.edition) == ["poore = poor", "olde = old"]
+  expect in_notes(editor) == ["olde #2 ] ould (B)", "walk ^ ] slowly (C)"]
+  expect in_accidentals(editor) == ["poore olde ] poor old (B)", "olde #2 ] old (C)"]
 
   editor.move(:next_note)
-  expect editor.pair_next(1) == :is_addition
-  expect editor.undo() and editor.pairs().is_empty() and not editor.undo()
+  expect pair_next(edit editor, 1) == :is_addition
+  expect editor.undo() and pair_rows(editor.edition).is_empty() and not editor.undo()
 }
 
 test "only what still differs in wording is paired, in small letters and without punctuation" {
@@ -205,8 +194,9 @@ test "only what still differs in wording is paired, in small letters and without
     ("“Heav'n”", "heaven", "heav'n = heaven"),
   )
   var editor = collating(["we say {ours} and go", "we say {theirs} and go"])
-  expect editor.pair_next(1) is :paired(_) and editor.pairs().join("; ") == expected
-  expect editor.listed(:wording).is_empty()
+  expect pair_next(edit editor, 1) is :paired(_)
+    and pair_rows(editor.edition).join("; ") == expected
+  expect in_notes(editor).is_empty()
 }
 
 test "what isn't another spelling can't be paired" {
@@ -224,7 +214,9 @@ test "what isn't another spelling can't be paired" {
   var editor = collating(["we say {ours} and go", "we say {theirs} and go"])
   editor.move(:right)
   editor.move(:right)
-  expect editor.pair(index) == expected and editor.pairs().is_empty() and not editor.undo()
+  expect editor.pair(index) == expected
+    and pair_rows(editor.edition).is_empty()
+    and not editor.undo()
 }
 
 test "words that only change places aren't paired" {
@@ -232,8 +224,10 @@ test "words that only change places aren't paired" {
     "Their fathers had freely. The poore walk.",
     "Their fathers Freely had. The poor walk.",
   ])
-  expect editor.pair_next(1) == :is_reordering and editor.pairs().is_empty() and not editor.undo()
-  expect editor.listed(:wording) == ["had freely. ] Freely had. (B)", "poore ] poor (B)"]
+  expect pair_next(edit editor, 1) == :is_reordering
+    and pair_rows(editor.edition).is_empty()
+    and not editor.undo()
+  expect in_notes(editor) == ["had freely. ] Freely had. (B)", "poore ] poor (B)"]
 }
 
 test "nor are paired spellings that change places" {
@@ -241,15 +235,17 @@ test "nor are paired spellings that change places" {
     "The poore walk and the olde sit, but the poore olde man stands.",
     "The poor walk and the old sit, but the old poor man stands.",
   ])
-  expect editor.pair_next(1) is :paired(_) and editor.pair_next(1) is :paired(_)
-  expect editor.pair_next(1) == :is_reordering and editor.pairs() == ["poore = poor", "olde = old"]
-  expect editor.listed(:wording) == ["poore olde ] old poor (B)"]
+  expect pair_next(edit editor, 1) is :paired(_) and pair_next(edit editor, 1) is :paired(_)
+  expect pair_next(edit editor, 1) == :is_reordering
+    and pair_rows(editor.edition) == ["poore = poor", "olde = old"]
+  expect in_notes(editor) == ["poore olde ] old poor (B)"]
 }
 
 test "a pair that was made of words that change places stays" {
   sources: [Text; 2] = ["they had freely", "they freely had"]
   var editor = Editor(samples.edition(sources[0], sources, ["had = freely"]))
-  expect editor.pair_next(1) == :already_accidental and editor.pairs() == ["had = freely"]
+  expect pair_next(edit editor, 1) == :already_accidental
+    and pair_rows(editor.edition) == ["had = freely"]
 }
 
 test "a paired reading is accidental from then on" (copies: samples.Copies, choices: Choices) {
@@ -275,33 +271,33 @@ test "a new base gives its text and its notes, in one step" {
   a = "The poore walk to the Well, and pay a penny for it."
   (b, c) = ("The poor walk to the well and pay a shilling.", a.replace("poore", "poore folk"))
   var editor = collating([a, b, c])
-  expect editor.change_base(1) and editor.shown() == b
-  expect editor.listed(:wording)
+  expect editor.change_base(1) and shown(editor) == b
+  expect in_notes(editor)
     == ["poor ] poore (A,C)", "poor ^ ] folk (C)", "shilling. ] penny for it. (A,C)"]
-  expect editor.listed(:accidentals) == ["well ] Well, (A,C)"]
+  expect in_accidentals(editor) == ["well ] Well, (A,C)"]
 
-  expect editor.change_base(2) and editor.shown() == c
-  expect editor.listed(:wording)
+  expect editor.change_base(2) and shown(editor) == c
+  expect in_notes(editor)
     == ["poore ] poor (B)", "folk ] om. (A,B)", "penny for it. ] shilling. (B)"]
-  expect editor.listed(:accidentals) == ["Well, ] well (B)"]
-  expect editor.undo() and editor.shown() == b
-  expect editor.undo() and editor.shown() == a and not editor.undo()
+  expect in_accidentals(editor) == ["Well, ] well (B)"]
+  expect editor.undo() and shown(editor) == b
+  expect editor.undo() and shown(editor) == a and not editor.undo()
 }
 
 test "a correction gives way to the base, and comes back" {
   var editor = collating(["We met at the well at noon.", "We met at the spring at noon."])
   editor.move(:next_note)
   editor.enter("pump", :instead)
-  expect editor.change_base(0) and editor.shown() == "We met at the well at noon."
-  expect editor.listed(:wording) == ["well ] spring (B)"]
-  expect editor.undo() and editor.listed(:wording) == ["pump ] ed. | well (A) | spring (B)"]
+  expect editor.change_base(0) and shown(editor) == "We met at the well at noon."
+  expect in_notes(editor) == ["well ] spring (B)"]
+  expect editor.undo() and in_notes(editor) == ["pump ] ed. | well (A) | spring (B)"]
 }
 
 test "a correction stays where the base is missing" {
   var editor = collating(["We met at the well at noon.", "They met [missing] noon."])
   expect editor.find("well")
   editor.enter("pump", :instead)
-  expect editor.change_base(1) and editor.shown() == "They met at the pump at noon."
+  expect editor.change_base(1) and shown(editor) == "They met at the pump at noon."
 }
 
 test "a base that differs only in its paragraphs is a change" {
@@ -309,9 +305,9 @@ test "a base that differs only in its paragraphs is a change" {
     "Shut the gate.\n\nLock the well. Go home.",
     "Shut the gate. Lock the well.\n\nGo home.",
   ])
-  expect editor.change_base(1) and editor.shown() == "Shut the gate. Lock the well. / Go home."
-  expect editor.listed(:wording).is_empty() and editor.listed(:accidentals).is_empty()
-  expect editor.undo() and editor.shown() == "Shut the gate. / Lock the well. Go home."
+  expect editor.change_base(1) and shown(editor) == "Shut the gate. Lock the well. / Go home."
+  expect in_notes(editor).is_empty() and in_accidentals(editor).is_empty()
+  expect editor.undo() and shown(editor) == "Shut the gate. / Lock the well. Go home."
 }
 
 test "a base that changes nothing leaves the caret and the history" {
@@ -362,22 +358,22 @@ test "where two copies are damaged together, a new base keeps the words that sur
     "Neighbours, [missing] yeares since the well was shut up.",
     "Neighbours, it is now seven [missing] the well was shut up.",
   ])
-  expect editor.listed(:wording) == [
+  expect in_notes(editor) == [
     "Neighbours, ^ ] ed. | [missing] (A) | it is now seven frag. (B)",
     "yeares since ] [missing] (B)",
   ]
   expect editor.change_base(1)
-  expect editor.shown() == "Neighbours, it is now seven yeares since the well was shut up."
+  expect shown(editor) == "Neighbours, it is now seven yeares since the well was shut up."
 }
 
 test "a respelling beside a gap is a variant, but an unlike word there is a fragment" {
   a = "The poore walk two miles to the river."
-  expect collating([a, "The poor [missing] to the river."]).listed(:wording)
+  expect in_notes(collating([a, "The poor [missing] to the river."]))
     == ["poore ] poor (B)", "walk two miles ] [missing] (B)"]
 
   var editor = collating([a, "The poore ride [missing] to the river."])
-  expect editor.listed(:wording) == ["poore ^ ] ride frag. (B)", "walk two miles ] [missing] (B)"]
-  expect editor.change_base(1) and editor.shown() == "The poore ride walk two miles to the river."
+  expect in_notes(editor) == ["poore ^ ] ride frag. (B)", "walk two miles ] [missing] (B)"]
+  expect editor.change_base(1) and shown(editor) == "The poore ride walk two miles to the river."
 }
 
 const river = "They walk to the river, or pay a penny."
@@ -390,13 +386,13 @@ test "a scrap is a fragment, which is neither paired nor taken from a new base" 
     (`"[missing]"`, `the ^ ] " frag. (B); river, ] [missing] (B); river, ^ ] " frag. (B)`),
   )
   var editor = collating([river, river.replace("river,", damaged)])
-  expect editor.listed(:wording).join("; ") == notes
-  expect editor.pair_next(1) == :is_fragment
-  expect not editor.change_base(1) and editor.shown() == river
+  expect in_notes(editor).join("; ") == notes
+  expect pair_next(edit editor, 1) == :is_fragment
+  expect not editor.change_base(1) and shown(editor) == river
 }
 
 test "a scrap that the text has exactly is no fragment" {
-  expect collating([river, "They walk to the river,[missing] a penny."]).listed(:wording)
+  expect in_notes(collating([river, "They walk to the river,[missing] a penny."]))
     == ["or pay ] [missing] (B)"]
 }
 
@@ -408,13 +404,15 @@ test "words that change places aren't paired, however their notes are cut" {
     "They bee glad of it, be there. / They be glad of it, bee there.",
   )
   var editor = collating(copies.split_text(" / ").map(source => "{source}"))
-  expect editor.pair_next(1) == :is_reordering and editor.pairs().is_empty() and not editor.undo()
+  expect pair_next(edit editor, 1) == :is_reordering
+    and pair_rows(editor.edition).is_empty()
+    and not editor.undo()
 }
 
 test "two spellings that are exchanged over four words are paired" {
   var editor =
     collating(["They bee glad of it, and be there.", "They be glad of it, and bee there."])
-  expect editor.pair_next(1) is :paired(_) and editor.pairs() == ["bee = be"]
+  expect pair_next(edit editor, 1) is :paired(_) and pair_rows(editor.edition) == ["bee = be"]
 }
 
 type Between = Int where 0 <= it <= 5
@@ -465,7 +463,7 @@ test "s pairs two words that a copy exchanges only if more than three stand betw
 test "an exchange is refused at any distance, if that's all that its note has" {
   var editor =
     collating(["All dogs and the great old cats go.", "All cats And The Great Old dogs go."])
-  expect editor.pair_next(1) == :is_reordering
+  expect pair_next(edit editor, 1) == :is_reordering
 }
 
 test "a word isn't taken to change places with one that stays where it is" {
@@ -475,7 +473,7 @@ test "a word isn't taken to change places with one that stays where it is" {
     ("They bee glad, be there.", "They be glad, are there."),
   )
   var editor = collating([ours, theirs])
-  expect editor.pair_next(1) is :paired(_) and editor.pairs() == ["bee = be"]
+  expect pair_next(edit editor, 1) is :paired(_) and pair_rows(editor.edition) == ["bee = be"]
 }
 
 test "an exchange is refused in any copy of the group, and with a word added or run together" {
@@ -487,7 +485,7 @@ test "an exchange is refused in any copy of the group, and with a word added or 
     "We to day had freely of it. / We today freely had of it.",
   )
   var editor = collating(copies.split_text(" / ").map(source => "{source}"))
-  expect editor.pair_next(1) == :is_reordering
+  expect pair_next(edit editor, 1) == :is_reordering
 }
 
 const spaced: List<Text> = [
@@ -498,15 +496,15 @@ const spaced: List<Text> = [
 
 test "a third copy doesn't cut a word that's only spaced differently" {
   var editor = collating(spaced)
-  expect editor.listed(:wording) == ["never the less ] nevertheless (B) | never the lesse (C)"]
+  expect in_notes(editor) == ["never the less ] nevertheless (B) | never the lesse (C)"]
   editor.move(:next_note)
-  expect editor.adopt(1) == :adopted and editor.shown() == spaced[1]
-  expect editor.listed(:wording) == ["nevertheless ] never the less (A) | never the lesse (C)"]
+  expect editor.adopt(1) == :adopted and shown(editor) == spaced[1]
+  expect in_notes(editor) == ["nevertheless ] never the less (A) | never the lesse (C)"]
 }
 
 test "its pair holds, whether it's made before or after that copy is loaded" {
   var editor = collating(spaced[..each(2, 3)])
-  expect editor.pair_next(1) is :paired(_)
+  expect pair_next(edit editor, 1) is :paired(_)
   edition = Edition(editor.edition.text, samples.witnesses(spaced), editor.edition.spellings)
   expect samples.listed(edition, :accidentals) == ["never the less ] nevertheless (B)"]
   expect samples.listed(edition, :wording) == ["never the less ] never the lesse (C)"]
@@ -518,14 +516,14 @@ test "nor does an old letter in it" {
     "It is shut forever to us.",
     "It is shut for ever to us.",
   ])
-  expect editor.listed(:wording) == ["for euer ] forever (B)"]
-  expect editor.listed(:accidentals) == ["for euer ] for ever (C)"]
+  expect in_notes(editor) == ["for euer ] forever (B)"]
+  expect in_accidentals(editor) == ["for euer ] for ever (C)"]
 }
 
 test "adopting a fragment of spaced words keeps those that its copy has lost" {
   var editor = collating([spaced[0], spaced[1], "We pay neuer [missing] a penny."])
   editor.move(:next_note)
-  expect editor.adopt(2) == :adopted and editor.shown() == "We pay neuer the less a penny."
+  expect editor.adopt(2) == :adopted and shown(editor) == "We pay neuer the less a penny."
 
   editor = collating([spaced[0], spaced[1], "We pay never [missing] a penny."])
   editor.move(:next_note)
@@ -542,14 +540,14 @@ test "an adopted reading has the copy's paragraphs, if both have a break there" 
   )
   var editor = collating([with_breaks(ours), with_breaks(theirs)])
   editor.move(:next_note)
-  expect editor.adopt(1) == :adopted and editor.shown() == theirs
-  expect editor.undo() and editor.shown() == ours
+  expect editor.adopt(1) == :adopted and shown(editor) == theirs
+  expect editor.undo() and shown(editor) == ours
 }
 
 test "the text keeps its break if the copy has none there" {
   var editor = collating(["Shut the gate.\n\nGo home.", "Shut the gate. Goe home."])
   editor.move(:next_note)
-  expect editor.adopt(1) == :adopted and editor.shown() == "Shut the gate. / Goe home."
+  expect editor.adopt(1) == :adopted and shown(editor) == "Shut the gate. / Goe home."
 }
 
 // Whether there's a break before each of some words, and after the last.
@@ -579,13 +577,13 @@ test "any reading takes its first copy's breaks if both have one, and else the t
     expected[last] = our_last or (last == 0 and our_first)
   }
 
-  expect editor.shown() == paragraphed("new", expected)
-  expect editor.undo() and editor.shown() == text
+  expect shown(editor) == paragraphed("new", expected)
+  expect editor.undo() and shown(editor) == text
 }
 
 test "a break that editing has left at the text's end isn't one" {
   var editor = editing("we say so\n\nFinis", ["we say\n\nno"])
   editor.move(:text_end)
   editor.enter("", :instead)
-  expect editor.adopt(0) == :adopted and editor.shown() == "we say no"
+  expect editor.adopt(0) == :adopted and shown(editor) == "we say no"
 }
