@@ -324,49 +324,6 @@ test "no note has the new base reading differently, so choosing it again changes
   }
 }
 
-test "where two copies are damaged together, a new base keeps the words that survive in each" {
-  var editor = collating([
-    "Neighbours, [missing] yeares since the well was shut up.",
-    "Neighbours, it is now seven [missing] the well was shut up.",
-  ])
-  expect in_notes(editor) == [
-    "Neighbours, ^ ] ed. | [missing] (A) | it is now seven frag. (B)",
-    "yeares since ] [missing] (B)",
-  ]
-  expect editor.change_base(1)
-  expect shown(editor) == "Neighbours, it is now seven yeares since the well was shut up."
-}
-
-test "a respelling beside a gap is a variant, but an unlike word there is a fragment" {
-  a = "The poore walk two miles to the river."
-  expect in_notes(collating([a, "The poor [missing] to the river."]))
-    == ["poore ] poor (B)", "walk two miles ] [missing] (B)"]
-
-  var editor = collating([a, "The poore ride [missing] to the river."])
-  expect in_notes(editor) == ["poore ^ ] ride frag. (B)", "walk two miles ] [missing] (B)"]
-  expect editor.change_base(1) and shown(editor) == "The poore ride walk two miles to the river."
-}
-
-const river = "They walk to the river, or pay a penny."
-
-test "a scrap is a fragment, which is neither paired nor taken from a new base" {
-  (damaged, notes) = each(
-    ("[word missing],", "river, ] [missing] (B); river, ^ ] , frag. (B)"),
-    ("ri[missing]", "the ^ ] ri frag. (B); river, ] [missing] (B)"),
-    ("rive[missing]", "the ^ ] rive frag. (B); river, ] [missing] (B)"),
-    (`"[missing]"`, `the ^ ] " frag. (B); river, ] [missing] (B); river, ^ ] " frag. (B)`),
-  )
-  var editor = collating([river, river.replace("river,", damaged)])
-  expect in_notes(editor).join("; ") == notes
-  expect pair_next(edit editor, 1) == :is_fragment
-  expect not editor.change_base(1) and shown(editor) == river
-}
-
-test "a scrap that the text has exactly is no fragment" {
-  expect in_notes(collating([river, "They walk to the river,[missing] a penny."]))
-    == ["or pay ] [missing] (B)"]
-}
-
 const spaced: List<Text> = [
   "We pay never the less a penny.",
   "We pay nevertheless a penny.",

@@ -40,6 +40,15 @@ pub fn rare_words(count: Size, seed: u64) -> List<Text> {
   words
 }
 
+// No two of these are much alike, though some look so to the search, which only compares hashes.
+const unlike_words: List<Text> = ["the", "pail", "man", "seven", "drink", "common", "in", "to"]
+
+pub fn unlike(picks: [u8]) -> List<Text> {
+  picks.map(pick => unlike_words[pick % unlike_words.size])
+}
+
+pub type Picks = List<u8> where it.size <= 6
+
 // What a copy may make of one word.
 pub type Slip =
   | kept
