@@ -324,48 +324,6 @@ test "no note has the new base reading differently, so choosing it again changes
   }
 }
 
-const spaced: List<Text> = [
-  "We pay never the less a penny.",
-  "We pay nevertheless a penny.",
-  "We pay never the lesse a penny.",
-]
-
-test "a third copy doesn't cut a word that's only spaced differently" {
-  var editor = collating(spaced)
-  expect in_notes(editor) == ["never the less ] nevertheless (B) | never the lesse (C)"]
-  editor.move(:next_note)
-  expect editor.adopt(1) == :adopted and shown(editor) == spaced[1]
-  expect in_notes(editor) == ["nevertheless ] never the less (A) | never the lesse (C)"]
-}
-
-test "its pair holds, whether it's made before or after that copy is loaded" {
-  var editor = collating(spaced[..each(2, 3)])
-  expect pair_next(edit editor, 1) is :paired(_)
-  edition = Edition(editor.edition.text, samples.witnesses(spaced), editor.edition.spellings)
-  expect samples.listed(edition, :accidentals) == ["never the less ] nevertheless (B)"]
-  expect samples.listed(edition, :wording) == ["never the less ] never the lesse (C)"]
-}
-
-test "nor does an old letter in it" {
-  editor = collating([
-    "It is shut for euer to us.",
-    "It is shut forever to us.",
-    "It is shut for ever to us.",
-  ])
-  expect in_notes(editor) == ["for euer ] forever (B)"]
-  expect in_accidentals(editor) == ["for euer ] for ever (C)"]
-}
-
-test "adopting a fragment of spaced words keeps those that its copy has lost" {
-  var editor = collating([spaced[0], spaced[1], "We pay neuer [missing] a penny."])
-  editor.move(:next_note)
-  expect editor.adopt(2) == :adopted and shown(editor) == "We pay neuer the less a penny."
-
-  editor = collating([spaced[0], spaced[1], "We pay never [missing] a penny."])
-  editor.move(:next_note)
-  expect editor.adopt(2) == :is_missing and not editor.undo()
-}
-
 fn with_breaks(source: Str) -> Text { source.replace(" / ", "\n\n") }
 
 test "an adopted reading has the copy's paragraphs, if both have a break there" {

@@ -1,117 +1,40 @@
+// One note holds all the words that a copy only spaces differently, whatever the other copies have.
+// spacing.tests has how they're found, and notes.tests how other notes are cut.
 import ./edition { Edition }
+import ./editors { collating, in_accidentals, in_notes, pair_next, shown }
 import ./export
-import ./samples { Slip, reading_in }
+import ./samples
 
-// These run together into one another, so the search has many ways to go wrong.
-const syllables: List<Text> = ["to", "day", "neuer", "the", "leſs", "a", "the"]
+const spaced: List<Text> = [
+  "We pay never the less a penny.",
+  "We pay nevertheless a penny.",
+  "We pay never the lesse a penny.",
+]
 
-// How one syllable is written, and whether the text and the copy have a space after it.
-type Syllable { pick: u8, is_modern: Bool, ends_ours: Bool, ends_theirs: Bool }
-type Syllables = List<Syllable> where 1 <= it.size <= 12
-
-fn Syllable.letters(self) -> Text { syllables[@pick % syllables.size] }
-
-fn Syllable.modernized(self) -> Text {
-  if @is_modern { @letters().replace("u", "v").replace("ſ", "s").upper_ascii() } else { @letters() }
+test "a third copy doesn't cut a word that's only spaced differently" {
+  var editor = collating(spaced)
+  expect in_notes(editor) == ["never the less ] nevertheless (B) | never the lesse (C)"]
+  editor.move(:next_note)
+  expect editor.adopt(1) == :adopted and shown(editor) == spaced[1]
+  expect in_notes(editor) == ["nevertheless ] never the less (A) | never the lesse (C)"]
 }
 
-fn spaced_two_ways(parts: [Syllable]) -> (Text, Text) {
-  (
-    parts.map(part => "{part.letters()}{if part.ends_ours { " " } else { "" }}").join(""),
-    parts.map(part => "{part.modernized()}{if part.ends_theirs { " " } else { "" }}").join(""),
-  )
+test "an old letter doesn't cut a word that's only spaced differently" {
+  editor = collating([
+    "It is shut for euer to us.",
+    "It is shut forever to us.",
+    "It is shut for ever to us.",
+  ])
+  expect in_notes(editor) == ["for euer ] forever (B)"]
+  expect in_accidentals(editor) == ["for euer ] for ever (C)"]
 }
 
-fn all_letters(words: [Text]) -> Text {
-  words.join("").lower_ascii().replace("v", "u").replace("ſ", "s")
-}
-
-// What another copy makes of one of the text's words. This isn't a Slip with a `where`, since Lists
-// of those are drawn with much less variety.
-table Damage | slip: Slip {
-  kept       | :kept
-  respelled  | :respelled
-  omitted    | :omitted
-  added      | :added_after
-  lost       | :lost
-  gap        | :gap
-  fragment   | :fragment
-  scrap      | :scrap
-}
-
-fn damaged(text: Str, damages: [Damage]) -> Text {
-  samples.miscopied(samples.split(text), damages.map(damage => damage.slip))
-}
-
-// In every note, the copy has just the letters that the text has.
-fn expect_only_spaced(edition: Edition, index: Size) {
-  for note in edition.notes {
-    reading = reading_in(note, index)
-    if reading.is_missing() { continue }
-    expect not reading.is_incomplete
-    expect all_letters(reading.words) == all_letters(note.lemma(edition.text.words))
-  }
-}
-
-test "a copy that only spaces words differently has the text's letters in every note" (
-  parts: Syllables,
-  third: List<Damage>,
-  fourth: List<Damage>,
-) {
-  (text, respaced) = spaced_two_ways(parts)
-  edition = samples.edition(text, [text, respaced, damaged(text, third), damaged(respaced, fourth)])
-  expect_only_spaced(edition, index: 1)
-
-  // This panics if any copy can't be rebuilt, or a gap or an `ed.` is misplaced.
-  _ = export.document(edition)
-}
-
-type Division { ours: Text, theirs: Text }
-
-fn each_division() -> Division {
-  (first, second) = each(
-    ("never the less", "nevertheless"),
-    ("for euer", "Forever,"),
-    ("him ſelf", "himself"),
-    ("an other", "a nother"),
-    ("not with standing", "notwith-standing"),
-    ("( well )", "(Well)"),
-  )
-  if each(false, true) {
-    Division { ours: first, theirs: second }
-  } else {
-    Division { ours: second, theirs: first }
-  }
-}
-
-type Neighbor = Slip where it is :kept | :respelled | :omitted | :added_after
-
-test "spaced words share a note, whatever that copy and another have around them" (
-  before: Neighbor,
-  after: Neighbor,
-  third: [Damage; 5],
-) {
-  division = each_division()
-  text = "so pay {division.ours} much for it"
-  source = "so {before.applied("pay")} {division.theirs} {after.applied("much")} for it"
-  edition = samples.edition(text, [text, source, damaged(text, [Damage.kept] + third)])
-  expect edition.notes.any(note => {
-    note.lemma(edition.text.words).join(" ").contains(division.ours)
-      and reading_in(note, 1).words.join(" ").contains(division.theirs)
-  })
-}
-
-test "spaced words are shared words beside their own copy's gap" {
-  Division { ours, theirs } = each_division()
-  (text, source, lost) = each(
-    ("so {ours} 1 2 end", "so {theirs} [missing] end", "1 2 ] [missing] (B)"),
-    ("so 1 2 {ours} end", "so [missing] {theirs} end", "1 2 ] [missing] (B)"),
-    ("so {ours} end", "so {theirs} [missing] end", "^ ] [missing] (B)"),
-  )
-  edition = samples.edition(text, [text, source])
-  listed = samples.listed(edition, :wording) + samples.listed(edition, :accidentals)
-  expect listed.size == 2 and listed.has("{ours} ] {theirs} (B)")
-  expect listed.any(entry => entry.ends_with(lost))
+test "a pair of spaced words holds, whether it's made before or after a third copy is loaded" {
+  var editor = collating(spaced[..each(2, 3)])
+  expect pair_next(edit editor, 1) is :paired(_)
+  edition = Edition(editor.edition.text, samples.witnesses(spaced), editor.edition.spellings)
+  expect samples.listed(edition, :accidentals) == ["never the less ] nevertheless (B)"]
+  expect samples.listed(edition, :wording) == ["never the less ] never the lesse (C)"]
 }
 
 test "a copy that has lost some of the spaced words has a fragment, and NOTES says which are lost" {
@@ -125,19 +48,18 @@ test "a copy that has lost some of the spaced words has a fragment, and NOTES sa
   _ = export.document(edition)
 }
 
-test "a gap that only borders on the spaced words makes no fragment of them" {
+test "a gap that only borders on spaced words makes no fragment of them" {
   third = each("go Today [missing] now", "go [missing] Today now")
   edition = samples.edition("go today now", ["go today now", "go to day now", third])
   expect samples.listed(edition, :accidentals) == ["today ] Today (C)"]
 }
 
-test "spaced words are followed through one that agrees by chance" {
-  expect_only_spaced(samples.edition("tototo to", ["to to toto"]), index: 0)
-  expect_only_spaced(samples.edition("come to to day", ["come to today"]), index: 0)
-}
+test "adopting a fragment of spaced words keeps those that its copy has lost" {
+  var editor = collating([spaced[0], spaced[1], "We pay neuer [missing] a penny."])
+  editor.move(:next_note)
+  expect editor.adopt(2) == :adopted and shown(editor) == "We pay neuer the less a penny."
 
-test "spaced words share a note, though one of them also agrees with another of the copy's" {
-  text = "so pay for euer much for it"
-  edition = samples.edition(text, [text, "so Forever, for it", "so pay fore euer much it"])
-  expect edition.notes.any(note => note.lemma(edition.text.words).join(" ").contains("for euer"))
+  editor = collating([spaced[0], spaced[1], "We pay never [missing] a penny."])
+  editor.move(:next_note)
+  expect editor.adopt(2) == :is_missing and not editor.undo()
 }
