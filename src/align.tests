@@ -1,5 +1,5 @@
 import random
-import ./samples
+import ./samples { printed }
 
 fn aligned(text: [Text], source: Str) -> Alignment {
   align_all(text, samples.witnesses([source]))[0]
@@ -23,6 +23,21 @@ fn positions(start: Size, end: Size) -> List<Int> { List.filled_by(end - start, 
 
 fn without_page(words: [Text], start: Size, end: Size) -> Text {
   "{words[..start].join(" ")} [missing] {words[end..].join(" ")}"
+}
+
+// Returns the words without some pages, whose edges are at these positions.
+fn without_pages(words: [Text], edges: [Int]) -> Text {
+  bounds = [0] + edges.sorted() + [words.size]
+  bounds.chunks(2).map(kept => words[kept[0]..kept[1]].join(" ")).join(" [missing] ")
+}
+
+// Whether the copy is said to omit, add or change anything.
+fn has_variants(text: [Text], alignment: Alignment) -> Bool {
+  any slot in 0..alignment.slot_count() {
+    words = alignment.words_in(slot, slot + 1)
+    words != text[slot / 2..(slot + 1) / 2]
+      and not (words.is_empty() and alignment.is_missing_at(slot))
+  }
 }
 
 test "each slot gets the copy's words" {
@@ -65,6 +80,12 @@ test "a page is missing, not omitted, even where there's nothing to pin" {
   expect omitted.is_empty() and missing.size == 300
 }
 
+test "two pages are missing, not omitted, where there's nothing to pin" {
+  set_time_limit(120s)
+  text = positions(0, 1600).map(n => "w{n % 7}")
+  expect not has_variants(text, aligned(text, without_pages(text, [100, 200, 1300, 1450])))
+}
+
 test "a moved passage leaves the rest aligned" {
   text = positions(0, 200).map(n => "w{n}")
   alignment = aligned(text, (text[..20] + text[40..] + text[20..40]).join(" "))
@@ -77,21 +98,6 @@ test "a copy that's all in capitals is still aligned around its missing pages" {
   pages = [text[..300].join(" "), text[500..1500].join(" "), text[1800..].join(" ")]
   expect omitted_and_missing(aligned(text, pages.join(" [missing] ").upper_ascii()))
     == ([], positions(300, 500) + positions(1500, 1800))
-}
-
-// Whether the copy is said to omit, add or change anything.
-fn has_variants(text: [Text], alignment: Alignment) -> Bool {
-  any slot in 0..alignment.slot_count() {
-    words = alignment.words_in(slot, slot + 1)
-    words != text[slot / 2..(slot + 1) / 2]
-      and not (words.is_empty() and alignment.is_missing_at(slot))
-  }
-}
-
-// Returns the words without some pages, whose edges are at these positions.
-fn without_pages(words: [Text], edges: [Int]) -> Text {
-  bounds = [0] + edges.sorted() + [words.size]
-  bounds.chunks(2).map(kept => words[kept[0]..kept[1]].join(" ")).join(" [missing] ")
 }
 
 type Pages = List<(u8, u8)> where it.size <= 4
@@ -128,12 +134,6 @@ test "a scrap is found between two long losses" {
   expect not has_variants(text, aligned(text, source))
 }
 
-test "two pages are missing, not omitted, where there's nothing to pin" {
-  set_time_limit(120s)
-  text = positions(0, 1600).map(n => "w{n % 7}")
-  expect not has_variants(text, aligned(text, without_pages(text, [100, 200, 1300, 1450])))
-}
-
 type ScrapSize = Int where 1 <= it <= 60
 type Scraps = List<(u8, ScrapSize)> where 2 <= it.size <= 4
 
@@ -164,6 +164,12 @@ test "an omission is told from a lost page, if a phrase stands between them" (
   (before, after) = (positions(20, start), positions(end, end + second))
   expect omitted_and_missing(alignment)
     == if is_gap_first { (after, before) } else { (before, after) }
+}
+
+test "words typed shortly before a gap don't make the copy's last words the editor's" {
+  expect printed("we all say so and none can deny that the poor want bread", [
+    "we that the poor want bread [missing]",
+  ]) == ["1 all … deny ] ed. | om. (A)", "1 bread ^ ] [missing] (A)"]
 }
 
 type Repeat = List<Bool> where 1 <= it.size <= 6
@@ -259,6 +265,22 @@ fn expect_kept_apart(lost: [Text], extra: [Text]) {
   expect omitted_and_missing(alignment) == ([], positions(before.size, end))
   space = 2 * if is_gap_first { end } else { before.size }
   expect alignment.words_in(space, space + 1) == extra
+}
+
+test "a page that the text lacks isn't a variant of a lost page that has some of its words" {
+  page = samples.rare_words(90, 1).chunks(30).map(words => words.join(" "))
+  notes = printed("so then the poor went away home", [
+    "so then {page[0]} the {page[1]} poor {page[2]} [missing] home",
+  ])
+  expect notes.size == 2 and notes[1] == "1 the … away ] ed. | [missing] (A)"
+}
+
+test "a phrase in common doesn't turn a lost page into an omission" {
+  (first, second) = (samples.rare_words(100, 1), samples.rare_words(100, 2))
+  extra = "{first[..30].join(" ")} of the common people {first[30..].join(" ")}"
+  lost = "then {second[..70].join(" ")} of the common people {second[70..].join(" ")} again"
+  notes = printed("and so {lost} home", ["and so {extra} [missing] home"])
+  expect notes.size == 2 and notes[1].ends_with("then … again ] ed. | [missing] (A)")
 }
 
 type PageSize = Int where 100 <= it <= 400

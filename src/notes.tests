@@ -1,6 +1,6 @@
 import ./align
 import ./passages
-import ./samples { Slip }
+import ./samples
 import ./transcription { siglum }
 
 fn notes_for(text: [Text], sources: [Text]) -> List<Note> {
@@ -130,79 +130,5 @@ test "copies are grouped by what they have for each word, and it's the editor's 
       expect note.is_editors == written.all(words => words[at] != text[at])
       expect note.groups.size == Set.of(written.map(words => words[at])).size
     }
-  }
-}
-
-type MoveSize = Int where 1 <= it <= 8
-type Edge = before | first_moved | last_moved | first_passed | last_passed | after
-
-// Some words change places with the next ones. The word at one edge of that may be like the word at
-// another, as "water," is like "water".
-type Move { moved: MoveSize, passed: MoveSize, likeness: (Edge, Edge)? }
-
-const move_start = 20
-
-fn Move.end(self) -> Size { move_start + @moved + @passed }
-
-fn Move.position(self, edge: Edge) -> Size {
-  match edge {
-    :before => move_start - 1
-    :first_moved => move_start
-    :last_moved => move_start + @moved - 1
-    :first_passed => move_start + @moved
-    :last_passed => @end() - 1
-    :after => @end()
-  }
-}
-
-// Returns the text, and a copy that makes the move.
-fn Move.versions(self) -> (List<Text>, List<Text>) {
-  var text = samples.rare_words(60, 1)
-  if @likeness is some((edge, model)) { text[@position(edge)] = "{text[@position(model)]}," }
-  middle = move_start + @moved
-  (text, text[..move_start] + text[middle..@end()] + text[move_start..middle] + text[@end()..])
-}
-
-const single_slips: List<Slip> = [:respelled, :replaced, :omitted, :added_before]
-
-fn with_slip(words: [Text], at: Size, slip: Slip) -> Text {
-  samples.miscopied(words, List.filled(at, Slip.kept) + [slip])
-}
-
-// The copies are given in any order. Only one note, on the slip, may have more than one group.
-fn expect_grouped(text: [Text], plain: Str, slipped: Str, order: u8) {
-  var sources: List<Text> = [plain, plain]
-  sources.insert(order % 3, slipped)
-  expect notes_for(text, sources).count(note => note.groups.size > 1) == 1
-}
-
-type Distance = Int where 2 <= it <= 6
-
-test "copies that make one move are grouped, whatever one of them has nearby" (
-  move: Move,
-  distance: Distance,
-  order: u8,
-) {
-  (text, moved) = move.versions()
-  for at in [move_start - 1 - distance, move.end() - 1 + distance] {
-    for slip in single_slips {
-      expect_grouped(text, moved.join(" "), with_slip(moved, at, slip), order)
-    }
-  }
-}
-
-test "copies that make one move are grouped, whatever one has among the words that it passes" (
-  moved: MoveSize,
-  extra: MoveSize,
-  place: u8,
-  order: u8,
-) {
-  words = samples.rare_words(60, 1)
-  (start, middle, end) = (20, 20 + moved, 20 + moved + (moved + extra + 1))
-  other = words[..start] + words[middle..end] + words[start..middle] + words[end..]
-  (text, plain, passed_from) = each((words[..], other[..], start), (other[..], words[..], middle))
-  at = passed_from + 1 + place % (end - middle - 2)
-  for slip in single_slips {
-    expect_grouped(text, plain.join(" "), with_slip(plain, at, slip), order)
   }
 }

@@ -158,6 +158,12 @@ pub fn listed(from: Edition, listing: Listing) -> List<Text> {
   apparatus.entries(from, listing).map(entry => entry.parts.join(" "))
 }
 
+// The entries of NOTES and then those of ACCIDENTALS, with their line numbers.
+pub fn printed(text: Str, sources: [Text]) -> List<Text> {
+  both = apparatus.Apparatus(edition(text, sources))
+  (both.notes + both.accidentals).map(entry => "{entry.label()} {entry.parts.join(" ")}")
+}
+
 pub fn split(text: Str) -> List<Text> { text.words().map(word => "{word}") }
 
 // Each pair is written as "poore = poor".
