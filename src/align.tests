@@ -52,7 +52,7 @@ test "just the words of a lost page are missing, wherever it is" (seed: u64, a: 
   expect omitted_and_missing(alignment) == ([], positions(start, end))
 }
 
-test "the same words are omitted if there's no mark" {
+test "absent words are omitted, not missing, if there's no mark" {
   text = positions(0, 100).map(n => "w{n}")
   expect omitted_and_missing(aligned(text, (text[..30] + text[70..]).join(" ")))
     == (positions(30, 70), [])

@@ -63,7 +63,7 @@ fn by_the_notes(text: Str, sources: [Text], index: Size) -> List<Text> {
   words
 }
 
-test "it's the text that comes of adopting each reading that the notes give for the copy" (
+test "a new base gives the same text as adopting each reading that the notes give for that copy" (
   pieces: List<samples.Piece>,
   copies: samples.Copies,
 ) {

@@ -338,7 +338,7 @@ test "an adopted reading has the copy's paragraphs, if both have a break there" 
   expect editor.undo() and shown(editor) == ours
 }
 
-test "the text keeps its break if the copy has none there" {
+test "adopting a reading keeps the text's break, if the copy has none there" {
   var editor = collating(["Shut the gate.\n\nGo home.", "Shut the gate. Goe home."])
   editor.move(:next_note)
   expect editor.adopt(1) == :adopted and shown(editor) == "Shut the gate. / Goe home."
@@ -375,7 +375,7 @@ test "any reading takes its first copy's breaks if both have one, and else the t
   expect editor.undo() and shown(editor) == text
 }
 
-test "a break that editing has left at the text's end isn't one" {
+test "adopting a reading ignores a break that editing has left at the text's end" {
   var editor = editing("we say so\n\nFinis", ["we say\n\nno"])
   editor.move(:text_end)
   editor.enter("", :instead)

@@ -48,7 +48,7 @@ test "every copy is rebuilt from the export" (text: List<samples.Piece>, copies:
   expect_rebuilt(samples.source(text), samples.sources(copies))
 }
 
-test "so is every scrap, even one that's a word of the text" (
+test "every scrap is rebuilt from the export, even one that's a word of the text" (
   text: List<samples.Word>,
   copies: samples.Copies,
 ) {
@@ -81,7 +81,7 @@ const awkward_words: List<Text> = [
   "\u{85}",
 ]
 
-test "words that look like signs are rebuilt too" (
+test "words that look like signs are rebuilt from the export" (
   text: List<u8>,
   first: List<u8>,
   second: List<u8>,
@@ -93,13 +93,13 @@ test "words that look like signs are rebuilt too" (
   expect_rebuilt(sources[0], sources[1..])
 }
 
-test "the pamphlet's own brackets are rebuilt too" (text: List<u8>, picks: List<u8>) {
+test "the pamphlet's own brackets are rebuilt from the export" (text: List<u8>, picks: List<u8>) {
   words = awkward_words + ["[", "[found", "missing]", `\[that]`]
   wordings = [text, picks].map(list => list.map(pick => words[pick % words.size]).join(" "))
   expect_rebuilt(wordings[0], [wordings[1].replace("[", `\[`).replace("]", `\]`)])
 }
 
-test "any text is rebuilt" (text: Text, source: Text) {
+test "any text is rebuilt from the export" (text: Text, source: Text) {
   _ = samples.witnesses([source]) catch _ { return }
   expect_rebuilt(text, [source])
 }

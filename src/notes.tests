@@ -60,7 +60,7 @@ test "a note stops at the edge of a gap" {
   expect summary("a b c d", ["a x y d", "a b [missing] d"]) == ["b: x=A, b=B", "c!: y=A, ?=B"]
 }
 
-test "but not inside words that a copy only spaces differently" {
+test "a note crosses the edge of a gap inside words that a copy only spaces differently" {
   expect summary("go to day", ["go today", "go to [missing]"]).has("to day!: today=A, to?=B")
 }
 

@@ -26,7 +26,7 @@ test "punctuation is wording only inside a word" {
   }
 }
 
-test "every other difference is of wording" {
+test "any difference but capitals, old letters and outer punctuation is of wording" {
   (ours, theirs) = each(
     ("poore", "poor"),
     ("to day", "today"),

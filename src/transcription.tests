@@ -38,7 +38,7 @@ test "a remark with missing in the middle is refused" {
   expect marked("one\ntwo [page 2 is missing here] nine") fails BrokenMark { line_number: 2 }
 }
 
-test "other brackets are words, even where the text says missing" {
+test "brackets that make no mark are words, even where the text says missing" {
   source = each(
     "he spoke, [dismissing] them",
     "[1] missing persons [2]",
