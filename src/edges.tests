@@ -1,8 +1,8 @@
 // How far a gap reaches, and what becomes of the scraps at its edges. Both show in the notes, and
 // in the words that a new base keeps.
-import ./editors { collating, in_notes, pair_next, rebased_on, shown }
+import ./editors { collating, in_accidentals, in_notes, pair_next, rebased_on, shown }
 import ./prose { Prose }
-import ./samples { Picks, unlike }
+import ./samples { Picks, pair_rows, river, torn_river, unlike }
 
 test "a respelling beside a gap is a variant, but an unlike word there is a fragment" {
   a = "The poore walk two miles to the river."
@@ -12,6 +12,16 @@ test "a respelling beside a gap is a variant, but an unlike word there is a frag
   var editor = collating([a, "The poore ride [missing] to the river."])
   expect in_notes(editor) == ["poore ^ ] ride frag. (B)", "walk two miles ] [missing] (B)"]
   expect editor.change_base(1) and shown(editor) == "The poore ride walk two miles to the river."
+}
+
+test "a paired spelling plays no part beside a gap" {
+  var editor = collating([
+    "Fill the pail and then carry the pail to the river.",
+    "Fill the pale and then carry the pale [missing] river.",
+  ])
+  expect pair_next(edit editor, 1) is :paired(_) and pair_rows(editor.edition) == ["pail = pale"]
+  expect in_accidentals(editor) == ["pail #1 ] pale (B)"]
+  expect in_notes(editor) == ["the #2 ^ ] pale frag. (B)", "pail to the ] [missing] (B)"]
 }
 
 test "a word that's much alike stays a variant beside a gap" {
@@ -93,8 +103,6 @@ test "on each side of any gap, the first word that isn't missing is one that the
   }
 }
 
-const river = "They walk to the river, or pay a penny."
-
 test "a scrap is a fragment, which is neither paired nor taken from a new base" {
   (damaged, notes) = each(
     ("[word missing],", "river, ] [missing] (B); river, ^ ] , frag. (B)"),
@@ -106,6 +114,35 @@ test "a scrap is a fragment, which is neither paired nor taken from a new base" 
   expect in_notes(editor).join("; ") == notes
   expect pair_next(edit editor, 1) == :is_fragment
   expect not editor.change_base(1) and shown(editor) == river
+}
+
+test "a scrap can be adopted, and then stands beside the lost word" {
+  var editor = collating([river, torn_river])
+  editor.move(:next_note)
+  expect editor.adopt(1) == :adopted
+  expect shown(editor) == "They walk to the ri river, or pay a penny."
+  expect in_notes(editor) == ["ri ] om. (A)", "river, ] [missing] (B)"]
+  expect editor.undo() and shown(editor) == river
+}
+
+test "the text starts with the first copy's scrap, and a new base never brings that back" {
+  var editor = collating([torn_river, river])
+  expect shown(editor) == "They walk to the ri or pay a penny."
+  expect in_notes(editor) == ["ri ] river, (B)", "ri ^ ] [missing] (A)"]
+  expect editor.change_base(1) and shown(editor) == river
+  expect not editor.change_base(0) and shown(editor) == river
+}
+
+test "spare brackets around a mark are scraps" {
+  var editor = collating([river, river.replace("river,", "[[missing]]")])
+  expect in_notes(editor)
+    == ["the ^ ] [ frag. (B)", "river, ] [missing] (B)", `river, ^ ] \] frag. (B)`]
+  expect not editor.change_base(1) and shown(editor) == river
+}
+
+test "[illegible] is a word, and marks no gap" {
+  expect in_notes(collating([river, river.replace("river,", "[illegible]")]))
+    == ["river, ] [illegible] (B)"]
 }
 
 test "a scrap that the text has exactly is no fragment" {

@@ -199,6 +199,15 @@ test "only what still differs in wording is paired, in small letters and without
   expect in_notes(editor).is_empty()
 }
 
+test "a straight and a curly apostrophe inside a word differ in wording, until they're paired" {
+  var editor = collating(["In the Alderman's yard.", "In the Alderman’s yard."])
+  entry = "Alderman's ] Alderman’s (B)"
+  expect in_notes(editor) == [entry] and in_accidentals(editor).is_empty()
+  expect pair_next(edit editor, 1) is :paired(_)
+  expect in_notes(editor).is_empty() and in_accidentals(editor) == [entry]
+  expect pair_rows(editor.edition) == ["alderman's = alderman’s"]
+}
+
 test "what isn't another spelling can't be paired" {
   (ours, theirs, index, expected) = each(
     ("poore", "[missing]", 1, Pairing.is_missing),

@@ -79,6 +79,16 @@ test "a change is saved however the program is stopped" with scenarios {
   })
 }
 
+test "Ctrl-C saves the text, and exits with 130" with scenarios {
+  scenarios.run(main, autostart: false, () => {
+    write_file("a.txt", "The poore walk.")
+    write_file("b.txt", "The poor walk.")
+    program = opened("ed a.txt b.txt")
+    program.type_text("n2\x03")
+    expect program.wait_for_exit(2s) == 130 and saved_text() == "The poor walk."
+  })
+}
+
 test "what's shown as saved survives a power cut" with scenarios {
   scenarios.run(main, autostart: false, () => {
     write_copies()

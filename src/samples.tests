@@ -8,6 +8,9 @@ import ./prose { Prose }
 import ./spelling as spelled { Pair, Spellings }
 import ./transcription { Transcription }
 
+pub const river = "They walk to the river, or pay a penny."
+pub const torn_river = "They walk to the ri[missing] or pay a penny."
+
 pub fn witnesses(sources: [Text]) -> List<Frozen<Transcription>> {
   var parsed = List<Frozen<Transcription>>()
   for index, source in sources {

@@ -85,6 +85,20 @@ test "undo and redo bring back the notes too" {
   expect screen_after("u").contains("nothing to undo")
 }
 
+test "a key that has nothing to do says so, and changes nothing" {
+  (keys, message) = each(
+    ("1", "The text already has that reading."),
+    ("9", "There's no reading 9 here."),
+    ("r", "There's nothing to redo."),
+    ("\ts", "That's a fragment beside a gap, so it can't be paired."),
+  )
+  edition = samples.collated([samples.river, samples.torn_river])
+  var app = App(Editor(edition))
+  screen = render(edit app, "n{keys}").text()
+  expect screen.contains(message) and screen.contains("Saved")
+  expect app.editor.edition.text == edition.text and pair_rows(app.editor.edition).is_empty()
+}
+
 const useful_keys: List<Text> = [
   "h", "l", "j", "k", "G", "n", "N", "\t", "\r", "1", "2", "3", "e", "i", "a", "d", "d", "p", "u",
   "r", "w", "W", "s", "\ts", "S", "\x1b[B", "b", "ba\r", "bB\r", "bc\r",
@@ -118,6 +132,19 @@ test "a search is repeated by Enter" {
 test "the caret goes to a line by its number" {
   expect screen_after(":2\r").contains("Line 2 of 2")
   expect screen_after(":{each("0", "3", "x", "99999999999999999999")}\r").contains("from 1 to 2")
+}
+
+test "PgDn and PgUp move by ten lines, End and Home go along one, and Delete removes a word" {
+  (page_down, page_up, home, end, delete) = ("\x1b[6~", "\x1b[5~", "\x1b[H", "\x1b[F", "\x1b[3~")
+  (keys, removed) = each(
+    ("{page_down}{end}", "end11"),
+    ("{page_down.repeat(2)}{page_up}{end}{home}", "Line11"),
+    (page_down.repeat(3), "Line25"),
+  )
+  text = List.filled_by(25, index => "Line{index + 1} has end{index + 1}").join("\n\n")
+  var app = App(Editor(samples.collated([text])))
+  _ = render(edit app, "{keys}{delete}")
+  expect app.editor.edition.text.words == samples.split(text).filter(word => word != removed)
 }
 
 test "the help is shown until Esc, and other keys do nothing meanwhile" {
