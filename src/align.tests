@@ -126,7 +126,7 @@ test "a word before a gap isn't pinned to the same word at the end of the lost p
   expect omitted_and_missing(aligned(text, source)).0.is_empty()
 }
 
-test "a scrap is found between two long losses" {
+test "a short stretch is found between two long losses" {
   set_time_limit(120s)
   text = positions(0, 24_000).map(n => "w{n}")
   size = each(5, 20, 26, 40)
@@ -134,13 +134,15 @@ test "a scrap is found between two long losses" {
   expect not has_variants(text, aligned(text, source))
 }
 
-type ScrapSize = Int where 1 <= it <= 60
-type Scraps = List<(u8, ScrapSize)> where 2 <= it.size <= 4
+type StretchSize = Int where 1 <= it <= 60
+type Survivors = List<(u8, StretchSize)> where 2 <= it.size <= 4
 
-test "any scraps of a long text are found where they stood" (scraps: Scraps) {
+test "any short stretches that survive of a long text are found where they stood" (
+  survivors: Survivors,
+) {
   set_time_limit(120s)
   text = positions(0, 26_000).map(n => "w{n}")
-  kept = scraps.flat_map(scrap => [100 * Int(scrap.0), 100 * Int(scrap.0) + scrap.1])
+  kept = survivors.flat_map(part => [100 * Int(part.0), 100 * Int(part.0) + part.1])
   expect not has_variants(text, aligned(text, without_pages(text, [0] + kept + [text.size])))
 }
 

@@ -3,10 +3,10 @@
 import ./matching { Step, Token }
 import ./pins { Pin }
 
-// No search compares more pairs of words than this, so that no edit takes long. But a scrap of the
-// copy is searched for in a text of any length.
+// No search compares more pairs of words than this, so that no edit takes long. But a short stretch
+// of the copy is searched for in a text of any length.
 const max_search_size = 1_000_000
-const scrap_size = 28
+const short_stretch_size = 28
 
 // A sample has up to this many words on each side of its place.
 const sample_reach = 32
@@ -114,7 +114,7 @@ fn steps_by_ends(text: [Token], other: [Token], gaps: [Bool], edge: Size) -> Lis
 
 fn add_steps(edit steps: List<Step>, text: [Token], other: [Token], gaps: [Bool]) {
   if text.is_empty() { return steps.grow_by(other.size, :copy_only) }
-  searchable = max(max_search_size / text.size, scrap_size)
+  searchable = max(max_search_size / text.size, short_stretch_size)
   if other.size <= searchable {
     return steps.append(matching.cheapest_steps(text, other, gaps))
   }
