@@ -26,8 +26,8 @@ fn shift_before(found: [Pin], index: Size) -> Int {
 // A pin is also doubtful if its word would fit before the shift, as when a copyist skips from "The"
 // to "the". Only the search can tell which is meant.
 fn fits_earlier(text: [Token], other: [Token], pin: Pin, shift: Int) -> Bool {
-  if shift > 0 { return text[pin.text - shift].is_like(other[pin.other]) }
-  shift < 0 and text[pin.text].is_like(other[pin.other + shift])
+  if shift > 0 { return text[pin.text - shift].seems_like(other[pin.other]) }
+  shift < 0 and text[pin.text].seems_like(other[pin.other + shift])
 }
 
 fn firm_pins(text: [Token], other: [Token], gaps: [Bool], found: [Pin]) -> List<Pin> {

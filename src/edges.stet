@@ -1,16 +1,16 @@
 // Decides what a copy has at the edges of its gaps. The search may take a word there for a variant
 // of one that's really lost, and a new base would then drop the text's word.
 import ./alignment { Alignment }
+import ./likeness
 import ./pins { Pin }
 import ./spacing { Respacing }
-import ./spelling
 import ./transcription { Transcription }
 
 // Whether the copy's word at this position is the text's, spelled the same or much alike. A scrap
 // has to be exactly the same.
 fn stands_for(witness: Transcription, at: Size, ours: Str) -> Bool {
   theirs = witness.prose.words[at]
-  if witness.scraps[at] { ours == theirs } else { spelling.are_much_alike(ours, theirs) }
+  if witness.scraps[at] { ours == theirs } else { likeness.are_much_alike(ours, theirs) }
 }
 
 fn is_shared(text: [Text], searched: Alignment, at: Size) -> Bool {

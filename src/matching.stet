@@ -29,7 +29,8 @@ const short_addition = 16
 const words_per_extra_cost = 8
 const max_extra_cost = 16
 
-// Words are alike if they're at most this far apart, so that pairing them is as good as adding one.
+// Words seem alike if they're at most this far apart, so that pairing them is as good as adding
+// one.
 pub const like_distance = unpaired_cost
 
 pub fn mix(hash: u64, value: u64) -> u64 {
@@ -69,7 +70,9 @@ pub fn Token.distance(self, other: Token) -> Int {
   respelled_cost + (replaced_cost - respelled_cost) * unshared / (a.count_ones() + b.count_ones())
 }
 
-pub fn Token.is_like(self, other: Token) -> Bool { @distance(other) <= like_distance }
+// A quick guess from hashes, which takes "pail" to be like "the". It only steers the search, by
+// saying which pins to trust. What ends a gap's reach is `likeness.are_much_alike`.
+pub fn Token.seems_like(self, other: Token) -> Bool { @distance(other) <= like_distance }
 
 pub fn pair_cost(text: [Token], other: [Token], i: Size, j: Size) -> Int {
   if text[i] != other[j] and is_transposed(text, other, i, j) { return transposed_cost }
@@ -168,12 +171,12 @@ pub fn cheapest_steps(text: [Token], other: [Token], gaps: [Bool]) -> List<Step>
   steps
 }
 
-// For each of the copy's words, whether it's paired with one that's like it.
+// For each of the copy's words, whether it's paired with one that seems like it.
 pub fn matched_words(text: [Token], other: [Token], steps: [Step]) -> List<Bool> {
   var matched = List<Bool>(), at = 0
   for step in steps {
     if step != :text_only {
-      matched.push(step == :pair and text[at].is_like(other[matched.size]))
+      matched.push(step == :pair and text[at].seems_like(other[matched.size]))
     }
 
     if step != :copy_only { at += 1 }

@@ -1,8 +1,8 @@
 // Finds the words that a copy only spaces differently, accidentals aside, as in "never the less"
 // and "nevertheless". The search pairs single words, so it may have put these anywhere nearby.
 import ./alignment { Alignment, is_space }
+import ./likeness
 import ./pins { Pin }
-import ./spelling
 
 // How many of the text's words away from a word of the copy's to look for its letters.
 pub const reach = 4
@@ -49,14 +49,14 @@ fn next_common_end(text: [Text], alignment: Alignment, from: Pin) -> Pin? {
 
   // Every difference comes through here after each change, and most need no new Text.
   if ours[0] == theirs[0] { return Pin { text: from.text + 1, other: from.other + 1 } }
-  if spelling.initial(ours[0]) is some(first)
-      and spelling.initial(theirs[0]) is some(second)
+  if likeness.first_letter(ours[0]) is some(first)
+      and likeness.first_letter(theirs[0]) is some(second)
       and first != second {
     return none
   }
 
-  sizes = sizes_by(ours, theirs, word => spelling.folded(word))
-    else sizes_by(ours, theirs, word => spelling.letters(word))
+  sizes = sizes_by(ours, theirs, word => likeness.letters_and_punctuation(word))
+    else sizes_by(ours, theirs, word => likeness.letters(word))
     else return none
 
   end = Pin { text: from.text + sizes.0, other: from.other + sizes.1 }

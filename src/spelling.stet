@@ -1,4 +1,5 @@
 // Tells a difference of wording from one of capitals, old letters, punctuation or paired spellings.
+// That decides which list a reading is in, and what `s` pairs. The alignment uses likeness.stet.
 import unicode
 
 fn is_punctuation(c: Char) -> Bool {
@@ -17,7 +18,7 @@ fn plain(words: [Text]) -> List<Text> {
 pub fn has_wording(words: [Text]) -> Bool { not plain(words).is_empty() }
 
 // One letter for each two that old printers used alike.
-fn leveled_letter(c: Char) -> Char {
+pub fn leveled_letter(c: Char) -> Char {
   match c {
     'ſ' => 's'
     'v' => 'u'
@@ -26,6 +27,7 @@ fn leveled_letter(c: Char) -> Char {
   }
 }
 
+// The plain words with their old letters leveled, which is the form that wording is compared in.
 fn leveled(words: [Text]) -> List<Text> {
   var found = plain(words)
   for edit word in found {
@@ -37,49 +39,6 @@ fn leveled(words: [Text]) -> List<Text> {
   }
 
   found
-}
-
-// The word in small letters and leveled, with its punctuation.
-pub fn folded(word: Str) -> Text {
-  var found = ""
-  for c in word.chars { found.push_char(leveled_letter(unicode.lower_char(c))) }
-  found
-}
-
-// The same, with just its letters and digits.
-pub fn letters(word: Str) -> Text {
-  var found = ""
-  for c in word.chars {
-    if unicode.is_letter(c) or unicode.is_digit(c) {
-      found.push_char(leveled_letter(unicode.lower_char(c)))
-    }
-  }
-
-  found
-}
-
-// The first of its `letters`.
-pub fn initial(word: Str) -> Char? {
-  for c in word.chars {
-    if unicode.is_letter(c) or unicode.is_digit(c) { return leveled_letter(unicode.lower_char(c)) }
-  }
-
-  none
-}
-
-// The start and the end count as letters. A sign such as "&" has no pairs.
-fn letter_pairs(word: Str) -> Set<(Char, Char)> {
-  chars = " {letters(word)} ".char_list()
-  if chars.size == 2 { return Set() }
-  Set.of(List.filled_by(chars.size - 1, at => (chars[at], chars[at + 1])))
-}
-
-// Whether more than half of the two words' pairs of neighboring letters are in both. The search's
-// `Token.is_like` only guesses at this from hashes, and takes "pail" to be like "the".
-pub fn are_much_alike(ours: Str, theirs: Str) -> Bool {
-  if ours == theirs { return true }
-  (first, second) = (letter_pairs(ours), letter_pairs(theirs))
-  4 * first.count(pair => second.has(pair)) > first.size + second.size
 }
 
 // Two spellings of a word or a phrase, in plain words. `ours` is the one that the text had.

@@ -43,18 +43,6 @@ test "any difference but capitals, old letters and outer punctuation is of wordi
   expect not is_same(ours, theirs)
 }
 
-test are_much_alike {
-  "poore", "Poor,"   => true
-  "vertue", "virtue" => true
-  "do", "doe"        => true
-  "VP", "up"         => true
-  "&", "&"           => true
-  "the", "she"       => false
-  "it", "is"         => false
-  "pail", "the"      => false
-  "&", "—"           => false
-}
-
 test "a pair holds in any part of a reading, with other accidentals" {
   pairs: [Text; 3] = ["poore = poor", "to day = today", "vertue = virtue"]
   expect is_same("The Poore, to — day; UERTUE", "the poor today virtue.", pairs)
