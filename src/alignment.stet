@@ -8,6 +8,9 @@ import ./transcription { Transcription }
 
 pub fn is_space(slot: Size) -> Bool { slot % 2 == 0 }
 
+// A position among the text's words, and one among the copy's.
+pub data Point { text: Size, other: Size }
+
 // A slot holds the copy's words from `cuts[slot]` up to `cuts[slot + 1]`. The `where` says that
 // this shares out all of them, in order, and pairs at most one with each of the text's words.
 // That's all that exact notes need of the search.

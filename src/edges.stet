@@ -1,8 +1,7 @@
 // Decides what a copy has at the edges of its gaps. The search may take a word there for a variant
 // of one that's really lost, and a new base would then drop the text's word.
-import ./alignment { Alignment }
+import ./alignment { Alignment, Point }
 import ./likeness
-import ./pins { Pin }
 import ./spacing { Respacing }
 import ./transcription { Transcription }
 
@@ -75,7 +74,7 @@ fn gaps_of(witness: Transcription) -> List<Gap> {
 
 // Whether the copy's word is the text's, or is a variant with a shared word next, towards the gap.
 // Both sides have `room` words left to pair.
-fn belongs(text: [Text], witness: Transcription, pair: Pin, inward: Int, room: Int) -> Bool {
+fn belongs(text: [Text], witness: Transcription, pair: Point, inward: Int, room: Int) -> Bool {
   stands_for(witness, pair.other, text[pair.text])
     or (room > 1
       and not witness.gaps[pair.other..pair.other + 2].has(true)
@@ -89,7 +88,10 @@ fn pair_outermost(edit cuts: [Size], text: [Text], witness: Transcription, start
   while first < last and cuts[2 * first] < cuts[2 * first + 1] {
     word = cuts[2 * first]
     room = min(last - first, cuts[2 * first + 1] - word)
-    if not belongs(text, witness, Pin { text: first, other: word }, inward: 1, room: room) { break }
+    if not belongs(text, witness, Point { text: first, other: word }, inward: 1, room: room) {
+      break
+    }
+
     cuts[2 * first + 1] = word
     cuts[2 * first + 2] = word + 1
     first += 1
@@ -98,7 +100,7 @@ fn pair_outermost(edit cuts: [Size], text: [Text], witness: Transcription, start
   while first < last and cuts[2 * last] < cuts[2 * last + 1] {
     word = cuts[2 * last + 1] - 1
     room = min(last - first, word + 1 - cuts[2 * last])
-    if not belongs(text, witness, Pin { text: last - 1, other: word }, inward: -1, room: room) {
+    if not belongs(text, witness, Point { text: last - 1, other: word }, inward: -1, room: room) {
       break
     }
 

@@ -1,8 +1,7 @@
 // Finds two words that a copy has in each other's places, which mustn't be paired as spellings. It
 // looks past the edges of the note, since those depend on what the other copies read.
-import ./alignment { Alignment, is_space }
+import ./alignment { Alignment, Point, is_space }
 import ./notes { Note }
-import ./pins { Pin }
 import ./spelling { Spellings }
 
 const max_words_between = 3
@@ -25,15 +24,15 @@ fn nearby(words: [Text], start: Size, direction: Int) -> List<Size> {
   found
 }
 
-fn one_for_one(ours: [Size], theirs: [Size]) -> List<Pin> {
-  List.filled_by(min(ours.size, theirs.size), at => Pin { text: ours[at], other: theirs[at] })
+fn one_for_one(ours: [Size], theirs: [Size]) -> List<Point> {
+  List.filled_by(min(ours.size, theirs.size), at => Point { text: ours[at], other: theirs[at] })
 }
 
 // Puts each of these words with the one that the alignment sets against it, if there is one.
-fn as_aligned(alignment: Alignment, ours: [Size], theirs: [Size]) -> List<Pin> {
+fn as_aligned(alignment: Alignment, ours: [Size], theirs: [Size]) -> List<Point> {
   (ours.map(at => 2 * at + 1) + theirs.map(at => alignment.slot_of(at)))
     .filter(slot => not is_space(slot) and not alignment.words_in(slot, slot + 1).is_empty())
-    .map(slot => Pin { text: slot / 2, other: alignment.cuts[slot] })
+    .map(slot => Point { text: slot / 2, other: alignment.cuts[slot] })
 }
 
 // Whether pairing the copy's reading in this note would pair two such words.
@@ -44,7 +43,7 @@ pub fn has_exchange(text: [Text], alignment: Alignment, note: Note, spellings: S
   paired = if ours.size == theirs.size {
     one_for_one(ours, theirs)
   } else {
-    as_aligned(alignment, ours, []).filter(pin => counts(words, pin.other))
+    as_aligned(alignment, ours, []).filter(point => counts(words, point.other))
   }
 
   for here in paired {

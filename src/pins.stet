@@ -12,7 +12,8 @@ const max_link = 300
 // A run of this many words is never taken for a coincidence.
 const sure_run_size = 40
 
-// A position in the text, and one in the copy.
+// A word of the text's and one of the copy's, which are to be paired without a search. It's usually
+// the first word of a shared phrase.
 pub data Pin { text: Size, other: Size }
 
 // Returns where each phrase begins, or none for one that's repeated, in order of position. Capitals

@@ -1,8 +1,7 @@
 // Finds the words that a copy only spaces differently, accidentals aside, as in "never the less"
 // and "nevertheless". The search pairs single words, so it may have put these anywhere nearby.
-import ./alignment { Alignment, is_space }
+import ./alignment { Alignment, Point, is_space }
 import ./likeness
-import ./pins { Pin }
 
 // How many of the text's words away from a word of the copy's to look for its letters.
 pub const reach = 4
@@ -11,7 +10,7 @@ pub const reach = 4
 const max_out_of_step = 40
 
 // The text and the copy have the same letters from `start` up to `end`.
-pub data Respacing { start: Pin, end: Pin }
+pub data Respacing { start: Point, end: Point }
 
 // The slots that hold any of the words, on either side.
 pub fn Respacing.slots(self, alignment: Alignment) -> (Size, Size) {
@@ -40,15 +39,15 @@ fn sizes_by(ours: [Text], theirs: [Text], spelled: fn(Str) -> Text) -> (Size, Si
   sizes
 }
 
-// Returns the next place where the text and the copy both end a word, if they have the same letters
+// Returns the next point where the text and the copy both end a word, if they have the same letters
 // up to there. Punctuation is tried first, so that "well ;" is all of "well;".
-fn next_common_end(text: [Text], alignment: Alignment, from: Pin) -> Pin? {
+fn next_common_end(text: [Text], alignment: Alignment, from: Point) -> Point? {
   witness = alignment.witness
   (ours, theirs) = (text[from.text..], witness.prose.words[from.other..])
   if ours.is_empty() or theirs.is_empty() { return none }
 
   // Every difference comes through here after each change, and most need no new Text.
-  if ours[0] == theirs[0] { return Pin { text: from.text + 1, other: from.other + 1 } }
+  if ours[0] == theirs[0] { return Point { text: from.text + 1, other: from.other + 1 } }
   if likeness.first_letter(ours[0]) is some(first)
       and likeness.first_letter(theirs[0]) is some(second)
       and first != second {
@@ -59,14 +58,14 @@ fn next_common_end(text: [Text], alignment: Alignment, from: Pin) -> Pin? {
     else sizes_by(ours, theirs, word => likeness.letters(word))
     else return none
 
-  end = Pin { text: from.text + sizes.0, other: from.other + sizes.1 }
+  end = Point { text: from.text + sizes.0, other: from.other + sizes.1 }
   is_damaged = witness.gaps[from.other + 1..end.other].has(true)
     or (sizes != (1, 1) and witness.scraps[from.other..end.other].has(true))
   if is_damaged { none } else { end }
 }
 
-fn is_in_step(alignment: Alignment, place: Pin) -> Bool {
-  alignment.cuts[2 * place.text] <= place.other <= alignment.cuts[2 * place.text + 1]
+fn is_in_step(alignment: Alignment, point: Point) -> Bool {
+  alignment.cuts[2 * point.text] <= point.other <= alignment.cuts[2 * point.text + 1]
 }
 
 // Capitals are set aside, or a copy that's all in capitals would be searched at every word.
@@ -74,7 +73,7 @@ fn agrees_at(text: [Text], alignment: Alignment, at: Size) -> Bool {
   alignment.words_in(2 * at + 1, 2 * at + 2).any(word => word.equals_no_case_ascii(text[at]))
 }
 
-fn is_one_word(start: Pin, end: Pin) -> Bool {
+fn is_one_word(start: Point, end: Point) -> Bool {
   end.text == start.text + 1 and end.other == start.other + 1
 }
 
@@ -90,7 +89,7 @@ fn Respacing.is_accounted_for(self, text: [Text], alignment: Alignment) -> Bool 
 // Follows the letters until they're in step with the alignment. That may take in words that it has
 // paired wrongly, such as the second "to" of "to to day" with the first word of "to today". If
 // they never are, it's just the first words.
-fn followed(text: [Text], alignment: Alignment, start: Pin) -> Respacing? {
+fn followed(text: [Text], alignment: Alignment, start: Point) -> Respacing? {
   first = Respacing { start, end: try next_common_end(text, alignment, start) }
   var end = first.end, is_respaced = not is_one_word(start, end)
   for _ in 0..max_out_of_step {
@@ -130,7 +129,7 @@ pub fn starting_at(text: [Text], alignment: Alignment, word: Size) -> List<Respa
 
   var found = List<Respacing>()
   for at in first..=last {
-    if followed(text, alignment, Pin { text: at, other: word }) is some(respacing) {
+    if followed(text, alignment, Point { text: at, other: word }) is some(respacing) {
       found.push(respacing)
     }
   }
@@ -140,17 +139,17 @@ pub fn starting_at(text: [Text], alignment: Alignment, word: Size) -> List<Respa
 
 // Looks in each stretch between two words that agree, and at the word after it. They may overlap.
 pub fn find(text: [Text], alignment: Alignment) -> List<Respacing> {
-  var found = List<Respacing>(), start = Pin { text: 0, other: 0 }
+  var found = List<Respacing>(), start = Point { text: 0, other: 0 }
   for at in 0..=text.size {
     if at < text.size and not agrees_at(text, alignment, at) { continue }
-    end = Pin { text: at, other: alignment.cuts[2 * at + 1] }
+    end = Point { text: at, other: alignment.cuts[2 * at + 1] }
     if end != start {
       for word in start.other..min(end.other + 1, alignment.witness.prose.words.size) {
         found.append(starting_at(text, alignment, word))
       }
     }
 
-    start = Pin { text: at + 1, other: end.other + 1 }
+    start = Point { text: at + 1, other: end.other + 1 }
   }
 
   found

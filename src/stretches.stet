@@ -1,5 +1,6 @@
 // Aligns the stretches between pins. One that's too long for the search in matching.stet is divided
 // where the copy looks like the text.
+import ./alignment { Point }
 import ./matching { Step, Token }
 import ./pins { Pin }
 
@@ -128,7 +129,7 @@ fn add_steps(edit steps: List<Step>, text: [Token], other: [Token], gaps: [Bool]
 
 // Pairs the pinned words, and searches the stretches around them.
 pub fn steps_through(text: [Token], other: [Token], gaps: [Bool], pinned: [Pin]) -> List<Step> {
-  var steps = List<Step>(), done = Pin { text: 0, other: 0 }
+  var steps = List<Step>(), done = Point { text: 0, other: 0 }
   for pin in pinned {
     add_steps(
       edit steps,
@@ -137,7 +138,7 @@ pub fn steps_through(text: [Token], other: [Token], gaps: [Bool], pinned: [Pin])
       gaps[done.other..pin.other + 1],
     )
     steps.push(:pair)
-    done = Pin { text: pin.text + 1, other: pin.other + 1 }
+    done = Point { text: pin.text + 1, other: pin.other + 1 }
   }
 
   add_steps(edit steps, text[done.text..], other[done.other..], gaps[done.other..])
