@@ -1,15 +1,13 @@
-// Where each of a copy's words stands against the text.
-//
-// A text of n words has 2n + 1 *slots*. The odd ones are its words, and the even ones are the
-// spaces around them, where a copy may have words that the text lacks. So the slots from `start` up
-// to `end` hold the text's words from `start / 2` up to `end / 2`.
+// Where each of a copy's words stands against the text, by the slots of slots.stet.
 import ./matching { Step }
+import ./slots { is_space }
 import ./transcription { Transcription }
-
-pub fn is_space(slot: Size) -> Bool { slot % 2 == 0 }
 
 // A position among the text's words, and one among the copy's.
 pub data Point { text: Size, other: Size }
+
+// The positions of some words, from `start` up to `end`.
+pub data Range { start: Size, end: Size }
 
 // A slot holds the copy's words from `cuts[slot]` up to `cuts[slot + 1]`. The `where` says that
 // this shares out all of them, in order, and pairs at most one with each of the text's words.
@@ -38,6 +36,20 @@ pub fn Alignment.slot_count(self) -> Size { @cuts.size - 1 }
 
 pub fn Alignment.words_in(self, start: Size, end: Size) -> [Text] {
   @witness.prose.words[@cuts[start]..@cuts[end]]
+}
+
+pub fn Alignment.words_at(self, slot: Size) -> [Text] { @words_in(slot, slot + 1) }
+
+// The copy's words in the space before the text's word at this position.
+pub fn Alignment.space_before(self, at: Size) -> Range {
+  slot = slots.space_before(at)
+  Range { start: @cuts[slot], end: @cuts[slot + 1] }
+}
+
+// The position of the copy's word that's set against the text's at this one, if there is any.
+pub fn Alignment.paired_with(self, at: Size) -> Size? {
+  slot = slots.of_word(at)
+  if @cuts[slot] < @cuts[slot + 1] { @cuts[slot] } else { none }
 }
 
 // The slot that holds the copy's word at this position.

@@ -1,7 +1,8 @@
 // The text that comes of taking all of one copy's readings at once.
-import ./alignment { Alignment, is_space }
+import ./alignment { Alignment }
 import ./losses
 import ./prose { Prose }
+import ./slots { is_space }
 import ./transcription { Transcription }
 
 // The copy's words from `start` up to `end` that aren't scraps.

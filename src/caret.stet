@@ -1,10 +1,10 @@
-// Where the caret can rest, and how it moves. Its position is a slot (see alignment.stet).
+// Where the caret can rest, and how it moves. Its position is a slot (see slots.stet).
 import text_search
 import unicode
-import ./alignment { is_space }
 import ./edition { Edition }
 import ./lists
 import ./notes { Note }
+import ./slots { is_space }
 
 // What's shown for a space at which the caret can rest.
 const space_mark = "^"

@@ -1,5 +1,5 @@
 // The changes that the editor can make at the caret, and their history.
-import ./alignment { Alignment, is_space }
+import ./alignment { Alignment }
 import ./base
 import ./caret { Motion }
 import ./edition { Edition }
@@ -7,6 +7,7 @@ import ./exchanges
 import ./lists
 import ./notes { Note }
 import ./prose { Prose }
+import ./slots { is_space }
 import ./spelling { Pair }
 
 // Puts `wording` in the place of the words from `start` up to `end`.
@@ -90,7 +91,7 @@ pub fn Editor.find(edit self, query: Str) -> Bool {
 pub fn Editor.alternatives(self) -> Note { @edition.alternatives_at(@caret) }
 
 // The word at the caret, or nothing if it's at a space.
-pub fn Editor.word(self) -> Text { @edition.text.words[@caret / 2..(@caret + 1) / 2].join("") }
+pub fn Editor.word(self) -> Text { slots.text_at(@edition.text.words, @caret).join("") }
 
 // Returns the changed text, and the change that would restore this one.
 fn Change.applied_to(self, text: Prose) -> (Prose, Change) {

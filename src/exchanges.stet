@@ -1,7 +1,8 @@
 // Finds two words that a copy has in each other's places, which mustn't be paired as spellings. It
 // looks past the edges of the note, since those depend on what the other copies read.
-import ./alignment { Alignment, Point, is_space }
+import ./alignment { Alignment, Point }
 import ./notes { Note }
+import ./slots { is_space }
 import ./spelling { Spellings }
 
 const max_words_between = 3
@@ -28,17 +29,24 @@ fn one_for_one(ours: [Size], theirs: [Size]) -> List<Point> {
   List.filled_by(min(ours.size, theirs.size), at => Point { text: ours[at], other: theirs[at] })
 }
 
+// The text's word in this slot and the copy's, if both have one.
+fn pair_in(alignment: Alignment, slot: Size) -> Point? {
+  if is_space(slot) { return none }
+  at = slots.word_at(slot)
+  Point { text: at, other: try alignment.paired_with(at) }
+}
+
 // Puts each of these words with the one that the alignment sets against it, if there is one.
 fn as_aligned(alignment: Alignment, ours: [Size], theirs: [Size]) -> List<Point> {
-  (ours.map(at => 2 * at + 1) + theirs.map(at => alignment.slot_of(at)))
-    .filter(slot => not is_space(slot) and not alignment.words_in(slot, slot + 1).is_empty())
-    .map(slot => Point { text: slot / 2, other: alignment.cuts[slot] })
+  (ours.map(at => slots.of_word(at)) + theirs.map(at => alignment.slot_of(at))).filter_map(
+    slot => pair_in(alignment, slot)
+  )
 }
 
 // Whether pairing the copy's reading in this note would pair two such words.
 pub fn has_exchange(text: [Text], alignment: Alignment, note: Note, spellings: Spellings) -> Bool {
   words = alignment.witness.prose.words
-  ours = positions(text, note.start / 2, note.end / 2)
+  ours = positions(text, slots.word_at(note.start), slots.word_at(note.end))
   theirs = positions(words, alignment.cuts[note.start], alignment.cuts[note.end])
   paired = if ours.size == theirs.size {
     one_for_one(ours, theirs)

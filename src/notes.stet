@@ -1,6 +1,7 @@
 // The notes of disagreement. They're exact however the copies are aligned and wherever the text is
 // divided into passages, since each reading is cut from the copy's own words.
-import ./alignment { Alignment, is_space }
+import ./alignment { Alignment }
+import ./slots { is_space }
 
 // What a copy has in a passage. It's incomplete if the copy is missing in any part of it, unless
 // the gap only borders on its words.

@@ -1,7 +1,8 @@
 // Decides how much of the text each note covers. Neighboring slots share a note if they divide the
 // copies in the same way, so a phrase gets one note, but no group is broken up to make it.
 // Words that a copy only spaces differently share one, whatever the others have.
-import ./alignment { Alignment, is_space }
+import ./alignment { Alignment }
+import ./slots { is_space }
 import ./spacing
 
 // Where a copy stands at one slot. `differs` names the first copy that has the same words.
@@ -9,22 +10,22 @@ type Stance = agrees | differs(Size) | incomplete
 
 fn stances(text: [Text], alignments: [Alignment], slot: Size) -> List<Stance> {
   alignments.map(alignment => {
-    words = alignment.words_in(slot, slot + 1)
+    words = alignment.words_at(slot)
     if alignment.is_missing_at(slot) { return :incomplete }
-    if words == text[slot / 2..(slot + 1) / 2] { return :agrees }
-    first = alignments.find_where(other => other.words_in(slot, slot + 1) == words)
+    if words == slots.text_at(text, slot) { return :agrees }
+    first = alignments.find_where(other => other.words_at(slot) == words)
     :differs(first else panic("a copy has its own words"))
   })
 }
 
 fn is_undisputed(text: [Text], alignments: [Alignment], slot: Size) -> Bool {
-  alignments.all(alignment => alignment.words_in(slot, slot + 1) == text[slot / 2..(slot + 1) / 2])
+  alignments.all(alignment => alignment.words_at(slot) == slots.text_at(text, slot))
 }
 
 // For each slot, whether it has to share a note with the one before, because some copy only spaces
 // the words there differently.
 fn tied_slots(text: [Text], alignments: [Alignment]) -> List<Bool> {
-  var is_tied = List.filled(2 * text.size + 2, false)
+  var is_tied = List.filled(slots.count(text.size) + 1, false)
   for alignment in alignments {
     for respacing in spacing.find(text, alignment) {
       (start, end) = respacing.slots(alignment)
@@ -52,7 +53,7 @@ fn are_joined(text: [Text], alignments: [Alignment], first: Size, second: Size) 
 
 // Returns the slot after each passage, disputed or not, in order.
 pub fn ends(text: [Text], alignments: [Alignment]) -> List<Size> {
-  slot_count = 2 * text.size + 1
+  slot_count = slots.count(text.size)
   is_tied = tied_slots(text, alignments)
   var found = List<Size>(), previous: Size? = none
   for slot in 0..slot_count {

@@ -1,11 +1,13 @@
 // Each copy is aligned by itself, so a variant nearby can tip one of two copies into another way of
 // cutting the same move or skip. This gives them one cut, so that the notes can group them.
-import ./alignment { cuts_of, is_space }
+import ./alignment { cuts_of }
 import ./matching { Step, Token }
+import ./slots { is_space }
 import ./stretches
 
-// Two copies are compared a span at a time. This many words in which both follow the text end it.
-const margin = 4
+// Two copies are compared a span at a time. Four words in which both follow the text end it, and
+// with their spaces those take this many slots.
+const margin = 8
 
 // Where two copies differ, this is how far to look for the place where they agree again.
 const max_variant_size = 8
@@ -24,6 +26,8 @@ type Span { start: Size, end: Size }
 type Part { words: [Token], cuts: List<Size> }
 
 fn Part.at(self, slot: Size) -> [Token] { @words[@cuts[slot]..@cuts[slot + 1]] }
+
+fn Draft.at(self, slot: Size) -> [Token] { @words[@cuts[slot]..@cuts[slot + 1]] }
 
 fn Draft.touches_gap(self, start: Size, end: Size) -> Bool {
   @gaps[@cuts[start]..@cuts[end] + 1].has(true)
@@ -47,9 +51,8 @@ fn Draft.part(self, span: Span) -> Part? {
 // The slots where the copy differs from the text, apart from those at a gap.
 fn Draft.departures(self, text: [Token]) -> List<Size> {
   var found = List<Size>()
-  for slot in 0..=2 * text.size {
-    if @words[@cuts[slot]..@cuts[slot + 1]] != text[slot / 2..(slot + 1) / 2]
-        and not @touches_gap(slot, slot + 1) {
+  for slot in 0..slots.count(text.size) {
+    if @at(slot) != slots.text_at(text, slot) and not @touches_gap(slot, slot + 1) {
       found.push(slot)
     }
   }
@@ -64,9 +67,9 @@ fn shared_spans(first: [Size], second: [Size]) -> List<Span> {
     (start, from_i, from_j) = (min(first[i], second[j]), i, j)
     var last = start
     loop {
-      if first.get(i) is some(slot) and slot <= last + 2 * margin {
+      if first.get(i) is some(slot) and slot <= last + margin {
         (last, i) = (max(last, slot), i + 1)
-      } else if second.get(j) is some(slot) and slot <= last + 2 * margin {
+      } else if second.get(j) is some(slot) and slot <= last + margin {
         (last, j) = (max(last, slot), j + 1)
       } else {
         break
@@ -74,7 +77,10 @@ fn shared_spans(first: [Size], second: [Size]) -> List<Span> {
     }
 
     if i > from_i and j > from_j {
-      spans.push(Span { start: start - start % 2, end: last + last % 2 + 1 })
+      spans.push(Span {
+        start: slots.space_at_or_before(start),
+        end: slots.space_at_or_after(last) + 1,
+      })
     }
   }
 
@@ -138,11 +144,11 @@ fn Part.cut_like(self, model: Part, text: [Token], limit: Int) -> Part? {
   // The slots of this one are the model's words and spaces, and not the text's.
   on_model = Part { words: @words, cuts: cuts_of(try steps_between(model.words, @words, limit)) }
   var steps = List<Step>(), placed = 0
-  for slot in 0..=2 * text.size {
+  for slot in 0..slots.count(text.size) {
     for at in model.cuts[slot]..model.cuts[slot + 1] {
-      steps.append(searched(text[placed..slot / 2], on_model.at(2 * at)))
-      placed = (slot + 1) / 2
-      if not on_model.at(2 * at + 1).is_empty() {
+      steps.append(searched(text[placed..slots.word_at(slot)], on_model.at(slots.space_before(at))))
+      placed = slots.word_at(slot + 1)
+      if not on_model.at(slots.of_word(at)).is_empty() {
         steps.push(if is_space(slot) { :copy_only } else { :pair })
       } else if not is_space(slot) {
         steps.push(:text_only)
@@ -150,20 +156,21 @@ fn Part.cut_like(self, model: Part, text: [Token], limit: Int) -> Part? {
     }
   }
 
-  steps.append(searched(text[placed..], on_model.at(2 * model.words.size)))
+  steps.append(searched(text[placed..], on_model.at(slots.space_before(model.words.size))))
   Part { words: @words, cuts: cuts_of(steps) }
 }
 
 // What the search would charge for this cut.
 fn Part.cost(self, text: [Token]) -> Int {
   var total = 0
-  for slot in 0..=2 * text.size {
+  for slot in 0..slots.count(text.size) {
     size = @at(slot).size
-    if size != slot % 2 {
+    if size != (if is_space(slot) { 0 } else { 1 }) {
+      // An omission is one run with that of the word before, if there's nothing between them.
       goes_on = size == 0 and slot > 1 and @cuts[slot - 2] == @cuts[slot]
       total += max(size, 1) * matching.unpaired_cost + if goes_on { 0 } else { matching.run_cost }
     } else if size == 1 {
-      total += matching.pair_cost(text, @words, slot / 2, @cuts[slot])
+      total += matching.pair_cost(text, @words, slots.word_at(slot), @cuts[slot])
     }
   }
 
@@ -176,8 +183,8 @@ type Comparison { agreed: Int = 0, grouped: Int = 0, apart: Int = 0, variants: I
 
 fn compare(text: [Token], first: Part, second: Part) -> Comparison {
   var counts = Comparison {}, was_apart = false
-  for slot in 0..=2 * text.size {
-    (ours, theirs, wording) = (first.at(slot), second.at(slot), text[slot / 2..(slot + 1) / 2])
+  for slot in 0..slots.count(text.size) {
+    (ours, theirs, wording) = (first.at(slot), second.at(slot), slots.text_at(text, slot))
     if ours != theirs {
       counts.apart += max(ours.size, theirs.size)
       if not was_apart { counts.variants += 1 }
@@ -222,7 +229,7 @@ fn best_recut(text: [Token], parts: [Part; 2]) -> (Size, List<Size>)? {
 fn reconcile_span(text: [Token], edit drafts: [Draft], first: Size, second: Size, span: Span) {
   if drafts[first].is_cut_as(drafts[second], span) { return }
   parts = [drafts[first].part(span) else return, drafts[second].part(span) else return]
-  (follower, cuts) = best_recut(text[span.start / 2..span.end / 2], parts) else return
+  (follower, cuts) = best_recut(slots.text_in(text, span.start, span.end), parts) else return
 
   // Copies that have the same words and cuts here change together, so that they stay grouped.
   is_alike = drafts.map(draft => draft.part(span) == parts[follower])

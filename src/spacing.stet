@@ -1,7 +1,8 @@
 // Finds the words that a copy only spaces differently, accidentals aside, as in "never the less"
 // and "nevertheless". The search pairs single words, so it may have put these anywhere nearby.
-import ./alignment { Alignment, Point, is_space }
+import ./alignment { Alignment, Point }
 import ./likeness
+import ./slots { is_space }
 
 // How many of the text's words away from a word of the copy's to look for its letters.
 pub const reach = 4
@@ -15,8 +16,8 @@ pub data Respacing { start: Point, end: Point }
 // The slots that hold any of the words, on either side.
 pub fn Respacing.slots(self, alignment: Alignment) -> (Size, Size) {
   (
-    min(2 * @start.text + 1, alignment.slot_of(@start.other)),
-    max(2 * @end.text, alignment.slot_of(@end.other - 1) + 1),
+    min(slots.of_word(@start.text), alignment.slot_of(@start.other)),
+    max(slots.space_before(@end.text), alignment.slot_of(@end.other - 1) + 1),
   )
 }
 
@@ -65,12 +66,13 @@ fn next_common_end(text: [Text], alignment: Alignment, from: Point) -> Point? {
 }
 
 fn is_in_step(alignment: Alignment, point: Point) -> Bool {
-  alignment.cuts[2 * point.text] <= point.other <= alignment.cuts[2 * point.text + 1]
+  space = alignment.space_before(point.text)
+  space.start <= point.other <= space.end
 }
 
 // Capitals are set aside, or a copy that's all in capitals would be searched at every word.
 fn agrees_at(text: [Text], alignment: Alignment, at: Size) -> Bool {
-  alignment.words_in(2 * at + 1, 2 * at + 2).any(word => word.equals_no_case_ascii(text[at]))
+  alignment.words_at(slots.of_word(at)).any(word => word.equals_no_case_ascii(text[at]))
 }
 
 fn is_one_word(start: Point, end: Point) -> Bool {
@@ -81,8 +83,8 @@ fn is_one_word(start: Point, end: Point) -> Bool {
 fn Respacing.is_accounted_for(self, text: [Text], alignment: Alignment) -> Bool {
   (every at in @start.text..@end.text { agrees_at(text, alignment, at) })
     or every word in @start.other..@end.other {
-      not is_space(alignment.slot_of(word))
-        and agrees_at(text, alignment, alignment.slot_of(word) / 2)
+      slot = alignment.slot_of(word)
+      not is_space(slot) and agrees_at(text, alignment, slots.word_at(slot))
     }
 }
 
@@ -113,11 +115,11 @@ fn followed(text: [Text], alignment: Alignment, start: Point) -> Respacing? {
 // Those that begin with the copy's word at this position.
 pub fn starting_at(text: [Text], alignment: Alignment, word: Size) -> List<Respacing> {
   // The word may belong with any that the copy omits before it, but not deep in a missing page.
-  home = alignment.slot_of(word) / 2
+  home = slots.word_at(alignment.slot_of(word))
   omitted_from = if alignment.witness.gaps[word] {
     home
   } else {
-    alignment.cuts.partition_point(cut => cut < word) / 2
+    slots.word_at(alignment.cuts.partition_point(cut => cut < word))
   }
 
   var first = omitted_from, last = home
@@ -142,7 +144,7 @@ pub fn find(text: [Text], alignment: Alignment) -> List<Respacing> {
   var found = List<Respacing>(), start = Point { text: 0, other: 0 }
   for at in 0..=text.size {
     if at < text.size and not agrees_at(text, alignment, at) { continue }
-    end = Point { text: at, other: alignment.cuts[2 * at + 1] }
+    end = Point { text: at, other: alignment.space_before(at).end }
     if end != start {
       for word in start.other..min(end.other + 1, alignment.witness.prose.words.size) {
         found.append(starting_at(text, alignment, word))
