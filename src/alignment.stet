@@ -9,6 +9,8 @@ pub data Point { text: Size, other: Size }
 // The positions of some words, from `start` up to `end`.
 pub data Range { start: Size, end: Size }
 
+pub fn Range.size(self) -> Int { @end - @start }
+
 // A slot holds the copy's words from `cuts[slot]` up to `cuts[slot + 1]`. The `where` says that
 // this shares out all of them, in order, and pairs at most one with each of the text's words.
 // That's all that exact notes need of the search.
