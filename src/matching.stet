@@ -79,7 +79,7 @@ pub fn pair_cost(text: [Token], other: [Token], i: Size, j: Size) -> Int {
   text[i].distance(other[j])
 }
 
-// The least cost of reaching a point, for each kind of last step.
+// The least cost of reaching a place in both lists, for each kind of last step.
 type Costs { pair: Int = unreachable, text_only: Int = unreachable, copy_only: Int = unreachable }
 
 // Returns the least cost of going on from here, and the last step that has it. `text_extra` and
@@ -98,19 +98,45 @@ fn extra_addition_cost(gaps: [Bool]) -> Int {
   ((longest - short_addition) / words_per_extra_cost).clamp(0, max_extra_cost)
 }
 
-// Returns the cheapest steps through both lists, by Gotoh's method, whose time and memory grow with
-// the product of their sizes. `gaps` is as in a Transcription.
-//
+// What it costs to leave a word unpaired, and how much more if it starts a run of such words.
+type Price { word: Int, run: Int }
+
 // Any number of the text's words can be passed at a gap for nothing. So a word beside a gap isn't
 // paired with a chance match in the missing page, which would turn part of that into an omission.
-pub fn cheapest_steps(text: [Token], other: [Token], gaps: [Bool]) -> List<Step> {
+fn omission_price(is_at_gap: Bool) -> Price {
+  if is_at_gap { Price { word: 0, run: 0 } } else { Price { word: unpaired_cost, run: run_cost } }
+}
+
+// The price of taking each of the copy's words for an addition.
+fn addition_prices(other: [Token], gaps: [Bool]) -> List<Price> {
+  extra = extra_addition_cost(gaps)
+  run = run_cost + extra
+
+  // At a gap's edge, the search would sooner pair a word than take it for a short addition, since
+  // it may be a respelling. That's only a proposal. edges.stet keeps the pair if the two words are
+  // much alike, and otherwise makes the copy's a fragment.
+  edge_cost = max(run_cost - extra, 0)
+
+  List.filled_by(other.size, at => {
+    if other[at].is_scrap { return Price { word: unpaired_scrap_cost, run: 0 } }
+    word = unpaired_cost + if gaps[at] or gaps[at + 1] { edge_cost } else { 0 }
+
+    // A scrap hasn't paid for starting a run, so the word after it always does.
+    follows_scrap = at > 0 and other[at - 1].is_scrap
+    if follows_scrap { Price { word: word + run, run: 0 } } else { Price { word, run } }
+  })
+}
+
+// `earlier` has a row for each place in the text, with a column for each place in the copy. For
+// each kind of step that could lead there, it has the step before that on the cheapest way. `last`
+// is the step that ends the cheapest way through both.
+type Trail { earlier: List<[Step; 3]>, columns: Size, last: Step }
+
+// This is Gotoh's method, whose time and memory grow with the product of the two sizes.
+fn search(text: [Token], other: [Token], gaps: [Bool]) -> Trail {
   require gaps.size == other.size + 1
 
-  // A word at the edge of a gap is likelier to be a variant of the text's than a short addition.
-  extra = extra_addition_cost(gaps)
-  (addition_cost, edge_cost) = (run_cost + extra, max(run_cost - extra, 0))
-
-  // For each point and each kind of last step, the step before it.
+  additions = addition_prices(other, gaps)
   columns = other.size + 1
   var earlier = List<[Step; 3]>()
   var above = List.filled(columns, Costs {}), row = List.filled(columns, Costs {})
@@ -125,25 +151,16 @@ pub fn cheapest_steps(text: [Token], other: [Token], gaps: [Bool]) -> List<Step>
       }
 
       if i > 0 {
-        (cost, step) = above[j].best(text_extra: if gaps[j] { 0 } else { run_cost })
-        costs.text_only = cost + if gaps[j] { 0 } else { unpaired_cost }
+        price = omission_price(is_at_gap: gaps[j])
+        (cost, step) = above[j].best(text_extra: price.run)
+        costs.text_only = cost + price.word
         before[Int(Step.text_only)] = step
       }
 
-      if j > 0 and other[j - 1].is_scrap {
-        (cost, step) = row[j - 1].best()
-        costs.copy_only = cost + unpaired_scrap_cost
-        before[Int(Step.copy_only)] = step
-      } else if j > 0 {
-        // A scrap hasn't paid for starting an addition, so the word after it does.
-        (cost, step) = if j > 1 and other[j - 2].is_scrap {
-          (least, last) = row[j - 1].best()
-          (least + addition_cost, last)
-        } else {
-          row[j - 1].best(copy_extra: addition_cost)
-        }
-
-        costs.copy_only = cost + unpaired_cost + if gaps[j - 1] or gaps[j] { edge_cost } else { 0 }
+      if j > 0 {
+        price = additions[j - 1]
+        (cost, step) = row[j - 1].best(copy_extra: price.run)
+        costs.copy_only = cost + price.word
         before[Int(Step.copy_only)] = step
       }
 
@@ -154,21 +171,33 @@ pub fn cheapest_steps(text: [Token], other: [Token], gaps: [Bool]) -> List<Step>
     swap(edit above, edit row)
   }
 
-  var steps = List<Step>(), point = earlier.size - 1, last = above[other.size].best().1
-  while point > 0 {
+  Trail { earlier, columns, last: above[other.size].best().1 }
+}
+
+// Walks back from the end of both lists, and returns the steps in their order.
+fn Trail.steps(self) -> List<Step> {
+  var steps = List<Step>(), cell = @earlier.size - 1, last = @last
+  while cell > 0 {
     steps.push(last)
     distance = match last {
-      :pair => columns + 1
-      :text_only => columns
+      :pair => @columns + 1
+      :text_only => @columns
       :copy_only => 1
     }
 
-    last = earlier[point][Int(last)]
-    point -= distance
+    last = @earlier[cell][Int(last)]
+    cell -= distance
   }
 
   steps.reverse()
   steps
+}
+
+// Returns the cheapest steps through both lists. `gaps` is as in a Transcription.
+pub fn cheapest_steps(text: [Token], other: [Token], gaps: [Bool]) -> List<Step> {
+  require gaps.size == other.size + 1
+
+  search(text, other, gaps).steps()
 }
 
 // For each of the copy's words, whether it's paired with one that seems like it.
