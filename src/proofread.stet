@@ -1,7 +1,7 @@
 // Checks an export against the editor's text and the transcriptions themselves. It knows nothing of
 // the alignments or the notes that the export was written from, so it can't share their mistakes.
 import printf
-import ./rebuild { Export, Footnote, Rebuilt, Variant }
+import ./rebuild { Content, Export, Footnote, Rebuilt, Variant }
 import ./transcription { Transcription }
 
 pub table Fault | message: LogLine {
@@ -40,27 +40,6 @@ fn joined(note: Footnote, accidental: Footnote) -> Footnote? {
   Footnote { ..accidental, variants: readings + accidental.variants }
 }
 
-// Whether this entry only says that the words of another are missing, where that has a fragment.
-fn explains_fragment(entry: Footnote, other: Footnote) -> Bool {
-  [Variant { content: :missing, sigla }] = entry.variants else return false
-  named = sigla.map(siglum => other.content_for(siglum))
-  entry.start < entry.end
-    and (entry.start, entry.end) == (other.start, other.end)
-    and not entry.is_editors
-    and named.any(content => content is some(:fragment(_)))
-    and named.all(content => content is some(:fragment(_) | :missing))
-}
-
-// Each comes directly after the entry that it explains.
-fn without_explanations(notes: [Footnote]) -> List<Footnote> {
-  var kept = List<Footnote>()
-  for entry in notes {
-    if not (kept.last() is some(other) and explains_fragment(entry, other)) { kept.push(entry) }
-  }
-
-  kept
-}
-
 // The notes of both lists, as they'd be in one.
 fn whole_notes(export: Export) -> List<Footnote>? {
   var notes = Map.of(export.notes, note => ((note.start, note.end), note))
@@ -84,55 +63,128 @@ fn is_grouped(note: Footnote, text: [Text], sigla: [Text]) -> Bool {
     })
 }
 
-// Whether each sign is true of the transcription, and each of its gaps is shown by one.
-fn Witness.has_true_signs(self, notes: [Footnote]) -> Bool {
-  var is_in_fragment = List.filled(@printed.is_kept.size, false)
-  var is_in_variant = copy is_in_fragment
-  for note in notes {
-    content = note.content_for(@siglum) else continue
-    for at in note.start..note.end {
-      if content is :fragment(_) { is_in_fragment[at] = true }
-      if content is :words(_) | :omitted { is_in_variant[at] = true }
-    }
+// Words that one copy spaces differently share a note, even if another has lost some of them. That
+// one then has a fragment on the text's words, where any other fragment is in a space. A second
+// entry, its *explanation*, says which of the words are lost:
+//
+//     to day ] today (B) | day frag. (C)
+//     to ] [missing] (C)
+//
+// If they all are, the two entries are on the same words:
+//
+//     today ] to day (B) | so frag. (C)
+//     today ] [missing] (C)
+//
+// Whether `entry` is an explanation of that second kind, for `other`.
+fn explains_fragment(entry: Footnote, other: Footnote) -> Bool {
+  [Variant { content: :missing, sigla }] = entry.variants else return false
+  named = sigla.map(siglum => other.content_for(siglum))
+  entry.start < entry.end
+    and (entry.start, entry.end) == (other.start, other.end)
+    and not entry.is_editors
+    and named.any(content => content is some(:fragment(_)))
+    and named.all(content => content is some(:fragment(_) | :missing))
+}
+
+// Leaves those out, since they'd be taken for a note that comes twice. Each is directly after the
+// entry that it explains.
+fn without_explanations(notes: [Footnote]) -> List<Footnote> {
+  var kept = List<Footnote>()
+  for entry in notes {
+    if not (kept.last() is some(other) and explains_fragment(entry, other)) { kept.push(entry) }
   }
 
-  if any at, is_covered in is_in_variant { is_covered and is_in_fragment[at] } { return false }
+  kept
+}
 
-  var shown = List.filled(@gaps.size, false)
-  for note in notes {
-    content = note.content_for(@siglum) else continue
+// What a note says of one copy: that in the place of the text's words from `start` up to `end`, it
+// has its own from `from` up to `to`. A gap is known by the number of the copy's words before it.
+type Statement { content: Content, start: Size, end: Size, from: Size, to: Size }
+
+fn Statement.is_in_space(self) -> Bool { @start == @end }
+
+fn Witness.statements(self, notes: [Footnote]) -> List<Statement> {
+  notes.filter_map(note => {
+    content = try note.content_for(@siglum)
     size = content.wording().size
     from = @printed.places[note.start] - if note.start == note.end { size } else { 0 }
-    match content {
-      :omitted => if @gaps[from] { return false }
-      // A fragment on the text's words shows their gap, and doesn't say where among its own that
-      // is.
-      :missing if note.start == note.end => {
-        beside = is_in_fragment[max(note.start - 1, 0)..].first_items(min(note.start + 1, 2))
-        if not beside.has(true) { shown[@printed.places[note.start]] = true }
-      }
-      :missing => for at in note.start..note.end {
-        if is_in_variant[at] { return false }
-        if not is_in_fragment[at] { shown[@printed.places[at]] = true }
-      }
-      :fragment(_) => {
-        if not @gaps[from..from + size + 1].has(true) { return false }
-        for at in from..=from + size { shown[at] = @gaps[at] or shown[at] }
-      }
-      :words(_) => {
-        // A variant of the text's words may border on a gap, but an addition there is a fragment.
-        around = if note.start == note.end {
-          @gaps[from..from + size + 1]
-        } else {
-          @gaps[from + 1..from + size]
-        }
+    Statement { content, start: note.start, end: note.end, from, to: from + size }
+  })
+}
 
-        if around.has(true) { return false }
-      }
+// What a copy is said to have for one of the text's words. An omission counts as a variant.
+type Cover = nothing | variant | fragment
+
+// Returns none if a word is under both a variant and a fragment.
+fn covers(statements: [Statement], word_count: Size) -> List<Cover>? {
+  var found = List.filled(word_count, Cover.nothing)
+  for statement in statements {
+    cover: Cover = match statement.content {
+      :words(_) | :omitted => :variant
+      :fragment(_) => :fragment
+      :missing => continue
+    }
+
+    for at in statement.start..statement.end {
+      if found[at] != :nothing and found[at] != cover { return none }
+      found[at] = cover
     }
   }
 
-  shown == @gaps
+  found
+}
+
+// Where a `[missing]` says that the copy has gaps. It doesn't say that for words that are under a
+// fragment, as "to" is in the first example above, or for a space beside them. Their gap could be
+// anywhere among the fragment's words, so it's left for the fragment to show.
+fn Witness.places_called_missing(self, statement: Statement, covered: [Cover]) -> List<Size> {
+  (start, end) = (statement.start, statement.end)
+  if statement.is_in_space() {
+    is_beside_fragment = covered.get(start - 1) == :fragment or covered.get(start) == :fragment
+    return if is_beside_fragment { [] } else { [statement.from] }
+  }
+
+  var places = List<Size>()
+  for at in start..end {
+    if covered[at] != :fragment { places.push(@printed.places[at]) }
+  }
+
+  places
+}
+
+// Whether the statement's sign, or its lack of one, is true of the transcription.
+fn Witness.is_true(self, statement: Statement, covered: [Cover]) -> Bool {
+  (from, to) = (statement.from, statement.to)
+  match statement.content {
+    :omitted => not @gaps[from]
+    :missing => not covered[statement.start..statement.end].has(:variant)
+      and @places_called_missing(statement, covered).all(place => @gaps[place])
+    :fragment(_) => @gaps[from..to + 1].has(true)
+    // A variant of the text's words may border on a gap, but an addition there is a fragment.
+    :words(_) if statement.is_in_space() => not @gaps[from..to + 1].has(true)
+    :words(_) => not @gaps[from + 1..to].has(true)
+  }
+}
+
+// Whether each of the transcription's gaps has a `[missing]`, or is in or beside a fragment.
+fn Witness.shows_every_gap(self, statements: [Statement], covered: [Cover]) -> Bool {
+  var unshown = copy @gaps
+  for statement in statements {
+    match statement.content {
+      :missing => for place in @places_called_missing(statement, covered) { unshown[place] = false }
+      :fragment(_) => for place in statement.from..=statement.to { unshown[place] = false }
+      :words(_) | :omitted => {}
+    }
+  }
+
+  not unshown.has(true)
+}
+
+fn Witness.has_true_signs(self, notes: [Footnote]) -> Bool {
+  statements = @statements(notes)
+  covered = covers(statements, @printed.is_kept.size) else return false
+  statements.all(statement => @is_true(statement, covered))
+    and @shows_every_gap(statements, covered)
 }
 
 // Whether the copy is evidence that nothing stood in the note's space.
