@@ -1,5 +1,5 @@
 // The changes that the editor can make at the caret, and their history.
-import ./alignment { Alignment }
+import ./adoption
 import ./base
 import ./caret { Motion }
 import ./edition { Edition }
@@ -162,22 +162,7 @@ fn Editor.make(edit self, change: Change) {
 
 // Keeps the paragraph breaks on either side.
 fn Editor.reword(edit self, start: Size, end: Size, wording: Prose) {
-  breaks = @edition.text.breaks
-  edged = wording.with_edges(breaks[start] and start < end, breaks[end])
-  @make(Change { start, end, wording: edged })
-}
-
-// The copy's words in the note. If it's missing some of the text's there, those stay.
-fn wording_in(note: Note, text: Prose, source: Alignment) -> Prose {
-  from = source.cuts[note.start]
-  var wording = source.witness.prose.part(from, source.cuts[note.end])
-  for at in reverse note.start / 2..note.end / 2 {
-    if not source.is_missing_at(2 * at + 1) { continue }
-    place = source.cuts[2 * at + 1] - from
-    wording = wording.spliced(place, place, text.part(at, at + 1))
-  }
-
-  wording
+  @make(Change { start, end, wording: wording.with_edges_of(@edition.text, start, end) })
 }
 
 // `index` chooses among the groups of `alternatives()`.
@@ -189,19 +174,11 @@ pub fn Editor.adopt(edit self, index: Size) -> Adoption {
   if group.reading.is_missing() { return :is_missing }
   if group.reading.supports(note.lemma(@edition.text.words)) { return :already_in_text }
 
-  // The words are taken from the first copy that has them, so they keep its paragraphs.
-  wording = wording_in(note, @edition.text, @edition.alignments[group.copies[0]])
-  (start, end) = (note.start / 2, note.end / 2)
+  // A fragment may be just the text's own words that survive, and the rest is missing.
+  wording = adoption.wording(@edition, note, group)
   if wording.words == note.lemma(@edition.text.words) { return :is_missing }
 
-  // The text keeps its breaks at the edges, unless the copy shows where one goes.
-  both_break = wording.breaks.has(true) and any at in start..end + 1 { @edition.text.has_break(at) }
-  if both_break or (start == end and (wording.breaks[0] or wording.breaks[wording.words.size])) {
-    @make(Change { start, end, wording })
-  } else {
-    @reword(start, end, wording)
-  }
-
+  @make(Change { start: slots.word_at(note.start), end: slots.word_at(note.end), wording })
   :adopted
 }
 

@@ -57,6 +57,12 @@ pub fn Prose.with_edges(self, before: Bool, after: Bool) -> Prose {
   Prose { words: @words, breaks }
 }
 
+// Sets them to the ones around the text's words from `start` up to `end`, which these are to
+// replace. If that's no words, these go before any break that's there.
+pub fn Prose.with_edges_of(self, text: Prose, start: Size, end: Size) -> Prose {
+  @with_edges(text.breaks[start] and start < end, text.breaks[end])
+}
+
 // Puts `replacement` in the place of `part(start, end)`.
 pub fn Prose.spliced(self, start: Size, end: Size, replacement: Prose) -> Prose {
   Prose {
