@@ -259,17 +259,7 @@ pub fn Editor.pair(edit self, index: Size) -> Pairing {
   // A pair with an empty side would make it an accidental to leave those words out anywhere.
   if not spelling.has_wording(reading.words) { return :is_omission }
   if not spelling.has_wording(lemma) { return :is_addition }
-  if @edition.spellings.has_same_words(lemma, reading.words) { return :is_reordering }
-  for member in note.groups[index].copies {
-    if exchanges.has_exchange(
-      @edition.text.words,
-      @edition.alignments[member],
-      note,
-      @edition.spellings,
-    ) {
-      return :is_reordering
-    }
-  }
+  if exchanges.is_reordering(@edition, note, note.groups[index]) { return :is_reordering }
 
   pairs = @edition.spellings.pairs_for(lemma, reading.words)
   end = @edition.spellings.pairs.size

@@ -1,7 +1,7 @@
-// Finds two words that a copy has in each other's places, which mustn't be paired as spellings. It
-// looks past the edges of the note, since those depend on what the other copies read.
+// Finds the words that only change places, which mustn't be paired as spellings.
 import ./alignment { Alignment, Point }
-import ./notes { Note }
+import ./edition { Edition }
+import ./notes { Group, Note }
 import ./slots { is_space }
 import ./spelling { Spellings }
 
@@ -43,8 +43,9 @@ fn as_aligned(alignment: Alignment, ours: [Size], theirs: [Size]) -> List<Point>
   )
 }
 
-// Whether pairing the copy's reading in this note would pair two such words.
-pub fn has_exchange(text: [Text], alignment: Alignment, note: Note, spellings: Spellings) -> Bool {
+// Whether pairing the copy's reading in this note would pair two words that it has in each other's
+// places. This looks past the edges of the note, since those depend on what the other copies read.
+fn has_exchange(text: [Text], alignment: Alignment, note: Note, spellings: Spellings) -> Bool {
   words = alignment.witness.prose.words
   ours = positions(text, slots.word_at(note.start), slots.word_at(note.end))
   theirs = positions(words, alignment.cuts[note.start], alignment.cuts[note.end])
@@ -71,4 +72,18 @@ pub fn has_exchange(text: [Text], alignment: Alignment, note: Note, spellings: S
   }
 
   false
+}
+
+// Whether pairing the group's reading would pair words that change places. That takes two checks,
+// since each finds what the other can't.
+pub fn is_reordering(edition: Edition, note: Note, group: Group) -> Bool {
+  (text, spellings) = (edition.text.words, edition.spellings)
+
+  // The whole reading may be the text's words in another order, however many move and however far,
+  // as "cats And The Great Old dogs" is for "dogs and the great old cats".
+  if spellings.has_same_words(note.lemma(text), group.reading.words) { return true }
+
+  // Or two words that are near each other may be exchanged, though the note has other differences
+  // too, or has only one of them. "women and men" for "men and women" is cut into two notes.
+  group.copies.any(member => has_exchange(text, edition.alignments[member], note, spellings))
 }
