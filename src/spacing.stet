@@ -70,9 +70,11 @@ fn is_in_step(alignment: Alignment, point: Point) -> Bool {
   space.start <= point.other <= space.end
 }
 
-// Capitals are set aside, or a copy that's all in capitals would be searched at every word.
-fn agrees_at(text: [Text], alignment: Alignment, at: Size) -> Bool {
-  alignment.words_at(slots.of_word(at)).any(word => word.equals_no_case_ascii(text[at]))
+// Capitals are set aside, or a copy that's all in capitals would be searched at every word. This
+// is inline because it runs for each word of each copy after every change.
+inline fn agrees_at(text: [Text], alignment: Alignment, at: Size) -> Bool {
+  word = alignment.paired_with(at) else return false
+  alignment.witness.prose.words[word].equals_no_case_ascii(text[at])
 }
 
 fn is_one_word(start: Point, end: Point) -> Bool {
