@@ -241,6 +241,21 @@ fn exported(program: HostProcess) -> Text {
   read_file("ed/export.txt") else panic("it wasn't exported")
 }
 
+const sample_copies = embed "../sample/"
+const readme: [u8] = embed "../README.md"
+
+test "the keys of README.md's example give the export that it shows" with scenarios {
+  scenarios.run(main, autostart: false, () => {
+    for (name, source) in sample_copies { write_file("{name}", source) }
+    program = opened("ed abbey.txt college.txt guildhall.txt")
+    press(program, "n2/then\re\x7f\x7fan\rN\ts", "Paired aske = ask")
+    rows = exported(program).cut_text("\nKEY").0.lines()
+    indented = rows.map(row => if row.is_empty() { "" } else { "    {row}" })
+    expect readme.contains(indented.join("\n"))
+    quit(program)
+  })
+}
+
 test "pairs are undone, redone and saved, and hold for a copy that's loaded later" with scenarios {
   scenarios.run(main, autostart: false, () => {
     text = "The poore walk far, and the Poore, we know, pay to day."
