@@ -21,6 +21,45 @@ test "an omission can be adopted, but a missing page can't" {
   expect editor.adopt(0) == :adopted and shown(editor) == "a b c d"
 }
 
+// About one word in eight is changed, dropped or added to.
+fn light_slips(count: Size, seed: u64) -> List<Slip> {
+  var rng = random.new(seed)
+  List.filled_by(count, _ => match rng.below(24) {
+    0 => Slip.omitted
+    1 => Slip.respelled
+    2 => Slip.common_word_after
+    else => Slip.kept
+  })
+}
+
+fn expect_adoption_gives_copy(seed: u64) {
+  original = samples.prose_words(40, seed)
+  sources = List.filled_by(3, index => {
+    miscopied(original, light_slips(original.size, seed +% u64(index + 1)))
+  })
+
+  var editor = collating(sources)
+  for _ in 0..80 {
+    text = editor.edition.text.words
+    note = editor.edition.notes.first_where(note => {
+      note.groups.any(group => group.copies.has(2) and not group.reading.supports(note.lemma(text)))
+    }) else break
+
+    editor.caret = caret.settled(editor.edition, note.start)
+    expect editor.adopt(samples.group_of(note, 2)) == :adopted
+  }
+
+  expect editor.edition.text.words == samples.split(sources[2])
+}
+
+test "adopting all of one copy's readings gives that copy" (seed: u64) {
+  expect_adoption_gives_copy(seed)
+}
+
+test "grouping a stray word with another copy's doesn't send adoption round in a circle" {
+  expect_adoption_gives_copy(each(516375019678300635, 1019844))
+}
+
 test "a correction is the editor's unless a copy has it" {
   var editor = editing("peas now", ["peas now", "pease now"])
   editor.enter("peace", :instead)
@@ -100,45 +139,6 @@ test "every change can be undone and redone" (copies: samples.Copies, actions: A
 
   expect not editor.undo()
   for version in versions[1..] { expect editor.redo() and editor.version() == version }
-}
-
-// About one word in eight is changed, dropped or added to.
-fn light_slips(count: Size, seed: u64) -> List<Slip> {
-  var rng = random.new(seed)
-  List.filled_by(count, _ => match rng.below(24) {
-    0 => Slip.omitted
-    1 => Slip.respelled
-    2 => Slip.common_word_after
-    else => Slip.kept
-  })
-}
-
-fn expect_adoption_gives_copy(seed: u64) {
-  original = samples.prose_words(40, seed)
-  sources = List.filled_by(3, index => {
-    miscopied(original, light_slips(original.size, seed +% u64(index + 1)))
-  })
-
-  var editor = collating(sources)
-  for _ in 0..80 {
-    text = editor.edition.text.words
-    note = editor.edition.notes.first_where(note => {
-      note.groups.any(group => group.copies.has(2) and not group.reading.supports(note.lemma(text)))
-    }) else break
-
-    editor.caret = caret.settled(editor.edition, note.start)
-    expect editor.adopt(samples.group_of(note, 2)) == :adopted
-  }
-
-  expect editor.edition.text.words == samples.split(sources[2])
-}
-
-test "adopting all of one copy's readings gives that copy" (seed: u64) {
-  expect_adoption_gives_copy(seed)
-}
-
-test "grouping a stray word with another copy's doesn't send adoption round in a circle" {
-  expect_adoption_gives_copy(each(516375019678300635, 1019844))
 }
 
 test "pairs chain, and a removed one comes back in its place" {
