@@ -128,6 +128,7 @@ fn App.refresh_lists(edit self) {
 // Brings the notes up to date after a change that may be to the text.
 fn App.refresh(edit self) {
   claim are_current(@entries, @editor)
+  claim @saving is not :saved
 
   @refresh_lists()
   @selected = 0
